@@ -14,7 +14,7 @@ pub spec fn is_in(series: Series, count: Int) -> Bool {
   count >= series.first and (count - series.first) % series.step == 0
 }
 
-pub fn Series.has(self, count: Count) -> Bool {
+pub fn Series.has(self, count: Size) -> Bool {
   claim result == is_in(self, count)
 
   if @step == 0 { return count == @first }
@@ -68,4 +68,47 @@ pub fn Series.describe(self) -> Text {
   edges = @first - @step
   if edges == 0 { return "multiple of {@step}" }
   "multiple of {@step} {if edges > 0 { "+" } else { "-" }} {edges.abs()}"
+}
+
+// The answer would hold a number above `max_stitches`.
+pub type TooWide {}
+
+// Whether one step is a whole number of the other.
+pub fn Series.nests_with(self, other: Series) -> Bool {
+  @step == 0 or other.step == 0 or @step % other.step == 0 or other.step % @step == 0
+}
+
+// The counts that are in both series, or none if no count is.
+pub fn Series.shared_with(self, other: Series) -> Series? {
+  require @nests_with(other)
+
+  is_coarser = @step == 0 or (other.step > 0 and @step >= other.step)
+  (coarse, fine) = if is_coarser { (self, other) } else { (other, self) }
+
+  // Once both have begun, either all of the coarse one's counts are in the fine one, or none are.
+  skipped = if coarse.step > 0 {
+    max(fine.first - coarse.first, 0).ceil_div(coarse.step)
+  } else {
+    0
+  }
+
+  first = coarse.first + skipped * coarse.step
+  if not fine.has(first) { return none }
+  Series { first: Count.of(first) else fail TooWide {}, step: coarse.step }
+}
+
+// Where the counts of `part` come in this series, numbered from 0.
+pub fn Series.positions_of(self, part: Series) -> Series {
+  require @has(part.first)
+
+  if @step == 0 { return Series { first: 0, step: 0 } }
+  Series { first: (part.first - @first) / @step, step: part.step / @step }
+}
+
+// The counts that come at these positions.
+pub fn Series.pick(self, positions: Series) -> Series {
+  Series {
+    first: Count.of(@first + positions.first * @step) else fail TooWide {},
+    step: Count.of(positions.step * @step) else fail TooWide {},
+  }
 }

@@ -1,0 +1,101 @@
+fn row(edges: (Count, Count), repeat: (Count, Count)) -> Shape {
+  Shape {
+    edges: Tally { uses: edges.0, makes: edges.1 },
+    repeat: if repeat.0 > 0 { Tally { uses: repeat.0, makes: repeat.1 } } else { none },
+  }
+}
+
+fn level(edges: Count, repeat: Count) -> Shape { row((edges, edges), (repeat, repeat)) }
+
+fn from(first: Count, step: Count) -> Series { Series { first, step } }
+
+const plain = level(0, 1)
+
+test "plain rows fit any width, and don't widen a lace row's" {
+  expect widths_of([plain, plain], 0) == from(1, 1)
+  expect widths_of([plain, level(1, 6), plain], 0) == from(7, 6)
+}
+
+test "an offset row needs room for its wider edges" {
+  expect widths_of([level(1, 6), plain, level(7, 6), plain], 0) == from(13, 6)
+}
+
+test "a short repeat can sit on a longer one, or under it" {
+  expect widths_of([level(1, 2), level(3, 6), level(0, 3)], 0) == from(9, 6)
+}
+
+test "a row with no repeat makes a panel of one width" {
+  expect widths_of([plain, level(12, 0), level(0, 4)], 0) == from(12, 0)
+  expect widths_of([level(12, 0), level(13, 0)], 0) fails BadRow { row: 1, reason: :uneven(_) }
+}
+
+test "the count may grow in one row and shrink in another" {
+  expect widths_of([row((1, 1), (4, 6)), plain, row((1, 1), (6, 4)), plain], 0) == from(5, 4)
+}
+
+test "the first row that can't use what the previous one made is flagged" {
+  shapes = [level(1, 6), plain, level(2, 6), level(3, 6)]
+  expect widths_of(shapes, 0) fails BadRow { row: 2, reason: :uneven(Series { first: 7, step: 6 }) }
+}
+
+test "a repeat of 7 on a repeat of 6 is flagged, though they meet at 43 stitches" {
+  expect widths_of([level(1, 6), level(1, 7)], 0) fails BadRow { row: 1, reason: :out_of_step(_) }
+}
+
+test "a slip in the last row shows when the rows start over" {
+  shapes = [level(1, 6), row((1, 1), (6, 5))]
+  expect widths_of(shapes, 0) fails BadRow { row: 0, reason: :unclosed(_, _) }
+  expect widths_of(shapes, 1) fails BadRow { row: 1, reason: :unclosed(_, _) }
+  expect widths_of(shapes, 2) == from(7, 6)
+}
+
+test "a setup row may change the count" {
+  expect widths_of([row((0, 0), (2, 3)), level(0, 6), plain], 1) == from(4, 4)
+}
+
+test "a count that doubles in every row is flagged before it can overflow" {
+  expect widths_of(List.filled(100, row((0, 0), (1, 2))), 100) fails BadRow {
+    row: 13,
+    reason: :too_wide,
+  }
+}
+
+// Knits one repeat at a time, and returns the stitches that are made if the row comes out even.
+fn knit(shape: Shape, on_needle: Int) -> Int? {
+  var left = on_needle - shape.edges.uses, made: Int = shape.edges.makes
+  if shape.repeat is some(tally) {
+    loop {
+      left -= tally.uses
+      made += tally.makes
+      if left <= 0 { break }
+    }
+  }
+
+  if left == 0 { made } else { none }
+}
+
+fn knit_all(shapes: [Shape], width: Int) -> Int? {
+  var on_needle = width
+  for shape in shapes { on_needle = try knit(shape, on_needle) }
+  on_needle
+}
+
+type Few = Int where 0 <= it <= 4
+type SmallRow { edges: (Few, Few), repeat_uses: Few, repeat_makes: Few }
+
+test "the widths are those that can be knitted, stitch by stitch" (rows: [SmallRow]) {
+  shapes =
+    rows.first_items(5).map(small => row(small.edges, (small.repeat_uses, small.repeat_makes + 1)))
+  widths = widths_of(shapes, shapes.size) catch bad {
+    expect any width in 1..=max_stitches { knit_all(shapes[..bad.row], width) is not none }
+    if bad.reason is :uneven(_) {
+      for width in 1..=120 { expect knit_all(shapes[..bad.row + 1], width) is none }
+    }
+
+    return
+  }
+
+  for width in 1..=120 {
+    expect widths.has(width) == (knit_all(shapes, width) is not none)
+  }
+}
