@@ -2,7 +2,7 @@
 //
 // Rows needn't work their repeats the same number of times. A plain purl row repeats one stitch,
 // and an offset row often has one repeat fewer and wider edges.
-import ./series { Count, Series, TooWide, max_stitches }
+import ./series { Count, Series, TooWide, count_at, is_in, max_stitches, position_in }
 
 pub data Tally { uses: Count, makes: Count }
 
@@ -11,6 +11,30 @@ pub data Shape { edges: Tally, repeat: Tally? }
   where repeat is not some(tally)
     or (0 < tally.uses <= max_stitches - edges.uses
       and 0 < tally.makes <= max_stitches - edges.makes)
+
+// The stitches that a row makes, if its edges and one or more whole repeats use exactly those on
+// the needle.
+pub spec fn made_by(shape: Shape, on_needle: Int) -> Int? {
+  left = on_needle - shape.edges.uses
+  tally = shape.repeat else return if left == 0 { shape.edges.makes } else { none }
+  if left < tally.uses or left % tally.uses != 0 { return none }
+  shape.edges.makes + left / tally.uses * tally.makes
+}
+
+// The stitches on the needle after the first `rows` rows, if each used just what the last one made.
+pub spec fn made_after(shapes: [Shape], rows: Int, width: Int) -> Int? {
+  if rows <= 0 {
+    return if width > 0 { width } else { none }
+  }
+
+  made_by(try shapes.get(rows - 1), try made_after(shapes, rows - 1, width))
+}
+
+// Every row comes out even, and the last one leaves what the first repeated row needs.
+pub spec fn fits(shapes: [Shape], setup_rows: Int, width: Int) -> Bool {
+  made = made_after(shapes, shapes.size, width)
+  made is not none and made == made_after(shapes, setup_rows, width)
+}
 
 // The counts that the row can be worked on, with one repeat, two and so on.
 pub fn Shape.uses(self) -> Series {
@@ -39,26 +63,150 @@ pub data BadRow { row: Size, reason: Reason }
 // `after_setup`.
 data Progress { widths: Series, after_setup: Series, on_needle: Series }
 
+// The count in `counts` that goes with this width.
+spec fn beside(widths: Series, counts: Series, width: Int) -> Int? {
+  if is_in(widths, width) { count_at(counts, position_in(widths, width)) } else { none }
+}
+
+spec fn is_side_by_side(progress: Progress) -> Bool {
+  (progress.widths.step == 0) == (progress.on_needle.step == 0)
+}
+
+// Whether `after` has what working the row gives, to a knitter who began with this width.
+spec fn follows(before: Progress, shape: Shape, after: Progress?, width: Int) -> Bool {
+  made = if beside(before.widths, before.on_needle, width) is some(count) {
+    made_by(shape, count)
+  } else {
+    none
+  }
+
+  next = after else return made is none
+  beside(next.widths, next.on_needle, width) == made
+    and (made is none
+      or beside(next.widths, next.after_setup, width)
+        == beside(before.widths, before.after_setup, width))
+}
+
 // Drops the widths that this row can't be worked on. Returns none if that's all of them.
 fn Progress.after(self, shape: Shape) -> Progress? {
   require @on_needle.nests_with(shape.uses())
+  proved require is_side_by_side(self)
+  claim if succeeds and result is some(next) { is_side_by_side(next) }
+  claim if succeeds {
+    every width: Count { follows(self, shape, result, width) }
+  }
 
-  workable = try @on_needle.shared_with(shape.uses())
+  shared = @on_needle.shared_with(shape.uses())
+  prove every width: Count {
+    if beside(@widths, @on_needle, width) is some(count) {
+      (made_by(shape, count) is not none) == (shared is some(counts) and is_in(counts, count))
+    }
+  } by {
+    follow_width(self, shape, width)
+  }
+
+  workable = try shared
   kept = @on_needle.positions_of(workable)
-  Progress {
+  repeats = shape.uses().positions_of(workable)
+  next = Progress {
     widths: @widths.pick(kept),
     after_setup: @after_setup.pick(kept),
-    on_needle: shape.makes().pick(shape.uses().positions_of(workable)),
+    on_needle: shape.makes().pick(repeats),
+  }
+
+  prove every width: Count { follows(self, shape, next, width) } by {
+    follow_row(self, shape, workable, kept, repeats, next, width)
+  }
+
+  next
+}
+
+proof fn follow_width(before: Progress, shape: Shape, width: Count) {
+  require is_side_by_side(before)
+  claim if beside(before.widths, before.on_needle, width) is some(count) {
+    0 <= count <= max_stitches + max_stitches * max_stitches
+      and is_in(before.on_needle, count)
+      and position_in(before.on_needle, count) == position_in(before.widths, width)
+      and made_by(shape, count) == beside(shape.uses(), shape.makes(), count)
+  }
+
+  if is_in(before.widths, width) {
+    series.count_of_position(before.widths, width)
+    series.position_of_count(before.on_needle, position_in(before.widths, width))
+  }
+}
+
+proof fn follow_row(
+  before: Progress,
+  shape: Shape,
+  workable: Series,
+  kept: Series,
+  repeats: Series,
+  next: Progress,
+  width: Count,
+) {
+  require is_side_by_side(before)
+  require before.on_needle.step > 0 or kept == Series { first: 0, step: 0 }
+  require shape.uses().step > 0 or repeats == Series { first: 0, step: 0 }
+  require series.is_picked(before.on_needle, kept, workable),
+    series.is_picked(before.widths, kept, next.widths),
+    series.is_picked(before.after_setup, kept, next.after_setup),
+    series.is_picked(shape.uses(), repeats, workable),
+    series.is_picked(shape.makes(), repeats, next.on_needle)
+  require if beside(before.widths, before.on_needle, width) is some(count) {
+    (made_by(shape, count) is not none) == is_in(workable, count)
+  }
+
+  claim follows(before, shape, next, width)
+
+  follow_width(before, shape, width)
+  series.find_in_part(before.widths, kept, next.widths, width)
+  on_needle = count_at(before.on_needle, position_in(before.widths, width))
+  series.find_in_part(before.on_needle, kept, workable, on_needle)
+  if is_in(next.widths, width) {
+    position = position_in(next.widths, width)
+    series.count_of_position(next.widths, width)
+    series.count_in_part(before.on_needle, kept, workable, position)
+    series.position_of_count(workable, position)
+    series.find_in_part(shape.uses(), repeats, workable, on_needle)
+    series.count_in_part(shape.makes(), repeats, next.on_needle, position)
+    series.count_in_part(before.after_setup, kept, next.after_setup, position)
   }
 }
 
 // The first `setup_rows` rows are worked once, and the others over and over.
 pub fn widths_of(shapes: [Shape], setup_rows: Size) -> Series {
   require setup_rows <= shapes.size
+  claim if succeeds {
+    every width: Count { is_in(result, width) == fits(shapes, setup_rows, width) }
+  }
+
+  // No row before the flagged one is to blame, and an uneven row can't be worked at any width.
+  claim if fails BadRow(bad) {
+    bad.row < shapes.size and any width: Count { made_after(shapes, bad.row, width) is not none }
+  }
+
+  claim if fails BadRow(bad) and bad.reason is :uneven(_) {
+    every width: Count { made_after(shapes, bad.row + 1, width) is none }
+  }
 
   any_width = Series { first: 1, step: 1 }
   var progress = Progress { widths: any_width, after_setup: any_width, on_needle: any_width }
   for row, shape in shapes {
+    invariant is_side_by_side(progress)
+    invariant if row <= setup_rows { progress.after_setup == progress.on_needle }
+    invariant every width: Count {
+      made_after(shapes, row, width) == beside(progress.widths, progress.on_needle, width)
+    }
+
+    invariant every width: Count {
+      if is_in(progress.widths, width) {
+        made_after(shapes, min(row, setup_rows), width)
+          == beside(progress.widths, progress.after_setup, width)
+      }
+    }
+
+    prove made_after(shapes, row, progress.widths.first) is not none
     made = progress.on_needle
     if not made.nests_with(shape.uses()) { fail BadRow { row, reason: :out_of_step(made) } }
     next = progress.after(shape) catch TooWide(_) { fail BadRow { row, reason: :too_wide } }
@@ -66,6 +214,7 @@ pub fn widths_of(shapes: [Shape], setup_rows: Size) -> Series {
     if row < setup_rows { progress.after_setup = progress.on_needle }
   }
 
+  prove made_after(shapes, setup_rows, progress.widths.first) is not none
   if progress.on_needle != progress.after_setup {
     fail BadRow { row: setup_rows, reason: :unclosed(progress.on_needle, progress.after_setup) }
   }

@@ -14,6 +14,18 @@ pub spec fn is_in(series: Series, count: Int) -> Bool {
   count >= series.first and (count - series.first) % series.step == 0
 }
 
+// Where `count` comes in the series, numbered from 0.
+pub spec fn position_in(series: Series, count: Int) -> Int {
+  if series.step == 0 { 0 } else { (count - series.first) / series.step }
+}
+
+pub spec fn count_at(series: Series, position: Int) -> Int { series.first + position * series.step }
+
+// Whether `part` is just the counts of `whole` that come at `positions`.
+pub spec fn is_picked(whole: Series, positions: Series, part: Series) -> Bool {
+  part.first == count_at(whole, positions.first) and part.step == positions.step * whole.step
+}
+
 pub fn Series.has(self, count: Size) -> Bool {
   claim result == is_in(self, count)
 
@@ -78,9 +90,24 @@ pub fn Series.nests_with(self, other: Series) -> Bool {
   @step == 0 or other.step == 0 or @step % other.step == 0 or other.step % @step == 0
 }
 
+pub spec fn is_part_of(part: Series, whole: Series) -> Bool {
+  is_in(whole, part.first)
+    and if whole.step == 0 { part.step == 0 } else { part.step % whole.step == 0 }
+}
+
 // The counts that are in both series, or none if no count is.
 pub fn Series.shared_with(self, other: Series) -> Series? {
   require @nests_with(other)
+  claim if succeeds {
+    every count: Int {
+      (is_in(self, count) and is_in(other, count))
+        == (result is some(shared) and is_in(shared, count))
+    }
+  }
+
+  claim if succeeds and result is some(shared) {
+    is_part_of(shared, self) and is_part_of(shared, other)
+  }
 
   is_coarser = @step == 0 or (other.step > 0 and @step >= other.step)
   (coarse, fine) = if is_coarser { (self, other) } else { (other, self) }
@@ -99,7 +126,9 @@ pub fn Series.shared_with(self, other: Series) -> Series? {
 
 // Where the counts of `part` come in this series, numbered from 0.
 pub fn Series.positions_of(self, part: Series) -> Series {
-  require @has(part.first)
+  proved require is_part_of(part, self)
+  claim is_picked(self, result, part)
+  claim if @step == 0 { result == Series { first: 0, step: 0 } }
 
   if @step == 0 { return Series { first: 0, step: 0 } }
   Series { first: (part.first - @first) / @step, step: part.step / @step }
@@ -107,8 +136,36 @@ pub fn Series.positions_of(self, part: Series) -> Series {
 
 // The counts that come at these positions.
 pub fn Series.pick(self, positions: Series) -> Series {
+  claim if succeeds { is_picked(self, positions, result) }
+
   Series {
     first: Count.of(@first + positions.first * @step) else fail TooWide {},
     step: Count.of(positions.step * @step) else fail TooWide {},
   }
+}
+
+// A count is in a part just when its position in the whole is one of those that were picked.
+pub proof fn find_in_part(whole: Series, positions: Series, part: Series, count: Int) {
+  require is_picked(whole, positions, part)
+  require whole.step > 0 or positions == Series { first: 0, step: 0 }
+  claim is_in(part, count) == (is_in(whole, count) and is_in(positions, position_in(whole, count)))
+  claim if is_in(part, count) {
+    position_in(whole, count) == count_at(positions, position_in(part, count))
+  }
+}
+
+pub proof fn count_in_part(whole: Series, positions: Series, part: Series, position: Int) {
+  require is_picked(whole, positions, part)
+  claim count_at(part, position) == count_at(whole, count_at(positions, position))
+}
+
+pub proof fn position_of_count(series: Series, position: Int) {
+  require position >= 0, series.step > 0 or position == 0
+  claim is_in(series, count_at(series, position))
+  claim position_in(series, count_at(series, position)) == position
+}
+
+pub proof fn count_of_position(series: Series, count: Int) {
+  require is_in(series, count)
+  claim position_in(series, count) >= 0 and count_at(series, position_in(series, count)) == count
 }
