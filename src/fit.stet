@@ -4,6 +4,8 @@
 // and an offset row often has one repeat fewer and wider edges.
 import ./series { Count, Series, TooWide, count_at, is_in, max_stitches, position_in }
 
+part fit_lemmas
+
 pub data Tally { uses: Count, makes: Count }
 
 // A row's numbers. `edges` covers the stitches on both sides of the repeat.
@@ -63,30 +65,6 @@ pub data BadRow { row: Size, reason: Reason }
 // `after_setup`.
 data Progress { widths: Series, after_setup: Series, on_needle: Series }
 
-// The count in `counts` that goes with this width.
-spec fn beside(widths: Series, counts: Series, width: Int) -> Int? {
-  if is_in(widths, width) { count_at(counts, position_in(widths, width)) } else { none }
-}
-
-spec fn is_side_by_side(progress: Progress) -> Bool {
-  (progress.widths.step == 0) == (progress.on_needle.step == 0)
-}
-
-// Whether `after` has what working the row gives, to a knitter who began with this width.
-spec fn follows(before: Progress, shape: Shape, after: Progress?, width: Int) -> Bool {
-  made = if beside(before.widths, before.on_needle, width) is some(count) {
-    made_by(shape, count)
-  } else {
-    none
-  }
-
-  next = after else return made is none
-  beside(next.widths, next.on_needle, width) == made
-    and (made is none
-      or beside(next.widths, next.after_setup, width)
-        == beside(before.widths, before.after_setup, width))
-}
-
 // Drops the widths that this row can't be worked on. Returns none if that's all of them.
 fn Progress.after(self, shape: Shape) -> Progress? {
   require @on_needle.nests_with(shape.uses())
@@ -121,59 +99,6 @@ fn Progress.after(self, shape: Shape) -> Progress? {
   next
 }
 
-proof fn follow_width(before: Progress, shape: Shape, width: Count) {
-  require is_side_by_side(before)
-  claim if beside(before.widths, before.on_needle, width) is some(count) {
-    0 <= count <= max_stitches + max_stitches * max_stitches
-      and is_in(before.on_needle, count)
-      and position_in(before.on_needle, count) == position_in(before.widths, width)
-      and made_by(shape, count) == beside(shape.uses(), shape.makes(), count)
-  }
-
-  if is_in(before.widths, width) {
-    series.count_of_position(before.widths, width)
-    series.position_of_count(before.on_needle, position_in(before.widths, width))
-  }
-}
-
-proof fn follow_row(
-  before: Progress,
-  shape: Shape,
-  workable: Series,
-  kept: Series,
-  repeats: Series,
-  next: Progress,
-  width: Count,
-) {
-  require is_side_by_side(before)
-  require before.on_needle.step > 0 or kept == Series { first: 0, step: 0 }
-  require shape.uses().step > 0 or repeats == Series { first: 0, step: 0 }
-  require series.is_picked(before.on_needle, kept, workable),
-    series.is_picked(before.widths, kept, next.widths),
-    series.is_picked(before.after_setup, kept, next.after_setup),
-    series.is_picked(shape.uses(), repeats, workable),
-    series.is_picked(shape.makes(), repeats, next.on_needle)
-  require if beside(before.widths, before.on_needle, width) is some(count) {
-    (made_by(shape, count) is not none) == is_in(workable, count)
-  }
-
-  claim follows(before, shape, next, width)
-
-  follow_width(before, shape, width)
-  series.find_in_part(before.widths, kept, next.widths, width)
-  on_needle = count_at(before.on_needle, position_in(before.widths, width))
-  series.find_in_part(before.on_needle, kept, workable, on_needle)
-  if is_in(next.widths, width) {
-    position = position_in(next.widths, width)
-    series.count_of_position(next.widths, width)
-    series.count_in_part(before.on_needle, kept, workable, position)
-    series.position_of_count(workable, position)
-    series.find_in_part(shape.uses(), repeats, workable, on_needle)
-    series.count_in_part(shape.makes(), repeats, next.on_needle, position)
-    series.count_in_part(before.after_setup, kept, next.after_setup, position)
-  }
-}
-
 // The first `setup_rows` rows are worked once, and the others over and over.
 pub fn widths_of(shapes: [Shape], setup_rows: Size) -> Series {
   require setup_rows <= shapes.size
@@ -193,8 +118,6 @@ pub fn widths_of(shapes: [Shape], setup_rows: Size) -> Series {
   any_width = Series { first: 1, step: 1 }
   var progress = Progress { widths: any_width, after_setup: any_width, on_needle: any_width }
   for row, shape in shapes {
-    invariant is_side_by_side(progress)
-    invariant if row <= setup_rows { progress.after_setup == progress.on_needle }
     invariant every width: Count {
       made_after(shapes, row, width) == beside(progress.widths, progress.on_needle, width)
     }
@@ -206,7 +129,6 @@ pub fn widths_of(shapes: [Shape], setup_rows: Size) -> Series {
       }
     }
 
-    prove made_after(shapes, row, progress.widths.first) is not none
     made = progress.on_needle
     if not made.nests_with(shape.uses()) { fail BadRow { row, reason: :out_of_step(made) } }
     next = progress.after(shape) catch TooWide(_) { fail BadRow { row, reason: :too_wide } }
@@ -214,7 +136,6 @@ pub fn widths_of(shapes: [Shape], setup_rows: Size) -> Series {
     if row < setup_rows { progress.after_setup = progress.on_needle }
   }
 
-  prove made_after(shapes, setup_rows, progress.widths.first) is not none
   if progress.on_needle != progress.after_setup {
     fail BadRow { row: setup_rows, reason: :unclosed(progress.on_needle, progress.after_setup) }
   }

@@ -164,8 +164,3 @@ pub proof fn position_of_count(series: Series, position: Int) {
   claim is_in(series, count_at(series, position))
   claim position_in(series, count_at(series, position)) == position
 }
-
-pub proof fn count_of_position(series: Series, count: Int) {
-  require is_in(series, count)
-  claim position_in(series, count) >= 0 and count_at(series, position_in(series, count)) == count
-}
