@@ -1,0 +1,127 @@
+// The community's table of abbreviations, and how many stitches each one uses and makes.
+import csv
+import unicode
+import ./fit { Tally }
+import ./series { Count, max_stitches }
+
+pub table Side | label: Str | other: Side {
+  right_side   | "RS"       | :wrong_side
+  wrong_side   | "WS"       | :right_side
+}
+
+// The symbols have a character for each of the stitch's squares on a chart, from left to right.
+pub data Stitch {
+  name: Text,
+  tally: Tally,
+  technique: Text?,  // None for a stitch that every knitter knows.
+  meaning: Text,
+  right_side_symbol: List<Char>,
+  wrong_side_symbol: List<Char>,
+}
+  where right_side_symbol.size == squares_for(tally)
+    and wrong_side_symbol.size == squares_for(tally)
+
+// A chart has a square for each stitch that's made. One that's dropped or bound off gets one too.
+pub fn squares_for(tally: Tally) -> Count { max(tally.makes, 1) }
+
+pub fn Stitch.symbol(self, side: Side) -> [Char] {
+  match side {
+    :right_side => @right_side_symbol
+    :wrong_side => @wrong_side_symbol
+  }
+}
+
+pub type Abbreviations { by_name: Map<Text, Frozen<Stitch>>, pub readonly longest_name: Size }
+
+pub data BadTable { line: Int, message: Text }
+
+// Puts what people write into one form, in lower case and with single spaces.
+pub fn normalize(text: Str) -> Text { unicode.words(unicode.lower(text)).join(" ") }
+
+// `name` has to be normalized.
+pub fn Abbreviations.get(self, name: Str) -> Frozen<Stitch>? { @by_name.get(name) }
+
+pub fn Abbreviations.read(text: Str) -> Abbreviations fails BadTable {
+  var by_name = Map<Text, Frozen<Stitch>>(), longest_name: Size = 0
+  for line in read_lines(text) {
+    stitch = line.stitch()
+    if by_name.has(stitch.name) { fail line.error("\"{stitch.name}\" is in the table twice") }
+    longest_name = max(longest_name, stitch.name.size)
+    by_name[stitch.name] = Frozen.of(stitch)
+  }
+
+  Abbreviations { by_name, longest_name }
+}
+
+// A row of the table, with its cells under their normalized headings.
+data Line { number: Int, cells: Map<Text, Text> }
+
+fn read_lines(text: Str) -> List<Line> fails BadTable {
+  {
+    var reader = csv.named_reader(text, ','), lines = List<Line>()
+    headings = reader.names.map(name => normalize(name))
+    for needed in ["abbreviation", "uses", "makes"] {
+      if not headings.has(needed) {
+        fail BadTable { line: 1, message: "there's no column named \"{needed}\"" }
+      }
+    }
+
+    while reader.next() {
+      var cells = Map<Text, Text>()
+      for column, cell in reader.row {
+        if not cell.is_blank() { cells[headings[column]] = unicode.trim(cell) }
+      }
+
+      if not cells.is_empty() { lines.push(Line { number: reader.line, cells }) }
+    }
+
+    lines
+  } catch csv.ParseError(e) {
+    fail BadTable { line: e.line, message: "{e}" }
+  }
+}
+
+fn Line.error(self, message: Str) -> BadTable { BadTable { line: @number, message } }
+
+fn Line.stitch(self) -> Stitch {
+  name = normalize(@cells.get("abbreviation") else "")
+  initial = name.chars.first() else fail @error("the abbreviation is blank")
+  tally = Tally { uses: @count("uses"), makes: @count("makes") }
+  if tally.uses == 0 and tally.makes == 0 {
+    fail @error("\"{name}\" neither uses nor makes a stitch")
+  }
+
+  squares = squares_for(tally)
+  fallback = if unicode.char_width(initial) == 1 { initial } else { '?' }
+  symbol = @symbol("symbol", squares) else List.filled(squares, fallback)
+  Stitch {
+    name,
+    tally,
+    technique: @cells.get("technique").map(technique => normalize(technique)),
+    meaning: @cells.get("meaning") else "",
+    wrong_side_symbol: @symbol("wrong side symbol", squares) else symbol,
+    right_side_symbol: symbol,
+  }
+}
+
+fn Line.count(self, heading: Str) -> Count {
+  if @cells.get(heading)?.to_int() is some(number) and Count.of(number) is some(count) {
+    return count
+  }
+
+  fail @error("\"{heading}\" has to be a number from 0 to {max_stitches}")
+}
+
+fn Line.symbol(self, heading: Str, squares: Count) -> List<Char>? {
+  chars = (try @cells.get(heading)).char_list()
+  if chars.any(char => unicode.char_width(char) != 1) {
+    fail @error("each character of \"{heading}\" has to be one column wide")
+  }
+
+  if chars is [only] { return List.filled(squares, only) }
+  if chars.size != squares {
+    fail @error("\"{heading}\" needs one character, or one for each stitch that's made")
+  }
+
+  chars
+}
