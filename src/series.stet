@@ -83,7 +83,7 @@ pub fn Series.describe(self) -> Text {
 }
 
 // The answer would hold a number above `max_stitches`.
-pub type TooWide {}
+pub data TooWide {}
 
 // Whether one step is a whole number of the other.
 pub fn Series.nests_with(self, other: Series) -> Bool {

@@ -1,0 +1,171 @@
+// Reads a row as knitters write it, such as "k1, *yo, k2tog; rep from * to last st, k1".
+import ./abbreviations { Abbreviations, Stitch, normalize }
+import ./row { Row, Run }
+import ./series { Count, TooWide, max_stitches }
+import ./words { Unreadable, Words }
+
+pub fn read(written: Str, table: Abbreviations) -> Row fails Unreadable {
+  text = normalize(written)
+  read_row(text.trim_suffix("."), table) catch e {
+    fail match e {
+      Unreadable(problem) => problem
+      TooWide(_) => Unreadable { message: "it has more than {max_stitches} stitches" }
+      TooDeep(_) => Unreadable { message: "it has too many brackets inside one another" }
+    }
+  }
+}
+
+// `leaves` is the number of stitches that the row says are left over after the repeat.
+data Repeat { run: Run, leaves: Count? }
+
+type Part = once(Run) | repeated(Repeat)
+
+fn read_row(text: Str, table: Abbreviations) -> Row {
+  var words = Words.new(text), before = Run.new(), after = Run.new()
+  var repeat: Repeat? = none
+  loop {
+    match read_part(edit words, table, is_first: words.rest.size == text.size) {
+      :once(run) => if repeat is none { before.add(run) } else { after.add(run) }
+      :repeated(_) if repeat is not none => fail Unreadable { message: "it has two repeats" }
+      :repeated(found) => repeat = found
+    }
+
+    if words.is_done() { break }
+    if not words.eat_separator() { fail words.expected("a comma") }
+    _ = words.eat_any(["ending with", "end with", "end"])
+  }
+
+  if repeat is some(found) {
+    check_repeat(found, after)
+    return Row.new(before, found.run, after)
+  }
+
+  if before.tally.uses == 0 { fail Unreadable { message: "it uses no stitches" } }
+  Row.new(before, Run.new(), after)
+}
+
+fn check_repeat(repeat: Repeat, after: Run) {
+  if repeat.run.tally.uses == 0 or repeat.run.tally.makes == 0 {
+    fail Unreadable { message: "its repeat has to both use and make stitches" }
+  }
+
+  if repeat.leaves is some(left) and left != after.tally.uses {
+    stitches = left.with_noun("stitch", "stitches")
+    fail Unreadable {
+      message: "its repeat leaves {stitches}, but what follows uses {after.tally.uses}",
+    }
+  }
+}
+
+fn read_part(edit words: Words, table: Abbreviations, is_first: Bool) -> Part {
+  if words.eat("*") {
+    run = read_starred(edit words, table)
+    return :repeated(Repeat { run, leaves: read_extent(edit words) })
+  }
+
+  // "Purl", with no number, is all the way across, and so is a row that only says "p".
+  start = words.rest
+  run = read_item(edit words, table)
+  written = start[..start.size - words.rest.size].trim()
+  is_across = written is "knit" | "purl" or (is_first and words.is_done() and written is "k" | "p")
+  leaves = read_extent(edit words)
+  if leaves is not none or is_across { :repeated(Repeat { run, leaves }) } else { :once(run) }
+}
+
+// Reads from just after a star, to a second star or "rep from *" or both.
+fn read_starred(edit words: Words, table: Abbreviations) -> Run {
+  var run = read_item(edit words, table)
+  loop {
+    if eat_repeat_from(edit words) { return run }
+    has_separator = words.eat_separator()
+    if words.eat("*") {
+      _ = eat_repeat_from(edit words)
+      return run
+    }
+
+    if not has_separator { fail words.expected("a comma or \"rep from *\"") }
+    run.add(read_item(edit words, table))
+  }
+}
+
+fn eat_repeat_from(edit words: Words) -> Bool {
+  var ahead = copy words
+  _ = ahead.eat_separator()
+  if not (ahead.eat_any(["repeat from", "rep from"]) and ahead.eat("*")) { return false }
+  _ = ahead.eat("to *")
+  words = ahead
+  true
+}
+
+// Reads how far a repeat goes, and returns how many stitches that leaves.
+fn read_extent(edit words: Words) -> Count? {
+  if words.eat_any(["to end of row", "to end", "to the end", "across"]) { return 0 }
+  if not words.eat_any(["to last", "to the last"]) { return none }
+
+  count = words.eat_number() else 1
+  _ = words.eat_any(["stitches", "stitch", "sts", "st"])
+  count
+}
+
+// Reads a stitch or a bracket, and how many times it's worked.
+fn read_item(edit words: Words, table: Abbreviations) -> Run {
+  max_depth 32
+
+  closing = if words.eat("(") { ")" } else if words.eat("[") { "]" } else { "" }
+  var run = Run.new()
+  if closing.is_empty() {
+    run = read_stitches(edit words, table)
+  } else {
+    loop {
+      run.add(read_item(edit words, table))
+      if words.eat(closing) { break }
+      if not words.eat_separator() { fail words.expected("a comma or \"{closing}\"") }
+    }
+  }
+
+  if read_times(edit words) is some(count) { run.times(count) } else { run }
+}
+
+fn read_times(edit words: Words) -> Count? {
+  if words.eat("once") { return 1 }
+  if words.eat("twice") { return 2 }
+  if words.eat_any(["x", "×"]) {
+    return words.eat_number() else fail words.expected("a number")
+  }
+
+  count = try words.eat_number()
+  if not words.eat_any(["times", "time"]) { fail words.expected("\"times\"") }
+  count
+}
+
+// Reads the longest abbreviation that comes next, so that "k2tog" isn't "k2", and then any count.
+fn read_stitches(edit words: Words, table: Abbreviations) -> Run {
+  start = copy words
+  for size in reverse 1..=max(table.longest_name, "knit".size) {
+    name = words.rest.slice(0, size) else continue
+    stitch = table.get(name) else table.get(short_form(name)) else continue
+    takes_count = is_countable(stitch.value) and not name[size - 1].is_digit()
+    if not takes_count and words.rest.get(size) is some('0'..='9') { continue }
+    if not words.eat(name) { continue }
+
+    count = if takes_count { words.eat_number() } else { none }
+    if count is not none {
+      _ = words.eat_any(["times", "stitches", "stitch", "sts", "st"])
+    }
+
+    if start.next_word().size > start.rest.size - words.rest.size { break }  // As in "k7tog".
+    return Run.of(stitch).times(count else 1)
+  }
+
+  if start.next_word().is_empty() { fail start.expected("a stitch") }
+  fail Unreadable { message: "\"{start.next_word()}\" isn't in the table of abbreviations" }
+}
+
+table short_form(name: Str) -> Str {
+  "knit" => "k"
+  "purl" => "p"
+  else   => ""
+}
+
+// "k3" is three knit stitches, but "inc3" is likelier a stitch of its own than three of "inc".
+fn is_countable(stitch: Stitch) -> Bool { stitch.tally.uses <= 1 and stitch.tally.makes == 1 }

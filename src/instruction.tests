@@ -1,0 +1,82 @@
+import ./samples { sample_table }
+
+fn names(run: Run) -> Text { run.stitches.map(stitch => stitch.name).join(" ") }
+
+// Returns "edge | repeat | edge" with each stitch written out, or else what's wrong.
+fn spelled_with(table: Abbreviations, written: Str) -> Text {
+  found = read(written, table) catch e { return e.message }
+  Text("{names(found.before)} | {names(found.repeat)} | {names(found.after)}".trim())
+}
+
+fn spelled(written: Str) -> Text { spelled_with(sample_table(), written) }
+
+test "a starred repeat can be written in any of the usual ways" {
+  written = each(
+    "k1, *yo, k2tog; rep from * to last 2 sts, p2",
+    "K1, * YO, K2tog, repeat from * to the last 2 stitches, P2.",
+    "k1, *yo, k2tog*, p2",
+    "k1, *yo, k2tog,*; p2",
+    "k1, *yo, k2tog*; rep from * to * to last 2, p2",
+    "knit 1,*yo,k2tog rep from *, end with purl 2",
+    "k1, (yo, k2tog) to last 2 sts, p2",
+  )
+  expect spelled(written) == "k | yo k2tog | p p"
+}
+
+test "a plain row goes all the way across" {
+  expect spelled(each("Purl.", "p", "p to end", "purl across", "*p1; rep from *")) == "| p |"
+  expect spelled(each("k2, purl to last st, k1", "k2, purl, k")) == "k k | p | k"
+}
+
+test "brackets are written out" {
+  expect spelled("[(k1, p1) twice, yo] x2") == "k p k p yo k p k p yo |  |"
+  expect spelled("*k2tog 3 times, yo 2 times, (p1) once*") == "| k2tog k2tog k2tog yo yo p |"
+}
+
+test "the longest abbreviation wins" {
+  expect spelled("k2, k2tog, k1 tbl, k1, m1, sl2") == "k k k2tog k1 tbl k m1 sl sl |  |"
+  table = Abbreviations.read("abbreviation,uses,makes\nk,1,1\n\"sl1, k1, psso\",2,1\n2/2 RC,4,4")
+  expect spelled_with(table, "sl1, k1, psso, k1, 2/2 rc") == "sl1, k1, psso k 2/2 rc |  |"
+}
+
+test "a row adds up what its stitches use and make" {
+  shape = read("k2, *yo, k1, yo, sk2p, yo; rep from * to last 2 sts, ssk", sample_table()).shape
+  expect shape.edges.uses == 4 and shape.edges.makes == 3
+  expect shape.repeat?.uses == 4 and shape.repeat?.makes == 5
+}
+
+test "a stitch that isn't in the table is never guessed at" {
+  unknown = each("k7tog", "kf", "m12", "kfb2", "nupp", "ké", "k2-tog")
+  expect spelled("k1, {unknown}, k1") == "\"{unknown}\" isn't in the table of abbreviations"
+}
+
+test "the stitches that a repeat leaves have to be those that are worked after it" {
+  expect spelled("*k2; rep from * to last 3 sts, k2")
+    == "its repeat leaves 3 stitches, but what follows uses 2"
+  expect spelled("*k2; rep from * to end, k1")
+    == "its repeat leaves 0 stitches, but what follows uses 1"
+  expect spelled("k to end, yo") == "| k | yo"
+}
+
+expect spelled("") == "expected a stitch at the end"
+expect spelled("k2 tog") == "expected a comma before \"tog\""
+expect spelled("*k2, p2") == "expected a comma or \"rep from *\" at the end"
+expect spelled("*k2; rep from * 3 more times") == "expected a comma before \"3 more times\""
+expect spelled("(k2, p2]") == "expected a comma or \")\" before \"]\""
+expect spelled("(k2, p2) 3") == "expected \"times\" at the end"
+expect spelled("*k1*, *p1*") == "it has two repeats"
+expect spelled("k1, *yo*") == "its repeat has to both use and make stitches"
+expect spelled("yo") == "it uses no stitches"
+expect spelled("k99999999999999999999") == "99999999999999999999 is more than 9999"
+expect spelled("((k9999) x9999) x9999") == "it has more than 9999 stitches"
+expect spelled("k9999, *p1*") == "it has more than 9999 stitches"
+expect spelled("(".repeat(1000)) == "it has too many brackets inside one another"
+
+const pieces = [
+  "k", "yo", "k2tog", "0", "3", "9999", "*", "(", ")", ", ", " ", "é", " twice", " to last ",
+  "; rep from *",
+]
+
+test "no mix of words makes it panic" (choices: [u8]) {
+  _ = spelled(choices.map(choice => pieces[choice % pieces.size]).join(""))
+}

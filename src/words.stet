@@ -1,0 +1,49 @@
+// Takes the words and numbers off the front of a line that's been normalized.
+import ./series { Count, max_stitches }
+
+pub data Unreadable { message: Text }
+
+const digits = ascii_set("0123456789")
+const word_breaks = ascii_set(" ,;*()[]")
+
+// `rest` never starts with a space.
+pub type Words { pub readonly rest: Str }
+
+pub fn Words.new(text: Str) -> Words { Words { rest: text.trim_start() } }
+
+pub fn Words.is_done(self) -> Bool { @rest.is_empty() }
+
+pub fn Words.next_word(self) -> Str { @rest[..@rest.find_in(word_breaks) else @rest.size] }
+
+// Takes the phrase if it comes next, and isn't just the start of a longer word.
+pub fn Words.eat(edit self, phrase: Str) -> Bool {
+  after = @rest.strip_prefix(phrase) else return false
+  if phrase.bytes.last() is some('a'..='z') and after.get(0) is some('a'..='z') { return false }
+  @rest = after.trim_start()
+  true
+}
+
+// Takes the first of the phrases that comes next.
+pub fn Words.eat_any(edit self, phrases: [Str]) -> Bool {
+  for phrase in phrases {
+    if @eat(phrase) { return true }
+  }
+
+  false
+}
+
+pub fn Words.eat_separator(edit self) -> Bool { @eat_any([",", ";"]) }
+
+pub fn Words.eat_number(edit self) -> Count? {
+  written = @rest[..@rest.skip(0, digits)]
+  if written.is_empty() { return none }
+
+  @rest = @rest[written.size..].trim_start()
+  if written.to_int() is some(number) and Count.of(number) is some(count) { return count }
+  fail Unreadable { message: "{written} is more than {max_stitches}" }
+}
+
+pub fn Words.expected(self, what: Str) -> Unreadable {
+  place = if @is_done() { "at the end" } else { "before \"{@rest}\"" }
+  Unreadable { message: "expected {what} {place}" }
+}
