@@ -1,0 +1,102 @@
+// Reads the parts of a pattern that say which rows are which, such as "Rows 1 and 3 (RS)".
+import ./abbreviations { Side, normalize }
+import ./series { Count }
+import ./words { Unreadable, Words }
+
+// Some row numbers, with both ends included.
+pub data Span { first: Count, last: Count } where 1 <= first <= last
+
+// `fills_side` is for "Row 2 and all WS rows", which stands for any later row on the same side that
+// has no line of its own.
+pub data Label { spans: List<Span>, side: Side?, fills_side: Bool }
+
+pub fn read(written: Str) -> Label {
+  text = normalize(written)
+  var words = Words.new(text)
+  if not words.eat_any(["rows", "row"]) { fail words.expected("\"Row\", \"Note\" or \"Repeat\"") }
+
+  var spans: List<Span> = [read_span(edit words)]
+  while eat_list_separator(edit words) { spans.push(read_span(edit words)) }
+
+  var side = read_marked_side(edit words)
+  fills_side = words.eat_any(["and all", "& all"])
+  if fills_side {
+    filled = read_side(edit words) else fail words.expected("\"RS\" or \"WS\"")
+    if not words.eat("rows") { fail words.expected("\"rows\"") }
+    if side == filled.other { fail Unreadable { message: "it's marked both RS and WS" } }
+    side = filled
+  }
+
+  if not words.is_done() { fail words.expected("a colon") }
+  Label { spans, side, fills_side }
+}
+
+// Takes a comma or an "and", if another number follows it.
+fn eat_list_separator(edit words: Words) -> Bool {
+  var ahead = copy words
+  if not ahead.eat_any([", and", ",", "and", "&"]) { return false }
+  if ahead.rest.get(0) is not some('0'..='9') { return false }
+  words = ahead
+  true
+}
+
+fn read_span(edit words: Words) -> Span {
+  first = read_row_number(edit words)
+  last = if words.eat_any(["-", "–", "to"]) { read_row_number(edit words) } else { first }
+  if not 1 <= first <= last {
+    fail Unreadable { message: "rows are numbered upward from 1" }
+  }
+
+  Span { first, last }
+}
+
+fn read_row_number(edit words: Words) -> Count {
+  words.eat_number() else fail words.expected("a row number")
+}
+
+fn read_marked_side(edit words: Words) -> Side? {
+  if not words.eat("(") { return none }
+  side = read_side(edit words) else fail words.expected("\"RS\" or \"WS\"")
+  if not words.eat(")") { fail words.expected("\")\"") }
+  side
+}
+
+fn read_side(edit words: Words) -> Side? {
+  if words.eat_any(["rs", "right side", "right-side"]) { return :right_side }
+  if words.eat_any(["ws", "wrong side", "wrong-side"]) { return :wrong_side }
+  none
+}
+
+// What a pattern says to do after its last row.
+pub type Ending = repeat_rows(Span) | stop
+
+// Returns none if the line isn't about that at all.
+pub fn read_ending(written: Str) -> Ending? {
+  text = normalize(written)
+  var words = Words.new(text.trim_suffix("."))
+  if words.rest == "do not repeat" { return :stop }
+  if not words.eat_any(["repeat", "rep"]) { return none }
+  if not words.eat_any(["rows", "row"]) { fail words.expected("\"rows\"") }
+
+  var span = read_span(edit words)
+  while eat_list_separator(edit words) {
+    next = read_span(edit words)
+    if next.first != span.last + 1 { fail Unreadable { message: "the repeated rows have a gap" } }
+    span = Span { first: span.first, last: next.last }
+  }
+
+  _ = words.eat("for pattern")
+  if not words.is_done() { fail words.expected("a full stop") }
+  :repeat_rows(span)
+}
+
+// Reads an instruction such as "as row 3", and returns the number.
+pub fn read_reference(written: Str) -> Count? {
+  text = normalize(written)
+  var words = Words.new(text.trim_suffix("."))
+  if not words.eat_any(["as row", "same as row", "repeat row", "rep row"]) { return none }
+
+  number = read_row_number(edit words)
+  if not words.is_done() { fail words.expected("a full stop") }
+  number
+}
