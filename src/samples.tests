@@ -1,8 +1,15 @@
 // What the tests of several modules share.
 import ./abbreviations { Abbreviations }
+import ./pattern { Line, Pattern }
 
 const table_text: Str = embed "../dictionary/abbreviations.csv"
 
 pub fn sample_table() -> Abbreviations {
   Abbreviations.read(table_text) catch e { panic("{e.message}") }
+}
+
+pub fn pattern_of(name: Str, text: Str) -> Pattern {
+  var lines = List<Line>()
+  for at, line in text.lines() { lines.push(Line { number: at + 1, text: line }) }
+  Pattern.check(name, "test.txt", lines, sample_table())
 }

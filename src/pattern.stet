@@ -1,0 +1,229 @@
+// Checks a written pattern, and either finds its widths or flags its first bad row.
+import ./abbreviations { Abbreviations, Side }
+import ./design { Design }
+import ./fit { BadRow }
+import ./instruction
+import ./label { Ending, Label }
+import ./row { Row }
+import ./series { Count, Series, max_stitches }
+import ./words { Unreadable }
+
+// `number` is the line's place in its file.
+pub data Line { number: Int, text: Text }
+
+// `row` counts from 1. It's none if the trouble isn't with a row, and `line` if it has no line.
+pub data Flag { row: Int?, line: Line?, message: Text }
+
+// `row_lines` has the position in the pattern's lines of each row.
+pub type Verdict = sound(design: Design, row_lines: List<Size>) | flagged(Flag)
+
+pub data Pattern {
+  name: Text,
+  file: Text,
+  lines: List<Line>,
+  techniques: List<Text>,
+  verdict: Verdict,
+}
+
+pub fn Pattern.widths(self) -> Series? {
+  if @verdict is :sound(design, _) { design.widths } else { none }
+}
+
+pub fn Pattern.check(
+  name: Str,
+  file: Str,
+  take lines: List<Line>,
+  table: Abbreviations,
+) -> Pattern {
+  draft = Draft.read(lines, table)
+  verdict = draft.verdict(lines) catch flag { :flagged(flag) }
+  Pattern { name, file, techniques: draft.techniques(), verdict, lines }
+}
+
+type Instruction = stitches(Frozen<Row>) | same_as(Count) | unreadable(Text)
+
+// A line that gives one or more rows. `at` is its position in the pattern's lines.
+data Entry { at: Size, label: Label, instruction: Instruction }
+
+// A pattern's lines, each read by itself. `stray` is the first one that made no sense.
+data Draft { entries: List<Entry> = [], ending: (Size, Ending)? = none, stray: Flag? = none }
+
+fn Draft.read(lines: [Line], table: Abbreviations) -> Draft {
+  var draft = Draft {}
+  for at, line in lines {
+    draft.add(at, line.text, table) catch e {
+      if draft.stray is none { draft.stray = Flag { row: none, line, message: e.message } }
+    }
+  }
+
+  draft
+}
+
+fn Draft.add(edit self, at: Size, text: Str, table: Abbreviations) fails Unreadable {
+  (heading, rest) = text.cut(':')
+  if abbreviations.normalize(heading) is "note" | "notes" { return }
+  if label.read_ending(text) is some(ending) {
+    if @ending is not none {
+      fail Unreadable { message: "it's already said which rows repeat" }
+    }
+
+    @ending = (at, ending)
+    return
+  }
+
+  found = label.read(heading)
+  written = rest else fail Unreadable { message: "expected a colon at the end" }
+  @entries.push(Entry { at, label: found, instruction: read_instruction(written, table) })
+}
+
+fn read_instruction(written: Str, table: Abbreviations) -> Instruction {
+  {
+    if label.read_reference(written) is some(number) { return :same_as(number) }
+    :stitches(Frozen.of(instruction.read(written, table)))
+  } catch e {
+    :unreadable(e.message)
+  }
+}
+
+fn Draft.techniques(self) -> List<Text> {
+  var found = Set<Text>()
+  for entry in @entries {
+    :stitches(row) = entry.instruction else continue
+    for stitch in row.before.stitches + row.repeat.stitches + row.after.stitches {
+      if stitch.technique is some(technique) { found.add(technique) }
+    }
+  }
+
+  found.keys().sorted()
+}
+
+fn Draft.verdict(self, lines: [Line]) -> Verdict fails Flag {
+  var rows = Rows { first_side: @first_side() }
+  var unread = @stray
+  for number in 1..=@row_count() {
+    rows.add(self, number, lines) catch flag {
+      unread = flag
+      break
+    }
+  }
+
+  // A miscount in the rows that could be read comes before whatever couldn't be.
+  if unread is some(flag) {
+    if not rows.rows.is_empty() { _ = rows.design(rows.rows.size, lines) }
+    fail flag
+  }
+
+  if rows.rows.is_empty() {
+    fail Flag { row: none, line: none, message: "it has no rows" }
+  }
+
+  design = rows.design(@setup_rows(rows, lines), lines)
+  :sound(design, rows.row_lines)
+}
+
+fn Draft.row_count(self) -> Int {
+  numbered = @entries.flat_map(entry => entry.label.spans.map(span => span.last)).max() else 0
+  if @ending is some((_, :repeat_rows(span))) { return max(numbered, span.last) }
+
+  // "Row 2 and all WS rows" also stands for the row that follows the last numbered one.
+  if numbered % 2 == 1 and @entries.any(entry => entry.fills(numbered + 1)) {
+    numbered + 1
+  } else {
+    numbered
+  }
+}
+
+fn Draft.setup_rows(self, rows: Rows, lines: [Line]) -> Size fails Flag {
+  (at, ending) = @ending else return 0
+  :repeat_rows(span) = ending else return rows.rows.size
+  if span.last == rows.rows.size { return span.first - 1 }
+
+  _ = rows.design(rows.rows.size, lines)
+  fail Flag { row: none, line: lines[at], message: "the repeat has to end with the last row" }
+}
+
+// Row 1 is on the right side, unless the earliest row that's marked says otherwise.
+fn Draft.first_side(self) -> Side {
+  marked = @entries.filter_map(entry => entry.label.side.map(side => (entry.first_row(), side)))
+  (number, side) = marked.min_by(mark => mark.0) else return :right_side
+  side_of(number, side)
+}
+
+pub fn side_of(number: Int, first_side: Side) -> Side {
+  if number % 2 == 1 { first_side } else { first_side.other }
+}
+
+fn Entry.first_row(self) -> Int { @label.spans[0].first }
+
+fn Entry.names(self, number: Int) -> Bool {
+  @label.spans.any(span => span.first <= number <= span.last)
+}
+
+fn Entry.fills(self, number: Int) -> Bool {
+  @label.fills_side and number > @first_row() and (number - @first_row()) % 2 == 0
+}
+
+// The rows so far, in the order that they're worked.
+data Rows { first_side: Side, rows: List<Frozen<Row>> = [], row_lines: List<Size> = [] }
+
+fn Rows.add(edit self, draft: Draft, number: Int, lines: [Line]) fails Flag {
+  entry = draft.entry_for(number, lines)
+  side = side_of(number, @first_side)
+  flag = Flag { row: number, line: lines[entry.at], message: "" }
+  if entry.label.side == side.other {
+    fail Flag { ..flag, message: "it's marked {side.other.label}, but falls on the {side.label}" }
+  }
+
+  row = match entry.instruction {
+    :stitches(row) => row
+    :same_as(other) => @rows.get(other - 1)
+      else fail Flag { ..flag, message: "row {other} doesn't come before it" }
+    :unreadable(message) => fail Flag { ..flag, message }
+  }
+
+  @rows.push(row)
+  @row_lines.push(entry.at)
+}
+
+fn Draft.entry_for(self, number: Int, lines: [Line]) -> Entry fails Flag {
+  var found = @entries.filter(entry => entry.names(number))
+  if found.is_empty() { found = @entries.filter(entry => entry.fills(number)) }
+  match found {
+    [only] => only
+    [_, second, ..] => fail Flag {
+      row: number,
+      line: lines[second.at],
+      message: "it's given twice",
+    }
+    [] => {
+      // A line that made no sense is likely to be the missing row, with a slip in its label.
+      stray = @stray else fail Flag { row: number, line: none, message: "it's missing" }
+      fail Flag { ..stray, row: number }
+    }
+  }
+}
+
+fn Rows.design(self, setup_rows: Size, lines: [Line]) -> Design fails Flag {
+  Design.new(@rows, setup_rows, @first_side) catch bad {
+    fail Flag { row: bad.row + 1, line: lines[@row_lines[bad.row]], message: @explain(bad) }
+  }
+}
+
+fn Rows.explain(self, bad: BadRow) -> Text {
+  match bad.reason {
+    :uneven(made) | :out_of_step(made) =>
+      "it uses {amount(@rows[bad.row].shape.uses())}, but row {bad.row} makes {amount(made)}"
+    :unclosed(made, used) => {
+      // If the two agree on the smallest width, they differ on the next.
+      extra = if made.first == used.first { 1 } else { 0 }
+      needed = (used.first + extra * used.step).with_noun("stitch", "stitches")
+      left = made.first + extra * made.step
+      "where it uses {needed}, row {@rows.size} makes {left}, so the rows can't be repeated"
+    }
+    :too_wide => "it needs more than {max_stitches} stitches"
+  }
+}
+
+fn amount(counts: Series) -> Text {
+  if counts.step > 1 { "a {counts.describe()}" } else { counts.describe() }
+}

@@ -1,0 +1,84 @@
+import ./samples { pattern_of }
+
+// Returns the widths, or else the flag.
+fn outcome(lines: [Str]) -> Text {
+  match pattern_of("Test", lines.join("\n")).verdict {
+    :sound(design, _) => "{design.rows.size} rows, {design.widths.describe()}"
+    :flagged(flag) => "row {flag.row else 0}, line {flag.line?.number else 0}: {flag.message}"
+  }
+}
+
+const lace = "k1, *yo, k1, sk2p, k1, yo, k1; rep from * to end"
+const lost_yarn_over = "k1, *yo, k1, sk2p, k2; rep from * to end"
+
+test "rows can come in any order, and share a line" {
+  expect outcome(["Note: Block it.", "Rows 2 and 4: purl", "Row 1: {lace}", "Row 3: as row 1"])
+    == "4 rows, multiple of 6 + 1"
+}
+
+test "all WS rows fills in the rows that have no line, up to an even number" {
+  lines = ["Rows 1, 3 and 5: {lace}", "Row 2 and all WS rows: purl", "Row 4: knit"]
+  expect pattern_of("Test", lines.join("\n")).verdict is :sound(_, [0, 1, 0, 2, 0, 1])
+  expect outcome(["Row 1 and all WS rows: purl", "Rows 2 and 4: {lace}"])
+    == "4 rows, multiple of 6 + 1"
+}
+
+test "a lost yarn over is flagged at the first row that it leaves short" {
+  expect outcome(["Row 1: {lost_yarn_over}", "Row 2 and all WS rows: purl", "Rows 3, 5: {lace}"])
+    == "row 3, line 3: it uses a multiple of 6 + 1, but row 2 makes a multiple of 5 + 1"
+}
+
+test "a slip at an edge is flagged" {
+  expect outcome(["Row 1: {lace}", "Row 2: p1, *p6*, p1"])
+    == "row 2, line 2: it uses a multiple of 6 + 2, but row 1 makes a multiple of 6 + 1"
+  expect outcome(["Row 1: k12", "Row 2: p11"])
+    == "row 2, line 2: it uses exactly 11, but row 1 makes exactly 12"
+}
+
+test "the rows have to be repeatable, unless the pattern says that they aren't repeated" {
+  rows: List<Str> = ["Row 1: {lost_yarn_over}", "Row 2: purl"]
+  expect outcome(rows)
+    == "row 1, line 1: where it uses 7 stitches, row 2 makes 6, so the rows can't be repeated"
+  expect outcome(rows + [each("Do not repeat.", "Repeat row 2.")]) == "2 rows, multiple of 6 + 1"
+}
+
+test "rows that can only be repeated at their smallest width are flagged" {
+  expect outcome(["Row 1: yo, *k2tog, k1*"])
+    == "row 1, line 1: where it uses 6 stitches, row 1 makes 5, so the rows can't be repeated"
+}
+
+test "of a miscount and an unreadable row, the earlier one is flagged" {
+  expect outcome(["Row 3: nupp", "Row 1: k4", "Row 2: p5"]).starts_with("row 2, line 3: it uses")
+  expect outcome(["Row 3: k5", "Row 1: k4", "Row 2: nupp"])
+    == "row 2, line 3: \"nupp\" isn't in the table of abbreviations"
+  expect outcome(["Hello", "Row 1: k4", "Row 2: p5"]).starts_with("row 2, line 3: it uses")
+}
+
+test "a line that makes no sense is never skipped" {
+  expect outcome(["Row 1: knit", "Rwo 2: purl", "Row 3: knit"])
+    .starts_with("row 2, line 2: expected \"Row\"")
+  expect outcome(["Row 1: knit", "Rwo 2: purl"]).starts_with("row 0, line 2: expected \"Row\"")
+  expect outcome(["Row 1: knit", "Row 2 purl"]) == "row 0, line 2: expected a colon before \"purl\""
+}
+
+expect outcome(["Row 1: knit", "Row 3: knit"]) == "row 2, line 0: it's missing"
+expect outcome(["Row 1: knit", "Repeat rows 1-2"]) == "row 2, line 0: it's missing"
+expect outcome(["Rows 1-3: knit", "Row 2: purl"]) == "row 2, line 2: it's given twice"
+
+expect outcome(["Row 1 (RS): knit", "Row 2 (RS): purl"])
+  == "row 2, line 2: it's marked RS, but falls on the WS"
+
+expect outcome(["Row 1: as row 2", "Row 2: purl"]) == "row 1, line 1: row 2 doesn't come before it"
+
+expect outcome(["Rows 1-4: knit", "Repeat rows 1-2"])
+  == "row 0, line 2: the repeat has to end with the last row"
+
+expect outcome(["Row 1: knit", "Repeat row 1", "Do not repeat"])
+  == "row 0, line 3: it's already said which rows repeat"
+
+expect outcome(["Note: To come."]) == "row 0, line 0: it has no rows"
+
+test "a pattern needs the techniques of all of its stitches" {
+  expect pattern_of("Test", "Row 1: sl1, *yo, k2tog*, mb\nRow 2: purl").techniques
+    == ["bobbles", "decreases", "slipped stitches", "yarn overs"]
+}
