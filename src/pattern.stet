@@ -1,4 +1,5 @@
 // Checks a written pattern, and either finds its widths or flags its first bad row.
+import unicode
 import ./abbreviations { Abbreviations, Side }
 import ./design { Design }
 import ./fit { BadRow }
@@ -19,6 +20,7 @@ pub type Verdict = sound(design: Design, row_lines: List<Size>) | flagged(Flag)
 
 pub data Pattern {
   name: Text,
+  key: Text,  // The name as it's sorted and searched.
   file: Text,
   lines: List<Line>,
   techniques: List<Text>,
@@ -37,7 +39,22 @@ pub fn Pattern.check(
 ) -> Pattern {
   draft = Draft.read(lines, table)
   verdict = draft.verdict(lines) catch flag { :flagged(flag) }
-  Pattern { name, file, techniques: draft.techniques(), verdict, lines }
+  Pattern { name, key: search_key(name), file, techniques: draft.techniques(), verdict, lines }
+}
+
+pub fn Pattern.unreadable(name: Str, file: Str, message: Str) -> Pattern {
+  flag = Flag { row: none, line: none, message }
+  Pattern { name, key: search_key(name), file, lines: [], techniques: [], verdict: :flagged(flag) }
+}
+
+// Leaves out case, accents and apostrophes, so that "cats" finds "Cat’s Paw".
+pub fn search_key(name: Str) -> Text {
+  var key = ""
+  for char in unicode.nfd(unicode.fold_full(name)).chars {
+    if char is not '\'' | '’' | '\u{300}'..='\u{36f}' { key.push_char(char) }
+  }
+
+  key
 }
 
 type Instruction = stitches(Frozen<Row>) | same_as(Count) | unreadable(Text)

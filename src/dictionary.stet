@@ -1,0 +1,89 @@
+// A knitting group's folder of patterns, with its table of abbreviations.
+import io
+import unicode
+import ./abbreviations { Abbreviations, BadTable, normalize }
+import ./pattern { Flag, Line, Pattern }
+
+pub const table_file = "abbreviations.csv"
+
+const sample_files = embed "../dictionary/"
+const sample_table: Str = embed "../dictionary/abbreviations.csv"
+
+// Both lists are in alphabetical order.
+pub type Dictionary { pub readonly patterns: List<Pattern>, pub readonly techniques: List<Text> }
+
+pub fn Dictionary.of(take patterns: List<Pattern>) -> Dictionary {
+  patterns.sort_by(found => found.key[..])
+  techniques = Set.of(patterns.flat_map(found => found.techniques)).keys().sorted()
+  Dictionary { patterns, techniques }
+}
+
+pub fn Dictionary.sample() -> Dictionary {
+  table = Abbreviations.read(sample_table) catch _ { panic("the sample table is well formed") }
+  var patterns = List<Pattern>()
+  for (name, bytes) in sample_files {
+    if is_pattern_file(name) { patterns.append(read_file(name, bytes, table)) }
+  }
+
+  Dictionary.of(patterns)
+}
+
+// A pattern file that can't be read is flagged, so that the others can still be used.
+pub fn Dictionary.load(folder: Path) -> Dictionary fails io.Error | BadTable {
+  table = Abbreviations.read(io.read_text("{folder}/{table_file}"))
+  var patterns = List<Pattern>()
+  for name in io.list_names(folder) {
+    if not is_pattern_file(name) { continue }
+    bytes = io.read("{folder}/{name}") catch e {
+      patterns.push(unreadable(name, "{e.unquoted()}"))
+      continue
+    }
+
+    patterns.append(read_file(name, bytes, table))
+  }
+
+  Dictionary.of(patterns)
+}
+
+fn is_pattern_file(name: Str) -> Bool {
+  name.lower_ascii().ends_with(".txt") and not name.starts_with(".")
+}
+
+fn unreadable(file: Str, message: Str) -> Pattern {
+  Pattern.unreadable(title_of(file), file, message)
+}
+
+fn title_of(file: Str) -> Str { file.cut_last('.').0 }
+
+data Section { name: Text, lines: List<Line> = [] }
+
+// Lines that come before any "Pattern:" make a pattern that's named after the file.
+pub fn read_file(file: Str, bytes: [u8], table: Abbreviations) -> List<Pattern> {
+  text = bytes.utf8() else return [unreadable(file, "its file isn't saved as UTF-8")]
+  var sections = List<Section>(), indent = 0
+  for at, written in text.trim_prefix("\u{feff}").lines() {
+    line = unicode.trim(written)
+    if line.is_empty() or line.starts_with("#") { continue }
+    if heading_in(line) is some(name) {
+      sections.push(Section { name: if name.is_empty() { title_of(file) } else { name } })
+      continue
+    }
+
+    if sections.is_empty() { sections.push(Section { name: title_of(file) }) }
+    edit lines = sections[sections.size - 1].lines
+    depth = written.size - written.trim_start().size
+    if depth > indent and not lines.is_empty() {
+      lines[lines.size - 1].text.add(" {line}")
+    } else {
+      lines.push(Line { number: at + 1, text: line })
+      indent = depth
+    }
+  }
+
+  sections.map(section => Pattern.check(section.name, file, section.lines, table))
+}
+
+fn heading_in(line: Str) -> Str? {
+  (heading, name) = line.cut(':')
+  if normalize(heading) == "pattern" { unicode.trim(try name) } else { none }
+}

@@ -1,0 +1,72 @@
+import system { FakeDisk }
+import ./samples
+
+with Fs, Disk, FileInfo, FileControl = FakeDisk.new()
+
+fn summary(patterns: [Pattern]) -> List<Text> {
+  patterns.map(found => match found.verdict {
+    :sound(design, _) => "{found.name}: {design.widths.describe()}"
+    :flagged(flag) => "{found.name}: row {flag.row else 0}, line {flag.line?.number else 0}"
+  })
+}
+
+fn read_text(lines: [Str]) -> List<Text> {
+  summary(read_file("Ribs.txt", lines.join("\r\n"), samples.sample_table()))
+}
+
+// These were counted by hand.
+test "the sample patterns fit the widths that they're known for" {
+  expect summary(Dictionary.sample().patterns) == [
+    "Basketweave: multiple of 8 + 5",
+    "Bluebell Rib: multiple of 3 + 2",
+    "Bobble Dots: multiple of 6 + 5",
+    "Cat's Paw: multiple of 9 + 4",
+    "Diamond Lace: multiple of 10 + 1",
+    "Double Rib: multiple of 4 + 2",
+    "Eye of Partridge: multiple of 2 + 3",
+    "Faggot Mesh: multiple of 2 + 2",
+    "Feather and Fan: multiple of 18 + 4",
+    "Fir Cone: row 7, line 77",
+    "Gull Wings: multiple of 7",
+    "Honeycomb: multiple of 8 + 2",
+    "Horseshoe Lace: multiple of 10 + 1",
+    "Little Arrowhead: multiple of 6 + 7",
+    "Plait Panel: exactly 13",
+    "Quatrefoil Eyelets: multiple of 8 + 8",
+    "Razor Shell: multiple of 8 + 1",
+    "Rope Cable Rib: multiple of 4 + 2",
+    "Seed Stitch: multiple of 2 + 1",
+    "Stockinette: any number",
+    "Trinity Stitch: multiple of 4 + 2",
+    "Twisted Rib: multiple of 2 + 1",
+    "Vine Lace: multiple of 9 + 4",
+  ]
+}
+
+test "a file can hold one pattern with no heading, or several with" {
+  expect read_text(["\u{feff}Row 1: *k1, p1*", "", "PATTERN:  Wide ", "# Ann's", "Row 1: *k3, p3*"])
+    == ["Ribs: multiple of 2", "Wide: multiple of 6"]
+  expect read_text(["# Nothing yet"]).is_empty()
+}
+
+test "a line that's indented further carries on the one above" {
+  expect read_text(["Pattern: A", "  Row 1: *k3,", "    p3*", "  Row 2: purl"])
+    == ["A: multiple of 6"]
+}
+
+test "a bad pattern or file doesn't hide the others" {
+  io.make_folders("group/folder.txt")
+  io.save("group/abbreviations.csv", "abbreviation,uses,makes,technique\nk,1,1,\np,1,1,Purling")
+  io.save("group/a.txt", "Pattern: Zigzag\nRow 1: *k2, p1*\nPattern: Échelle\nRow 1: yo")
+  io.save("group/latin.TXT", [0xe9])
+  io.save("group/.draft.txt", "Row 1: knit")
+  io.save("group/photo.jpg", [0xff])
+  loaded = Dictionary.load("group")
+  expect summary(loaded.patterns) == [
+    "Échelle: row 1, line 4",
+    "folder: row 0, line 0",
+    "latin: row 0, line 0",
+    "Zigzag: multiple of 3",
+  ]
+  expect loaded.techniques == ["purling"]
+}
