@@ -1,0 +1,89 @@
+// Narrows the dictionary to what a knitter has asked for.
+import ./pattern { Pattern }
+import ./series { Count, Series, is_in }
+
+// A pattern is a near miss if adding or losing this many stitches, or fewer, makes it fit.
+pub const near_miss_limit = 4
+
+pub data Query {
+  stitches: Count? = none,
+  name_words: List<Text> = [],  // Each is a `search_key`.
+  unknown_techniques: Set<Text> = Set(),
+  shows_all: Bool = false,  // Includes the patterns that are far off, or flagged.
+}
+
+// How a pattern stands against the stitches on the needle. A miss has the closest width.
+pub type Standing = fits | near(Count) | far(Count) | unmeasured | flagged
+
+pub fn standing(widths: Series?, stitches: Count?) -> Standing {
+  claim (result is :flagged) == (widths is none)
+  claim (result is :fits) == (widths is some(all) and stitches is some(count) and is_in(all, count))
+  claim if widths is some(all) and stitches is some(count) {
+    (result is :fits | :near(_))
+      == any width: Count { is_in(all, width) and (width - count).abs() <= 4 }
+  }
+
+  claim if result is :near(width) | :far(width) {
+    widths is some(all) and stitches is some(count) and is_in(all, width) and every other: Count {
+      if is_in(all, other) { (width - count).abs() <= (other - count).abs() }
+    }
+  }
+
+  all = widths else return :flagged
+  count = stitches else return :unmeasured
+  closest = all.closest(count)
+  if closest == count { return :fits }
+  if (closest - count).abs() <= near_miss_limit { :near(closest) } else { :far(closest) }
+}
+
+// `at` is the pattern's position in the dictionary.
+pub data Match { at: Size, standing: Standing }
+
+// The patterns with the right name and no unknown technique, whatever their widths.
+pub fn candidates(patterns: [Pattern], query: Query) -> List<Match> {
+  claim every found in result {
+    found.at < patterns.size
+      and is_wanted(patterns[found.at], query)
+      and found.standing == standing(patterns[found.at].widths(), query.stitches)
+  }
+
+  claim every at, each_one in patterns {
+    if is_wanted(each_one, query) {
+      any found in result { found.at == at }
+    }
+  }
+
+  var matches = List<Match>()
+  for at, found in patterns {
+    has_name = query.name_words.all(word => found.key.contains(word))
+    if has_name and not found.techniques.any(technique => query.unknown_techniques.has(technique)) {
+      matches.push(Match { at, standing: standing(found.widths(), query.stitches) })
+    }
+  }
+
+  matches
+}
+
+spec fn is_wanted(found: Pattern, query: Query) -> Bool {
+  (every word in query.name_words { found.key.contains(word) })
+    and every technique in found.techniques { not query.unknown_techniques.has(technique) }
+}
+
+// The candidates that are worth listing, with the best fit first. Ties keep their order.
+pub fn shortlist(matches: [Match], query: Query) -> List<Match> {
+  claim every found: Match {
+    result.has(found)
+      == (matches.has(found)
+        and (query.shows_all or query.stitches is none or found.standing is :fits | :near(_)))
+  }
+
+  count = query.stitches else return copy matches
+  var kept = matches.filter(found => query.shows_all or found.standing is :fits | :near(_))
+  kept.sort_by_int(found => match found.standing {
+    :fits | :unmeasured => 0
+    :near(width) | :far(width) => (width - count).abs()
+    :flagged => series.max_stitches + 1
+  })
+
+  kept
+}
