@@ -22,3 +22,54 @@ pub fn Design.new(take rows: List<Frozen<Row>>, setup_rows: Size, first_side: Si
   widths = fit.widths_of(rows.map(row => row.shape), setup_rows)
   Design { rows, setup_rows, first_side, widths }
 }
+
+// How a row is worked on one particular width.
+pub data Working { repeats: Size, uses: Size, makes: Size }
+
+pub fn Design.work(self, width: Count) -> List<Working> {
+  require @widths.has(width)
+  claim result.size == @rows.size
+  claim every at, working in result {
+    adds_up(@rows[at].value, working)
+      and working.uses == if at == 0 { width } else { result[at - 1].makes }
+  }
+
+  spec shapes = @rows.map(row => row.shape)
+  proof earlier_rows_work(shapes, 0, shapes.size, width)
+  var workings = List<Working>(), on_needle: Size = width
+  for at, row in @rows {
+    invariant workings.size == at and fit.made_after(shapes, at, width) == on_needle
+    invariant on_needle == if at == 0 { width } else { workings[at - 1].makes }
+    invariant every done, working in workings {
+      adds_up(@rows[done].value, working)
+        and working.uses == if done == 0 { width } else { workings[done - 1].makes }
+    }
+
+    proof earlier_rows_work(shapes, at + 1, shapes.size, width)
+    edges = row.shape.edges
+    repeats = if row.shape.repeat is some(tally) {
+      (on_needle - edges.uses) / tally.uses
+    } else {
+      0
+    }
+
+    makes = edges.makes + repeats * row.repeat.tally.makes
+    workings.push(Working { repeats, uses: on_needle, makes })
+    on_needle = makes
+  }
+
+  workings
+}
+
+// The row's edges and that many whole repeats use and make just what's said.
+spec fn adds_up(row: Row, working: Working) -> Bool {
+  working.uses
+      == row.before.tally.uses + working.repeats * row.repeat.tally.uses + row.after.tally.uses
+    and working.makes
+      == row.before.tally.makes + working.repeats * row.repeat.tally.makes + row.after.tally.makes
+}
+
+proof fn earlier_rows_work(shapes: [fit.Shape], earlier: Int, later: Int, width: Int) {
+  require 0 <= earlier <= later, fit.made_after(shapes, later, width) is not none
+  claim fit.made_after(shapes, earlier, width) is not none
+}

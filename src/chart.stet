@@ -1,0 +1,155 @@
+// Lays a pattern out in squares across one width, as it looks from the right side of the fabric.
+//
+// Columns count from 0 at the right-hand edge, where a right-side row begins. Squares are only
+// worked out for the part that's asked for, so a wide chart costs no more than a narrow one.
+import ./abbreviations { Side, Stitch, squares_for }
+import ./design { Design, Working }
+import ./pattern { side_of }
+import ./row { Row, Run }
+import ./series { Count }
+
+pub data Square { symbol: Char, stitch: Frozen<Stitch> }
+
+// `at` is the row's position in the design. `period` is how many of its squares go with one repeat
+// of the whole pattern.
+pub data ChartRow {
+  at: Size,
+  row: Frozen<Row>,
+  side: Side,
+  working: Working,
+  squares: Size,
+  period: Size,
+}
+
+// The columns that the pattern's repeats take up, `size` for each, from column `start`.
+pub data Repeats { start: Size, size: Size, count: Size }
+
+// `rows` starts from the bottom.
+pub type Chart {
+  pub readonly rows: List<ChartRow>,
+  pub readonly columns: Size,
+  spacing: Repeats,
+  lead: Size,
+}
+
+pub fn Chart.new(design: Design, width: Count) -> Chart {
+  require design.widths.has(width)
+
+  rows = rows_of(design, width)
+
+  // The repeats are marked out by the row that shows them best.
+  lead = rows.find_max_by(row => (row.period, squares_in(row.row.repeat)))
+    else panic("a design has rows")
+  best = rows[lead]
+  spacing = Repeats {
+    start: squares_in(if best.side is :right_side { best.row.before } else { best.row.after }),
+    size: best.period,
+    count: if best.period > 0 {
+      best.working.repeats * squares_in(best.row.repeat) / best.period
+    } else {
+      0
+    },
+  }
+
+  columns = rows.map(row => row.span(spacing)).max() else panic("a design has rows")
+  Chart { rows, columns, spacing, lead }
+}
+
+fn rows_of(design: Design, width: Count) -> List<ChartRow> {
+  var rows = List<ChartRow>(), step: Int = design.widths.step
+  for at, working in design.work(width) {
+    row = design.rows[at]
+    per_step = if row.shape.repeat is some(tally) { step / tally.uses } else { 0 }
+    step = per_step * row.repeat.tally.makes
+    rows.push(ChartRow {
+      at,
+      row,
+      side: side_of(at + 1, design.first_side),
+      working,
+      squares: squares_in(row.before)
+        + working.repeats * squares_in(row.repeat)
+        + squares_in(row.after),
+      period: per_step * squares_in(row.repeat),
+    })
+  }
+
+  // An odd number of rows falls on the other side the next time through, so that's shown too.
+  repeated = rows[design.setup_rows..]
+  if repeated.size % 2 == 1 {
+    rows.append(repeated.map(row => ChartRow { ..row, side: row.side.other }))
+  }
+
+  rows
+}
+
+fn squares_in(run: Run) -> Size { run.stitches.sum(stitch => Int(squares_for(stitch.tally))) }
+
+pub fn Chart.repeats(self) -> Repeats {
+  Repeats { ..@spacing, start: @indent(@rows[@lead]) + @spacing.start }
+}
+
+// A row with fewer stitches in each repeat has a gap at the start of each, which keeps the repeats
+// above one another. This is how many of those it has.
+fn ChartRow.gaps(self, spacing: Repeats) -> Size {
+  if @period == 0 {
+    0
+  } else {
+    min(spacing.count, max(@squares - spacing.start, 0) / @period)
+  }
+}
+
+fn ChartRow.span(self, spacing: Repeats) -> Size {
+  @squares + @gaps(spacing) * (spacing.size - @period)
+}
+
+// A row that's narrower even with its gaps is centered.
+fn Chart.indent(self, row: ChartRow) -> Size { (@columns - row.span(@spacing)) / 2 }
+
+// Which of the row's squares is in this column, counting from the right.
+fn Chart.square_in(self, row: ChartRow, column: Size) -> Size? {
+  along = column - @indent(row)
+  if not 0 <= along < row.span(@spacing) { return none }
+  if along < @spacing.start { return along }
+
+  gap = @spacing.size - row.period
+  gaps = row.gaps(@spacing)
+  past_edge = along - @spacing.start
+  if past_edge >= gaps * @spacing.size { return along - gaps * gap }
+  if past_edge % @spacing.size < gap { return none }
+  along - (past_edge / @spacing.size + 1) * gap
+}
+
+// The squares in `count` columns from `first`, from right to left. One with no stitch is none.
+pub fn Chart.squares(self, row: ChartRow, first: Size, count: Size) -> List<Square?> {
+  before = spell_out(row.row.before, row.side)
+  repeat = spell_out(row.row.repeat, row.side)
+  after = spell_out(row.row.after, row.side)
+  repeated = row.working.repeats * repeat.size
+  List.filled_by(count, offset => @square_in(row, first + offset).map(from_right => {
+    worked = if row.side is :right_side { from_right } else { row.squares - 1 - from_right }
+    past_edge = worked - before.size
+    if past_edge < 0 {
+      before[worked]
+    } else if past_edge < repeated {
+      repeat[past_edge % repeat.size]
+    } else {
+      after[past_edge - repeated]
+    }
+  }))
+}
+
+// The run's squares in the order that they're worked.
+fn spell_out(run: Run, side: Side) -> List<Square> {
+  var squares = List<Square>()
+  for stitch in run.stitches {
+    symbol = stitch.symbol(side)
+    for part in 0..symbol.size {
+      squares.push(Square {
+        symbol: symbol[if side is :right_side { symbol.size - 1 - part } else { part }],
+        stitch,
+      })
+    }
+  }
+
+  squares
+}

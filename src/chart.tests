@@ -1,0 +1,112 @@
+import ./dictionary { Dictionary }
+import ./samples { pattern_of }
+
+fn design_of(lines: [Str]) -> Design {
+  :sound(found, _) = pattern_of("Test", lines.join("\n")).verdict else panic("it's flagged")
+  found
+}
+
+// The chart as it's printed, with the last row first.
+fn picture(lines: [Str], width: Count) -> List<Text> {
+  chart = Chart.new(design_of(lines), width)
+  chart.rows.reversed().map(
+    row => chart.squares(row, 0, chart.columns)
+      .reversed()
+      .map(square => "{square?.symbol else '#'}")
+      .join("")
+  )
+}
+
+test "a right-side row starts at the right, with its repeat across the whole width" {
+  expect picture(["Row 1: p2, *yo, k2tog, k1*, k1", "Row 2: purl"], 12)
+    == ["············", "··/O·/O·/O--"]
+}
+
+test "a wrong-side row starts at the left, and is shown as it looks from the front" {
+  expect picture(["Row 1 (WS): k2, *yo, p2tog, p1*, p1", "Row 2: knit"], 9)
+    == ["·········", "--O/·O/··"]
+}
+
+test "a symbol of several squares reads the same way on both sides" {
+  expect picture(["Row 1: kpk, p3tog, c4f"], 8) == ["(V)⋌<<<<", "<<<<Δ(V)"]
+}
+
+test "an odd number of repeated rows is shown on both sides" {
+  expect picture(["Row 1: k1, *p1, k1*"], 5) == ["-·-·-", "·-·-·"]
+  expect picture(["Row 1: knit", "Do not repeat"], 3) == ["···"]
+}
+
+test "the repeats stay above one another when the count changes" {
+  lines = [
+    "Row 1: p1, *yo, k1, yo, p1*",
+    "Row 2: purl",
+    "Row 3: p1, *s2kp, p1*",
+    "Row 4: k1, *p1, k1*",
+  ]
+  expect picture(lines, 5) == ["-·##-·##-", "-Λ##-Λ##-", "·········", "-O·O-O·O-"]
+  expect Chart.new(design_of(lines), 5).repeats() == Repeats { start: 1, size: 4, count: 2 }
+}
+
+test "a narrower row of a panel is centered" {
+  expect picture(["Row 1: yo, k1, yo", "Row 2: p3tog"], 1) == ["#⋌#", "O·O"]
+}
+
+// Knits each row from the needle, a stitch at a time, and compares the stitches with the chart's.
+fn expect_true_chart(found: Design, width: Count) {
+  chart = Chart.new(found, width)
+  var on_needle: Int = width
+  for row in chart.rows {
+    written = found.rows[row.at]
+    var worked = copy written.before.stitches
+    while (worked + written.after.stitches).sum(stitch => Int(stitch.tally.uses)) < on_needle {
+      worked.extend(written.repeat.stitches)
+    }
+
+    worked.extend(written.after.stitches)
+    expect worked.sum(stitch => Int(stitch.tally.uses)) == on_needle
+    on_needle = worked.sum(stitch => Int(stitch.tally.makes))
+
+    squares = chart.squares(row, 0, chart.columns)
+    var drawn = squares.filter_map(square => square?.stitch.name)
+    if row.side is :wrong_side { drawn.reverse() }
+    expect drawn == worked.flat_map(stitch => List.filled(max(stitch.tally.makes, 1), stitch.name))
+    expect chart.squares(row, 1, chart.columns - 1) == squares[1..]
+  }
+}
+
+test "each sample's chart has every stitch once, in order, at each width up to 100" {
+  for sample in Dictionary.sample().patterns {
+    :sound(found, _) = sample.verdict else continue
+    for width in 1..=100 {
+      if found.widths.has(width) { expect_true_chart(found, width) }
+    }
+  }
+}
+
+table Move | written: Str {
+  knit     | "k1"
+  over     | "yo"
+  decrease | "k2tog"
+  increase | "kfb"
+  cable    | "c4f"
+}
+
+fn write(moves: [Move]) -> Text {
+  moves.first_items(3).map(move => ", {move.written}").join("")
+}
+
+test "so has the chart of any rows that add up" (rows: [([Move], [Move], [Move])]) {
+  var lines: List<Text> = ["Do not repeat"]
+  for (before, repeat, after) in rows.first_items(8) {
+    lines.push("Row {lines.size}: p0{write(before)}, *p1{write(repeat)}*{write(after)}")
+    :sound(found, _) = pattern_of("Test", lines.join("\n")).verdict else {
+      _ = lines.pop()
+      continue
+    }
+
+    widths = found.widths
+    for width in [widths.first, widths.first + widths.step] {
+      if width < 100 { expect_true_chart(found, width) }
+    }
+  }
+}
