@@ -82,6 +82,11 @@ pub fn Series.describe(self) -> Text {
   "multiple of {@step} {if edges > 0 { "+" } else { "-" }} {edges.abs()}"
 }
 
+// Words a width that's offered in place of `count`, as in "91 (3 fewer)".
+pub fn describe_change(count: Count, width: Count) -> Text {
+  "{width} ({(width - count).abs()} {if width < count { "fewer" } else { "more" }})"
+}
+
 // The answer would hold a number above `max_stitches`.
 pub data TooWide {}
 
