@@ -1,13 +1,21 @@
 // What the knitter has asked for and picked. This module knows nothing about the screen.
+import unicode
+import ./abbreviations { normalize }
 import ./dictionary { Dictionary }
+import ./pattern { search_key }
 import ./search { Match, Query }
 import ./series { Count, max_stitches }
 
 pub type Stitches = Count where it >= 1
 
+// What the keys are doing. `choosing_techniques` has the position of the one that's selected.
+pub type Mode = browsing | typing_name | choosing_techniques(Size)
+
 pub data App {
   dictionary: Frozen<Dictionary>,
+  mode: Mode = :browsing,
   query: Query = Query {},
+  name: Text = "",                // As it was typed.
   is_typing_count: Bool = false,  // If not, a digit starts a new count.
   selected: Size = 0,             // A position in the shortlist.
   notice: Text = "",              // Why the last key did nothing.
@@ -38,3 +46,40 @@ fn App.retype_count(edit self, count: Count) {
 }
 
 pub fn App.toggle_all(edit self) { @query.shows_all = not @query.shows_all }
+
+pub fn App.set_name(edit self, name: Str) {
+  @name = name
+  @query.name_words = unicode.words(name).map(word => search_key(word))
+  @selected = 0
+}
+
+pub fn App.knows(self, technique: Str) -> Bool { not @query.unknown_techniques.has(technique) }
+
+pub fn App.toggle_technique(edit self, technique: Str) {
+  if @knows(technique) {
+    @query.unknown_techniques.add(technique)
+  } else {
+    _ = @query.unknown_techniques.swap_remove(technique)
+  }
+
+  @selected = 0
+}
+
+pub data NoSuchTechnique { name: Text }
+
+pub fn App.know_only(edit self, names: [Text]) fails NoSuchTechnique {
+  known = names.map(name => normalize(name))
+  for name in known {
+    if not @dictionary.techniques.has(name) { fail NoSuchTechnique { name } }
+  }
+
+  @query.unknown_techniques = Set.of(@dictionary.techniques.filter(name => not known.has(name)))
+  @selected = 0
+}
+
+// Ticks every technique, or clears them if they were all ticked.
+pub fn App.toggle_all_techniques(edit self) {
+  knows_all = @query.unknown_techniques.is_empty()
+  @query.unknown_techniques = if knows_all { Set.of(@dictionary.techniques) } else { Set() }
+  @selected = 0
+}

@@ -22,6 +22,20 @@ pub fn show(edit app: App) {
     patterns(edit app, listed)
   }
 
+  match app.mode {
+    :browsing => browsing_keys(edit app)
+    :typing_name => if ui.is_pressed(:escape, help: "clear the name") {
+      app.set_name("")
+      app.mode = :browsing
+    }
+    :choosing_techniques(selected) => technique_dialog(edit app, selected)
+  }
+}
+
+fn browsing_keys(edit app: App) {
+  if ui.is_pressed(:char('/'), help: "name") { app.mode = :typing_name }
+  if not app.name.is_empty() and ui.is_pressed(:escape, help: "any name") { app.set_name("") }
+  if ui.is_pressed(:char('t'), help: "techniques") { app.mode = :choosing_techniques(0) }
   for digit in 0..=9 {
     if ui.is_pressed(:char(Char(u8('0') + u8(digit)))) { app.type_digit(digit) }
   }
@@ -39,6 +53,47 @@ fn filters(edit app: App) {
     }
 
     ui.styled_text([styled("Stitches ", quiet), count], wraps: false)
+
+    total = app.dictionary.techniques.size
+    unknown = app.query.unknown_techniques.size
+    known = if unknown == 0 { "all" } else { "{total - unknown} of {total}" }
+    ui.styled_text([styled("Techniques ", quiet), styled(known, strong)], wraps: false)
+    ui.row(gap: 1, () => name_filter(edit app))
+  })
+}
+
+fn name_filter(edit app: App) {
+  ui.label("Name", style: quiet)
+  if app.mode is not :typing_name {
+    return ui.label(if app.name.is_blank() { "any" } else { app.name }, style: strong)
+  }
+
+  var name = copy app.name
+  if ui.text_input("name", edit name, placeholder: "type part of it, then Enter") {
+    app.mode = :browsing
+  }
+
+  if name != app.name { app.set_name(name) }
+}
+
+fn technique_dialog(edit app: App, selected: Size) {
+  ui.dialog("techniques", "Techniques that I know", width: :fixed(56), () => {
+    names = copy app.dictionary.techniques
+    if names.is_empty() { ui.text("These patterns need no special techniques.") }
+    at = ui.list("techniques", names.size, selected, height: :fixed(min(names.size, 12)), item => {
+      ui.label("[{if app.knows(names[item]) { "x" } else { " " }}] {names[item]}")
+    })
+
+    app.mode = :choosing_techniques(at)
+
+    if names.get(at) is some(name) and ui.is_pressed(:char(' '), help: "tick") {
+      app.toggle_technique(name)
+    }
+
+    if ui.is_pressed(:char('a'), help: "all or none") { app.toggle_all_techniques() }
+    if ui.is_pressed(:enter, help: "done") or ui.is_pressed(:escape) or ui.is_pressed(:char('t')) {
+      app.mode = :browsing
+    }
   })
 }
 

@@ -16,9 +16,12 @@ import ./view
 data Options {
   folder: cli.File?,    // has abbreviations.csv, and patterns in .txt files (default: a sample)
   stitches: Stitches?,  // start with this many stitches
+  knows: Text?,         // the techniques that you know, with commas between them (default: all)
 }
 
-Options is cli.Cli { folder as "FOLDER", stitches as "-s --stitches N" }
+Options is cli.Cli {
+  folder as "FOLDER", stitches as "-s --stitches N", knows as "-k --knows LIST"
+}
 
 // How long the program has to finish after a signal such as SIGTERM.
 const time_to_stop = 5s
@@ -53,6 +56,14 @@ fn main() -> u8 {
   }
 
   var app = App.new(patterns, options.stitches)
+  if options.knows is some(list) {
+    names = list.split(',').filter(name => not name.is_blank()).map(name => Text(name))
+    app.know_only(names) catch e {
+      choices = system.unquoted_line(app.dictionary.techniques.join(", "))
+      return io.report(2, "stitches: no pattern needs {e.name}. The techniques are: {choices}")
+    }
+  }
+
   ending = run_on_screen(edit app) catch e {
     return io.report(1, "stitches: can't use the terminal: {e}")
   }

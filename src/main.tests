@@ -70,3 +70,15 @@ test "a stitch count that's out of range is refused" {
   Env.arguments = ["--stitches", each("0", "10000", "many")]
   expect main() == 2
 }
+
+test "--knows hides the patterns that need anything else" {
+  run_as_written()
+  Env.arguments = ["--knows", "Yarn overs, decreases"]
+  Stdin.after(1s, "q")
+  expect main() == 0 and Stdout.out.contains("Vine Lace") and not Stdout.out.contains("Honeycomb")
+}
+
+test "a misspelled technique is refused, with the choices" {
+  Env.arguments = ["--knows", "cabels"]
+  expect main() == 2 and Log.lines.any(line => line.contains("cabels") and line.contains("cables"))
+}

@@ -19,5 +19,5 @@ pub fn show(edit app: App) {
     ui.key_help()
   })
 
-  if ui.is_pressed(:char('q'), help: "quit") { ui.quit() }
+  if app.mode is not :typing_name and ui.is_pressed(:char('q'), help: "quit") { ui.quit() }
 }

@@ -48,3 +48,27 @@ test "the count can be corrected, and starts afresh after another key" {
 test "a fifth digit is refused" {
   expect shows("12345", "Stitches 1234_") and shows("12345", "The most is 9999 stitches.")
 }
+
+test "the list narrows as a name is typed, and letters and digits aren't shortcuts there" {
+  expect shows("/qua", "1 pattern") and shows("/qua", "Quatrefoil Eyelets")
+  expect shows("/lace 9", "No pattern matches")
+  expect shows("/LACE\r94", "Stitches 94_ Techniques all Name LACE")
+    and shows("/LACE\r94", "1 fit 2 near misses")
+}
+
+test "the arrows move through the list while a name is typed" {
+  expect ui.highlighted_text(frame_after("/lace{down}")).contains("Horseshoe Lace")
+}
+
+test "Esc clears the name" {
+  expect shows(each("/lace\x1b", "/lace\r\x1b"), "23 patterns")
+}
+
+test "techniques are ticked off in a dialog" {
+  expect lines_after("t{down} ").any(line => line.contains("[ ] cables"))
+  expect shows("t{down} \r", "20 patterns") and not shows("t{down} \r", "Honeycomb")
+  expect shows("t{down}  \r", "23 patterns")
+  expect shows("ta\r", "4 patterns") and shows("ta\r", "Stitches type a number Techniques 0 of 8")
+}
+
+test "an empty list says why" { expect shows("94/plait", "Nothing fits or comes close.") }
