@@ -2,6 +2,7 @@
 import unicode
 import ./abbreviations { normalize }
 import ./dictionary { Dictionary }
+import ./page { Layout, Page }
 import ./pattern { search_key }
 import ./search { Match, Query }
 import ./series { Count, max_stitches }
@@ -9,7 +10,7 @@ import ./series { Count, max_stitches }
 pub type Stitches = Count where it >= 1
 
 // What the keys are doing. `choosing_techniques` has the position of the one that's selected.
-pub type Mode = browsing | typing_name | choosing_techniques(Size)
+pub type Mode = browsing | typing_name | choosing_techniques(Size) | reading(Page)
 
 pub data App {
   dictionary: Frozen<Dictionary>,
@@ -82,4 +83,23 @@ pub fn App.toggle_all_techniques(edit self) {
   knows_all = @query.unknown_techniques.is_empty()
   @query.unknown_techniques = if knows_all { Set.of(@dictionary.techniques) } else { Set() }
   @selected = 0
+}
+
+// `at` is a position in the dictionary.
+pub fn App.open(edit self, at: Size) {
+  layout = if @dictionary.patterns[at].verdict is :sound(design, _) {
+    Layout.new(design, @query.stitches)
+  } else {
+    none
+  }
+
+  @mode = :reading(Page { at, layout })
+}
+
+// Taking up another width reorders the list, so the selection follows the pattern that was open.
+pub fn App.close(edit self) {
+  :reading(page) = @mode else return
+  @selected = search.shortlist(@candidates(), @query).find_where(found => found.at == page.at)
+    else panic("a pattern that's open was listed, or fits the width that was taken from it")
+  @mode = :browsing
 }

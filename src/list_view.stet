@@ -23,16 +23,21 @@ pub fn show(edit app: App) {
   }
 
   match app.mode {
-    :browsing => browsing_keys(edit app)
+    :browsing => browsing_keys(edit app, listed)
     :typing_name => if ui.is_pressed(:escape, help: "clear the name") {
       app.set_name("")
       app.mode = :browsing
     }
     :choosing_techniques(selected) => technique_dialog(edit app, selected)
+    :reading(_) => {}
   }
 }
 
-fn browsing_keys(edit app: App) {
+fn browsing_keys(edit app: App, listed: [Match]) {
+  if listed.get(app.selected) is some(found) and ui.is_pressed(:enter, help: "open") {
+    app.open(found.at)
+  }
+
   if ui.is_pressed(:char('/'), help: "name") { app.mode = :typing_name }
   if not app.name.is_empty() and ui.is_pressed(:escape, help: "any name") { app.set_name("") }
   if ui.is_pressed(:char('t'), help: "techniques") { app.mode = :choosing_techniques(0) }

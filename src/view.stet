@@ -2,6 +2,7 @@
 import extra/term_ui as ui
 import ./app { App }
 import ./list_view
+import ./page_view
 import ./styles
 
 // This runs again after every key, so change the state only inside a handler, such as
@@ -14,7 +15,12 @@ pub fn show(edit app: App) {
   })
 
   ui.column(height: :fill, padding: (1, 0), () => {
-    list_view.show(edit app)
+    if app.mode is :reading(page) {
+      page_view.show(edit app, page)
+    } else {
+      list_view.show(edit app)
+    }
+
     if not app.notice.is_empty() { ui.label(app.notice, style: styles.bad) }
     ui.key_help()
   })

@@ -1,6 +1,7 @@
 // A Session runs the view with no terminal.
 import extra/tui { Frame }
 import ./dictionary { Dictionary }
+import ./samples
 
 const down = "\x1b[B"
 const backspace = "\x7f"
@@ -72,3 +73,46 @@ test "techniques are ticked off in a dialog" {
 }
 
 test "an empty list says why" { expect shows("94/plait", "Nothing fits or comes close.") }
+
+test "a pattern that fits says so" {
+  expect shows("94/vine\r\r", "Vine Lace multiple of 9 + 4 lace.txt")
+  expect lines_after("94/vine\r\r")[1] == "Fits your 94 stitches."
+  expect lines_after("94/vine\r\r+")[1] == "Fits your 94 stitches. Charted on 103."
+}
+
+test "a near miss offers the closest width on each side, and - and + step through the widths" {
+  offered = "Doesn't fit 94. Closest: 91 (3 fewer) or 101 (7 more)."
+  expect shows("94/horse\r\r", "{offered} Charted on 91.")
+  expect shows("94/horse\r\r+", "{offered} Charted on 101.")
+  expect shows("94/horse\r\r=--", "{offered} Charted on 81.")
+  expect shows("9/horse\r\r-", "Doesn't fit 9. Closest: 11 (2 more). Charted on 11.")
+}
+
+test "u takes up the charted width, and the pattern stays selected in the list" {
+  expect shows("94/lace\r{down}{down}\r+u", "Fits your 101 stitches.")
+  keys = "94/lace\r{down}{down}\r+u\x1b"
+  expect shows(keys, "Stitches 101")
+    and ui.highlighted_text(frame_after(keys)).contains("Horseshoe Lace")
+}
+
+test "a flagged pattern opens at its first bad row, with the reason" {
+  expect shows(
+    "/fir\r\r",
+    "Flagged at row 7 (line 77): it uses a multiple of 10 + 11, but row 6 makes a",
+  )
+  expect shows("/fir\r\r", "> Rows 7, 9 and 11: k2tog")
+}
+
+test "a bad row far down a long pattern is scrolled to" {
+  var text = ""
+  for number in 1..=80 {
+    text.add("Row {number}: k{if number == 60 { 5 } else { 4 }}\n")
+  }
+
+  var app = App.new(Dictionary.of([samples.pattern_of("Long", text)]), none)
+  var session = ui.Session.new((80, 24))
+  session.send_keys("\r")
+  _ = render(edit session, edit app)
+  session.advance(10ms)
+  expect render(edit session, edit app).text().contains("> Row 60: k5")
+}

@@ -1,0 +1,89 @@
+// The second screen: one pattern, with the widths that it's offered at.
+import extra/term_ui as ui
+import extra/tui { Run, Style }
+import ./app { App }
+import ./design { Design }
+import ./page { Layout, Page }
+import ./pattern { Flag, Line, Pattern }
+import ./series { Count, Series, describe_change }
+import ./styles { bad, close, good, plain, quiet, strong, styled }
+
+pub fn show(edit app: App, take page: Page) {
+  patterns = copy app.dictionary
+  found = patterns.patterns[page.at]
+  widths = if found.widths() is some(all) { "   {all.describe()}" } else { "" }
+  ui.styled_text(
+    [styled(found.name, strong), styled(widths, plain), styled("   {found.file}", quiet)],
+    wraps: false,
+  )
+
+  match found.verdict {
+    :flagged(flag) => flagged(found, flag)
+    :sound(design, _) => {
+      edit layout = page.layout else panic("a sound pattern is opened with a layout")
+      ui.styled_text(offer(design.widths, app.query.stitches, layout.width))
+      ui.separator()
+      written_lines(found.lines, none)
+      width_keys(edit app, design, edit layout)
+    }
+  }
+
+  if ui.is_pressed(:escape, help: "back") { app.close() } else { app.mode = :reading(page) }
+}
+
+// Says whether the pattern fits, and what to try if it doesn't.
+fn offer(widths: Series, stitches: Count?, charted: Count) -> List<Run> {
+  count = stitches else return [styled("Charted on {charted} stitches.", plain)]
+  var runs = List<Run>()
+  if widths.has(count) {
+    runs.push(styled("Fits your {count.with_noun("stitch", "stitches")}.", good))
+  } else {
+    closest = [widths.below(count), widths.above(count)].filter_map(width => width)
+    runs.push(styled("Doesn't fit {count}. ", close))
+    runs.push(
+      styled("Closest: {closest.map(width => describe_change(count, width)).join(" or ")}.", plain)
+    )
+  }
+
+  if charted != count { runs.push(styled(" Charted on {charted}.", strong)) }
+  runs
+}
+
+fn width_keys(edit app: App, design: Design, edit layout: Layout) {
+  if design.widths.below(layout.width) is some(width)
+      and ui.is_pressed(:char('-'), help: "{width}") {
+    layout.change_width(design, width)
+  }
+
+  // On most keyboards, = is + without Shift.
+  if design.widths.above(layout.width) is some(width)
+      and (ui.is_pressed(:char('+'), help: "{width}") or ui.is_pressed(:char('='))) {
+    layout.change_width(design, width)
+  }
+
+  if app.query.stitches != layout.width and ui.is_pressed(:char('u'), help: "use {layout.width}") {
+    app.query.stitches = layout.width
+  }
+}
+
+fn flagged(found: Pattern, flag: Flag) {
+  row = if flag.row is some(number) { " at row {number}" } else { "" }
+  line = if flag.line is some(written) { " (line {written.number})" } else { "" }
+  ui.text("Flagged{row}{line}: {flag.message}.", style: bad)
+  ui.separator()
+  written_lines(found.lines, flag.line)
+}
+
+fn written_lines(lines: [Line], marked: Line?) {
+  at = lines.find_where(line => line == marked)
+  ui.scroll_list("lines", lines.size, item => ui.row(() => {
+    style = if item == at { Style { ..bad, bold: true } } else { plain }
+    ui.label(if item == at { ">" } else { "" }, style: style, width: :fixed(2))
+    ui.text(lines[item].text, style: style, width: :fill)
+  }))
+
+  // The list can only be scrolled once it's been drawn.
+  if at is some(item) and ui.after("scroll to the flag", 0s) {
+    ui.scroll_to("lines", max(item - 2, 0))
+  }
+}
