@@ -2,6 +2,8 @@
 import extra/term_ui as ui
 import extra/tui { Run, Style }
 import ./app { App }
+import ./chart { ChartRow }
+import ./chart_view
 import ./design { Design }
 import ./page { Layout, Page }
 import ./pattern { Flag, Line, Pattern }
@@ -19,11 +21,22 @@ pub fn show(edit app: App, take page: Page) {
 
   match found.verdict {
     :flagged(flag) => flagged(found, flag)
-    :sound(design, _) => {
+    :sound(design, row_lines) => {
       edit layout = page.layout else panic("a sound pattern is opened with a layout")
       ui.styled_text(offer(design.widths, app.query.stitches, layout.width))
       ui.separator()
-      written_lines(found.lines, none)
+      if page.shows_text {
+        written_lines(found.lines, none)
+      } else {
+        chart_view.show(edit layout, patterns.techniques)
+        row = layout.chart.rows[layout.row]
+        row_details(row, found.lines[row_lines[row.at]])
+      }
+
+      if ui.is_pressed(:char('w'), help: if page.shows_text { "chart" } else { "written" }) {
+        page.shows_text = not page.shows_text
+      }
+
       width_keys(edit app, design, edit layout)
     }
   }
@@ -64,6 +77,32 @@ fn width_keys(edit app: App, design: Design, edit layout: Layout) {
   if app.query.stitches != layout.width and ui.is_pressed(:char('u'), help: "use {layout.width}") {
     app.query.stitches = layout.width
   }
+}
+
+fn row_details(row: ChartRow, written: Line) {
+  ui.separator()
+  ui.styled_text(
+    [styled("Row {row.at + 1} ({row.side.label})  ", strong), styled(arithmetic(row), plain)],
+    wraps: false,
+  )
+
+  // The height is fixed, so that the chart doesn't jump as she moves from row to row.
+  ui.column(height: :fixed(2), () => ui.text(written.text))
+}
+
+// Shows how the row uses up the stitches on the needle.
+fn arithmetic(row: ChartRow) -> Text {
+  var terms = List<Text>()
+  (before, repeat, after) = (row.row.before.tally, row.row.repeat.tally, row.row.after.tally)
+  if before.uses > 0 { terms.push("{before.uses}") }
+  if repeat.uses > 0 {
+    terms.push("{row.working.repeats.with_noun("repeat", "repeats")} of {repeat.uses}")
+  }
+
+  if after.uses > 0 { terms.push("{after.uses}") }
+
+  sum = if repeat.uses > 0 { "{terms.join(" + ")} = " } else { "" }
+  "uses {sum}{row.working.uses}, makes {row.working.makes}"
 }
 
 fn flagged(found: Pattern, flag: Flag) {

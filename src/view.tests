@@ -3,7 +3,11 @@ import extra/tui { Frame }
 import ./dictionary { Dictionary }
 import ./samples
 
+const up = "\x1b[A"
 const down = "\x1b[B"
+const right = "\x1b[C"
+const left = "\x1b[D"
+const home = "\x1b[H"
 const backspace = "\x7f"
 
 fn render(edit session: ui.Session, edit app: App) -> Frame {
@@ -115,4 +119,75 @@ test "a bad row far down a long pattern is scrolled to" {
   _ = render(edit session, edit app)
   session.advance(10ms)
   expect render(edit session, edit app).text().contains("> Row 60: k5")
+}
+
+test "the chart repeats across the row, with its brackets and stitch numbers" {
+  expect frame_after("17/razor\r\r").text().lines()[3..7].map(line => line.trim_end()) == [
+    " 2   · · · · · · · · · · · · · · · · ·",
+    "     · O · · λ · · O · O · · λ · · O ·  ← 1",
+    "     └─────────────┘ └─────────────┘",
+    "     17            10                1",
+  ]
+}
+
+test "a chart that's wider than the screen scrolls to both of its edges, and no further" {
+  repeat = "///·O·O·O·O·O·O///"
+  expect lines_after("94/feather\r\r{right}")[4].ends_with("{repeat}{repeat}·· 3")
+  expect shows("94/feather\r\r", "« 70 60")
+  expect shows("94/feather\r\r{each(home, left.repeat(9))}", "··{repeat}{repeat}")
+  expect shows("94/feather\r\r{home}", "94 90 80 70 60 50 40 30 »")
+  expect shows("94/feather\r\r{left.repeat(9)}{right}", "« 77 70")
+}
+
+test "the selected row is written out, with its arithmetic" {
+  expect shows("94/feather\r\r{up}{up}", "Row 3 (RS) uses 2 + 5 repeats of 18 + 2 = 94, makes 94")
+  expect shows("94/feather\r\r{up}{up}", "Row 3: k2, *(k2tog) 3 times")
+  expect shows("17/blue\r\r{up.repeat(4)}", "Row 5 (RS) uses 2 + 5 repeats of 3 = 17, makes 27")
+  expect shows("/plait\r\r{up.repeat(20)}", "Row 8 (WS) uses 13, makes 13")
+}
+
+test "w shows the written pattern in place of the chart" {
+  expect shows("/feather\r\rw", "Note: The cast-on edge") and not shows("/feather\r\rww", "Note:")
+}
+
+const all_keys = [
+  "9",
+  "4",
+  "0",
+  "\r",
+  "\r",
+  "\x1b",
+  "/",
+  "a",
+  "t",
+  " ",
+  "u",
+  "w",
+  "+",
+  "-",
+  up,
+  down,
+  left,
+  right,
+  home,
+  backspace,
+  "\x1b[5~",
+  "\x1b[6~",
+]
+
+type Step = press(u8) | resize(columns: u8, rows: u8)
+
+test "whatever is pressed, on any screen, a chart is of a width that fits" (steps: [Step]) {
+  var app = App.new(Dictionary.sample(), none), session = ui.Session.new((80, 24))
+  for step in steps.first_items(40) {
+    match step {
+      :press(choice) => session.send_keys(all_keys[choice % all_keys.size], uses_alt: false)
+      :resize(columns, rows) => session.resize((columns % 130, rows % 40))
+    }
+
+    _ = render(edit session, edit app)
+    if app.mode is :reading(page) and page.layout is some(layout) {
+      expect app.dictionary.patterns[page.at].widths() is some(widths) and widths.has(layout.width)
+    }
+  }
 }

@@ -1,0 +1,160 @@
+// Draws a chart, with row 1 at the bottom and stitch 1 on the right, and moves about in it.
+import unicode
+import extra/term_ui as ui
+import extra/tui { Color, Frame, Style }
+import ./chart { Chart, ChartRow, Square }
+import ./page { Layout }
+import ./styles { plain, quiet, strong }
+
+// Below the rows are the repeats' brackets and the stitch numbers.
+const ruler_rows = 2
+
+const technique_colors: [Color; 5] = [:magenta, :green, :cyan, :yellow, :red]
+
+pub const no_stitch = "░"
+
+// The part of the chart that's on the screen. Each square is `zoom` characters wide.
+data Window {
+  margin: Size,
+  zoom: Size,
+  first_column: Size,
+  columns: Size,
+  first_row: Size,
+  rows: Size,
+}
+
+fn Window.new(layout: Layout, screen_columns: Size, screen_rows: Size) -> Window {
+  chart = layout.chart
+  margin = "{chart.rows.size}".size + 3  // There's room for a row's number and an arrow.
+  room = max(screen_columns - 2 * margin, 0)
+  columns = min(chart.columns, room)
+  rows = min(chart.rows.size, max(screen_rows - ruler_rows, 1))
+  Window {
+    margin,
+    zoom: if 2 * chart.columns <= room { 2 } else { 1 },
+    first_column: min(layout.scroll, chart.columns - columns),
+    columns,
+    first_row: (layout.row - rows / 2).clamp(0, chart.rows.size - rows),
+    rows,
+  }
+}
+
+// Where a column of the chart starts on the screen.
+fn Window.x(self, column: Int) -> Int { @margin + (@first_column + @columns - 1 - column) * @zoom }
+
+pub fn show(edit layout: Layout, techniques: [Text]) {
+  ui.with_size((columns, rows) => {
+    window = Window.new(layout, columns, rows)
+    ui.canvas((edit frame) => draw(edit frame, layout, window, techniques))
+    row_keys(edit layout, window)
+    if window.columns < layout.chart.columns { scroll_keys(edit layout, window) }
+  })
+}
+
+fn row_keys(edit layout: Layout, window: Window) {
+  top = layout.chart.rows.size - 1
+  if ui.is_pressed(:up, help: "row") { layout.row = min(layout.row + 1, top) }
+  if ui.is_pressed(:down) { layout.row = max(layout.row - 1, 0) }
+  if ui.is_pressed(:page_up) { layout.row = min(layout.row + window.rows, top) }
+  if ui.is_pressed(:page_down) { layout.row = max(layout.row - window.rows, 0) }
+}
+
+fn scroll_keys(edit layout: Layout, window: Window) {
+  furthest = layout.chart.columns - window.columns
+  stride = max(window.columns / 4, 1)
+  if ui.is_pressed(:left, help: "scroll") {
+    layout.scroll = min(window.first_column + stride, furthest)
+  }
+
+  if ui.is_pressed(:right) { layout.scroll = max(window.first_column - stride, 0) }
+  if ui.is_pressed(:home) { layout.scroll = furthest }
+  if ui.is_pressed(:end) { layout.scroll = 0 }
+}
+
+fn draw(edit frame: Frame, layout: Layout, window: Window, techniques: [Text]) {
+  chart = layout.chart.value
+  for up in 0..window.rows {
+    at = window.first_row + up
+    y = window.rows - 1 - up
+    row = chart.rows[at]
+    for offset, square in chart.squares(row, window.first_column, window.columns) {
+      style = if square is some(drawn) {
+        style_of(drawn.stitch.technique, techniques)
+      } else {
+        quiet
+      }
+
+      symbol = if square is some(drawn) { "{drawn.symbol}" } else { no_stitch }
+      frame.put(
+        window.x(window.first_column + offset),
+        y,
+        unicode.pad_end(symbol, window.zoom),
+        Style { ..style, reverse: at == layout.row },
+      )
+    }
+
+    draw_number(edit frame, window, y, row, is_selected: at == layout.row)
+  }
+
+  draw_brackets(edit frame, chart, window)
+  draw_ruler(edit frame, chart, window)
+}
+
+pub fn style_of(technique: Text?, techniques: [Text]) -> Style {
+  name = technique else return plain
+  at = techniques.find(name) else panic("the dictionary lists all of its patterns' techniques")
+  Style { color: technique_colors[at % technique_colors.size], bold: true }
+}
+
+// A row's number is at the end where it begins, as on a printed chart.
+fn draw_number(edit frame: Frame, window: Window, y: Int, row: ChartRow, is_selected: Bool) {
+  style = if is_selected { Style { ..strong, reverse: true } } else { quiet }
+  number = "{row.at + 1}"
+  if row.side is :right_side {
+    end = window.margin + window.columns * window.zoom
+    frame.put(end + 1, y, "{if is_selected { "←" } else { " " }} {number}", style)
+  } else {
+    frame.put(
+      window.margin - 3 - number.size,
+      y,
+      "{number} {if is_selected { "→" } else { " " }}",
+      style,
+    )
+  }
+}
+
+fn draw_brackets(edit frame: Frame, chart: Chart, window: Window) {
+  repeats = chart.repeats()
+  if repeats.size < 2 { return }
+
+  for column in window.first_column..window.first_column + window.columns {
+    along = column - repeats.start
+    if not 0 <= along < repeats.size * repeats.count { continue }
+    part = along % repeats.size
+    mark = if part == 0 { "┘" } else if part == repeats.size - 1 { "└" } else { "─" }
+    frame.put(
+      window.x(column),
+      window.rows,
+      unicode.pad_end(mark, window.zoom, if part == 0 { ' ' } else { '─' }),
+      quiet,
+    )
+  }
+}
+
+// Numbers every tenth column and the last, and points to any that are out of sight.
+fn draw_ruler(edit frame: Frame, chart: Chart, window: Window) {
+  y = window.rows + 1
+  end = window.first_column + window.columns
+  for column in window.first_column..end {
+    number = column + 1
+    is_clear_of_end = (end - number) * window.zoom > "{end}".size
+    if number == end or ((number == 1 or number % 10 == 0) and is_clear_of_end) {
+      frame.put(window.x(column), y, "{number}", quiet)
+    }
+  }
+
+  if end < chart.columns { frame.put(window.margin - 2, y, "«", strong) }
+  if window.first_column > 0 {
+    frame.put(window.margin + window.columns + 3, y, "»", strong)
+  }
+}
