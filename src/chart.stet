@@ -153,3 +153,27 @@ fn spell_out(run: Run, side: Side) -> List<Square> {
 
   squares
 }
+
+// A stitch that's in the chart, and the side that it's worked on.
+pub data KeyEntry { stitch: Frozen<Stitch>, side: Side }
+
+// What each of the chart's symbols stands for, with the right side's stitches first.
+pub fn Chart.key(self) -> Map<Text, List<KeyEntry>> {
+  var key = Map<Text, List<KeyEntry>>()
+  for side in Side.all {
+    for row in @rows {
+      if row.side != side { continue }
+      for stitch in row.row.kinds() {
+        edit entries = key.get_or_insert(stitch.symbol(side).map(char => "{char}").join(""), [])
+        if not entries.any(entry => entry.side == side and entry.stitch.name == stitch.name) {
+          entries.push(KeyEntry { stitch, side })
+        }
+      }
+    }
+  }
+
+  key
+}
+
+// Whether some squares stand for no stitch.
+pub fn Chart.has_gaps(self) -> Bool { @rows.any(row => row.squares < @columns) }

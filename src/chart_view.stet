@@ -1,17 +1,17 @@
 // Draws a chart, with row 1 at the bottom and stitch 1 on the right, and moves about in it.
 import unicode
 import extra/term_ui as ui
-import extra/tui { Color, Frame, Style }
-import ./chart { Chart, ChartRow, Square }
+import extra/tui { Color, Frame, Run, Style }
+import ./chart { Chart, ChartRow }
 import ./page { Layout }
-import ./styles { plain, quiet, strong }
+import ./styles { plain, quiet, strong, styled }
 
 // Below the rows are the repeats' brackets and the stitch numbers.
 const ruler_rows = 2
 
 const technique_colors: [Color; 5] = [:magenta, :green, :cyan, :yellow, :red]
 
-pub const no_stitch = "░"
+const no_stitch = "░"
 
 // The part of the chart that's on the screen. Each square is `zoom` characters wide.
 data Window {
@@ -100,7 +100,7 @@ fn draw(edit frame: Frame, layout: Layout, window: Window, techniques: [Text]) {
   draw_ruler(edit frame, chart, window)
 }
 
-pub fn style_of(technique: Text?, techniques: [Text]) -> Style {
+fn style_of(technique: Text?, techniques: [Text]) -> Style {
   name = technique else return plain
   at = techniques.find(name) else panic("the dictionary lists all of its patterns' techniques")
   Style { color: technique_colors[at % technique_colors.size], bold: true }
@@ -157,4 +157,22 @@ fn draw_ruler(edit frame: Frame, chart: Chart, window: Window) {
   if window.first_column > 0 {
     frame.put(window.margin + window.columns + 3, y, "»", strong)
   }
+}
+
+// The entries have no-break spaces inside them, so that the key only wraps between two.
+pub fn show_key(chart: Chart, techniques: [Text]) {
+  var runs = List<Run>()
+  for symbol, entries in chart.key() {
+    names = entries.map(entry => if entry.side is :wrong_side {
+      "{entry.stitch.name} on WS"
+    } else {
+      entry.stitch.name
+    })
+
+    runs.push(styled(symbol, style_of(entries[0].stitch.technique, techniques)))
+    runs.push(styled(" {names.join(", ")}".replace(" ", "\u{a0}") + "   ", quiet))
+  }
+
+  if chart.has_gaps() { runs.push(styled("{no_stitch}\u{a0}no\u{a0}stitch", quiet)) }
+  ui.styled_text(runs)
 }

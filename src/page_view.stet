@@ -2,7 +2,7 @@
 import extra/term_ui as ui
 import extra/tui { Run, Style }
 import ./app { App }
-import ./chart { ChartRow }
+import ./chart { Chart, ChartRow }
 import ./chart_view
 import ./design { Design }
 import ./page { Layout, Page }
@@ -26,9 +26,10 @@ pub fn show(edit app: App, take page: Page) {
       ui.styled_text(offer(design.widths, app.query.stitches, layout.width))
       ui.separator()
       if page.shows_text {
-        written_lines(found.lines, none)
+        written_lines(found.lines.map(line => line.text) + glossary(layout.chart.value), none)
       } else {
         chart_view.show(edit layout, patterns.techniques)
+        chart_view.show_key(layout.chart.value, patterns.techniques)
         row = layout.chart.rows[layout.row]
         row_details(row, found.lines[row_lines[row.at]])
       }
@@ -110,15 +111,33 @@ fn flagged(found: Pattern, flag: Flag) {
   line = if flag.line is some(written) { " (line {written.number})" } else { "" }
   ui.text("Flagged{row}{line}: {flag.message}.", style: bad)
   ui.separator()
-  written_lines(found.lines, flag.line)
+  written_lines(
+    found.lines.map(written => written.text),
+    found.lines.find_where(written => written == flag.line),
+  )
 }
 
-fn written_lines(lines: [Line], marked: Line?) {
-  at = lines.find_where(line => line == marked)
+fn glossary(chart: Chart) -> List<Text> {
+  var lines: List<Text> = [""]
+  for _, entries in chart.key() {
+    for entry in entries {
+      stitch = entry.stitch
+      meaning = if stitch.meaning.is_empty() { "" } else { "{stitch.meaning} " }
+      lines.push_unique(
+        "{stitch.name}: {meaning}(uses {stitch.tally.uses}, makes {stitch.tally.makes})"
+      )
+    }
+  }
+
+  lines
+}
+
+// `at` is the line to mark as bad.
+fn written_lines(lines: [Text], at: Size?) {
   ui.scroll_list("lines", lines.size, item => ui.row(() => {
     style = if item == at { Style { ..bad, bold: true } } else { plain }
     ui.label(if item == at { ">" } else { "" }, style: style, width: :fixed(2))
-    ui.text(lines[item].text, style: style, width: :fill)
+    ui.text(lines[item], style: style, width: :fill)
   }))
 
   // The list can only be scrolled once it's been drawn.

@@ -106,7 +106,7 @@ fn Draft.techniques(self) -> List<Text> {
   var found = Set<Text>()
   for entry in @entries {
     :stitches(row) = entry.instruction else continue
-    for stitch in row.before.stitches + row.repeat.stitches + row.after.stitches {
+    for stitch in row.kinds() {
       if stitch.technique is some(technique) { found.add(technique) }
     }
   }

@@ -6,6 +6,7 @@ import ./series { Count, TooWide, max_stitches }
 // Some stitches in a row, with every bracket written out.
 pub type Run {
   pub readonly stitches: List<Frozen<Stitch>> = [],
+  kinds: List<Frozen<Stitch>> = [],  // One of each of the stitches.
   pub readonly tally: Tally = Tally { uses: 0, makes: 0 },
 }
   claim @tally.uses == @stitches.sum(stitch => stitch.tally.uses)
@@ -13,13 +14,18 @@ pub type Run {
 
 pub fn Run.new() -> Run { Run {} }
 
-pub fn Run.of(stitch: Frozen<Stitch>) -> Run { Run { stitches: [stitch], tally: stitch.tally } }
+pub fn Run.of(stitch: Frozen<Stitch>) -> Run {
+  Run { stitches: [stitch], kinds: [stitch], tally: stitch.tally }
+}
 
 pub fn Run.add(edit self, other: Run) fails TooWide {
   claim if succeeds { @stitches == old @stitches + other.stitches }
 
   @tally = sum_of(@tally, other.tally)
   @stitches.extend(other.stitches)
+  for stitch in other.kinds {
+    if not @kinds.any(kind => kind.name == stitch.name) { @kinds.push(stitch) }
+  }
 }
 
 pub fn Run.times(self, count: Count) -> Run fails TooWide {
@@ -54,3 +60,6 @@ pub fn Row.new(take before: Run, take repeat: Run, take after: Run) -> Row fails
   shape = Shape { edges, repeat: if repeat.stitches.is_empty() { none } else { repeat.tally } }
   Row { before, repeat, after, shape }
 }
+
+// Each stitch that the row has, without going through its every occurrence.
+pub fn Row.kinds(self) -> List<Frozen<Stitch>> { @before.kinds + @repeat.kinds + @after.kinds }

@@ -191,3 +191,9 @@ test "whatever is pressed, on any screen, a chart is of a width that fits" (step
     }
   }
 }
+
+test "the key has each symbol in the chart, and the written pattern explains each stitch" {
+  key = lines_after("/blue\r\r").join("\n").replace("\u{a0}", " ")
+  expect key.contains("- p, k on WS · k, p on WS O yo Λ s2kp ░ no stitch")
+  expect shows("/blue\r\rw", "s2kp: slip 2 together, knit 1, pass both over (uses 3, makes 1)")
+}
