@@ -222,7 +222,11 @@ fn Draft.entry_for(self, number: Int, lines: [Line]) -> Entry fails Flag {
 
 fn Rows.design(self, setup_rows: Size, lines: [Line]) -> Design fails Flag {
   Design.new(@rows, setup_rows, @first_side) catch bad {
-    fail Flag { row: bad.row + 1, line: lines[@row_lines[bad.row]], message: @explain(bad) }
+    fail Flag {
+      row: bad.row + 1,
+      line: lines[@row_lines[bad.row]],
+      message: @explain(bad) + @hint(bad),
+    }
   }
 }
 
@@ -239,6 +243,13 @@ fn Rows.explain(self, bad: BadRow) -> Text {
     }
     :too_wide => "it needs more than {max_stitches} stitches"
   }
+}
+
+// A lost yarn over only shows some rows later, so this points back to where it may have been lost.
+fn Rows.hint(self, bad: BadRow) -> Text {
+  worked = if bad.reason is :unclosed(_, _) { @rows[..] } else { @rows[..bad.row] }
+  at = worked.find_last_where(row => row.shape.uses() != row.shape.makes()) else return ""
+  ". The count last changed in row {at + 1}"
 }
 
 fn amount(counts: Series) -> Text {

@@ -10,6 +10,7 @@ fn outcome(lines: [Str]) -> Text {
 
 const lace = "k1, *yo, k1, sk2p, k1, yo, k1; rep from * to end"
 const lost_yarn_over = "k1, *yo, k1, sk2p, k2; rep from * to end"
+const changed_in_row_1 = ". The count last changed in row 1"
 
 test "rows can come in any order, and share a line" {
   expect outcome(["Note: Block it.", "Rows 2 and 4: purl", "Row 1: {lace}", "Row 3: as row 1"])
@@ -26,6 +27,7 @@ test "all WS rows fills in the rows that have no line, up to an even number" {
 test "a lost yarn over is flagged at the first row that it leaves short" {
   expect outcome(["Row 1: {lost_yarn_over}", "Row 2 and all WS rows: purl", "Rows 3, 5: {lace}"])
     == "row 3, line 3: it uses a multiple of 6 + 1, but row 2 makes a multiple of 5 + 1"
+      + changed_in_row_1
 }
 
 test "a slip at an edge is flagged" {
@@ -39,12 +41,14 @@ test "the rows have to be repeatable, unless the pattern says that they aren't r
   rows: List<Str> = ["Row 1: {lost_yarn_over}", "Row 2: purl"]
   expect outcome(rows)
     == "row 1, line 1: where it uses 7 stitches, row 2 makes 6, so the rows can't be repeated"
+      + changed_in_row_1
   expect outcome(rows + [each("Do not repeat.", "Repeat row 2.")]) == "2 rows, multiple of 6 + 1"
 }
 
 test "rows that can only be repeated at their smallest width are flagged" {
   expect outcome(["Row 1: yo, *k2tog, k1*"])
     == "row 1, line 1: where it uses 6 stitches, row 1 makes 5, so the rows can't be repeated"
+      + changed_in_row_1
 }
 
 test "of a miscount and an unreadable row, the earlier one is flagged" {
