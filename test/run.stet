@@ -1,7 +1,9 @@
 // Types into the built program, PROGRAM, on a terminal of its own, and checks what it draws.
 //
-// Keep this to starting, a key or two and quitting. Test whole screens with a ui.Session.
+// It runs once on the sample, and once on a very large dictionary. Whole screens are tested in
+// src/view.tests.
 import exec
+import io
 import net
 import settings
 import tasks
@@ -15,7 +17,8 @@ fn wait_for(terminal: net.Conn, edit screen: tui.Pane, text: Str) {
   }
 }
 
-fn main() {
+// Each step has some keys to type, and a text that the screen should then show.
+fn play(is_large: Bool, steps: [(Str, Str)]) {
   program = settings.program("PROGRAM") else panic("PROGRAM isn't set")
   options = exec.Start {
     input: :terminal,
@@ -25,15 +28,54 @@ fn main() {
     input_permit: exec.any_input(),
   }
 
-  :started(child) = exec.start(program, options) else panic("it didn't start")
+  started = if is_large {
+    exec.start("{program} large", options)
+  } else {
+    exec.start(program, options)
+  }
+
+  :started(child) = take started else panic("it didn't start")
   terminal = Exec.stream(child, :input) else panic("it has no terminal")
   var screen = tui.Pane.new(80, 24, 0)
-  wait_for(terminal, edit screen, "23 patterns")
-  terminal.add("94".bytes)
-  wait_for(terminal, edit screen, "On 94")
+  for (keys, text) in steps {
+    terminal.add(keys.bytes)
+    wait_for(terminal, edit screen, text)
+  }
+
   terminal.add("q".bytes)
 
   // Read to the end, since it can't end while the terminal's buffer is full.
   while tasks.limit_waits(10s, () => terminal.next()) is not none {}
   if not exec.wait_for_end(child) is :exited(0) { panic("it didn't end cleanly") }
+}
+
+// 20,000 small patterns, and one with the most rows and stitches that there can be.
+fn write_large_dictionary() {
+  var text = "Pattern: Blanket\nRows 1-9998: (k1, p1) 4999 times, k1\nRow 9999: as row 1\n"
+  for number in 0..20_000 {
+    text.add("Pattern: Lace {number}\nRow 2 and all WS rows: purl\n")
+    for row in 1..16 by 2 {
+      text.add("Row {row}: k1, *yo, k2tog, k{number % 50}; rep from * to end\n")
+    }
+  }
+
+  io.make_folders("large")
+  io.save("large/abbreviations.csv", "abbreviation,uses,makes\nk,1,1\np,1,1\nyo,0,1\nk2tog,2,1\n")
+  io.save("large/patterns.txt", text)
+}
+
+fn main() {
+  play(is_large: false, [
+    ("", "23 patterns"),
+    ("94", "On 94"),
+    ("/feather\r\r", "Fits your 94 stitches."),
+  ])
+
+  write_large_dictionary()
+  play(is_large: true, [
+    ("", "20,001 patterns"),
+    ("9999", "On 9999"),
+    ("\r", "uses 9999, makes 9999"),
+    ("\x1b[H\x1b[A", "Row 2 (WS)"),
+  ])
 }
