@@ -16,3 +16,15 @@
 
 ## Other rules
 - A row with a repeat works it at least once, so edges alone are never a fit.
+- No row, written number or stitch count can be more than 9,999, so that the arithmetic can't overflow. Brackets go up to 31 deep. A pattern that's over either limit is flagged.
+- A row with no repeat makes the pattern a panel, which fits exactly one width.
+- A repeat that says "to last 3 sts" or "to end" has to be followed by just that many stitches, or its row is flagged.
+- A line that isn't understood, or a row that's missing or given twice, flags its pattern. A `.txt` file that can't be read is listed as a flagged pattern. A bad table stops the program, with the line's number.
+- A pattern with no `Pattern:` line is named after its file. Subfolders and files that start with a dot aren't read.
+- A number straight after an abbreviation, as in `k3`, is a count only if the stitch makes one and uses at most one. The longest abbreviation in the table wins.
+- Row 1 is on the right side unless a row is marked otherwise, and the sides alternate. Knitting in the round isn't covered.
+- "Row 2 and all WS rows" covers each later row on that side that has no line of its own, up to the end of the repeat, or else to an even number of rows.
+- The list has the fits first and then the nearest misses, with ties by name. The name search ignores case, accents and apostrophes.
+- A pattern that doesn't fit is charted on its closest width, or the smaller of two that tie. With no count, it's charted on the width that's closest to 36.
+- A chart shows the fabric from the right side, with a square for each stitch that's made, and one for a stitch that makes none. Rows that are narrower than the widest get "no stitch" squares, and the numbers below count those too. An odd number of repeated rows is drawn twice, once for each side.
+- Every technique starts out ticked, and nothing is remembered between runs. `--knows` refuses a technique that no pattern needs.
