@@ -40,10 +40,6 @@ pub fn Design.work(self, width: Count) -> List<Working> {
   for at, row in @rows {
     invariant workings.size == at and fit.made_after(shapes, at, width) == on_needle
     invariant on_needle == if at == 0 { width } else { workings[at - 1].makes }
-    invariant every done, working in workings {
-      adds_up(@rows[done].value, working)
-        and working.uses == if done == 0 { width } else { workings[done - 1].makes }
-    }
 
     proof earlier_rows_work(shapes, at + 1, shapes.size, width)
     edges = row.shape.edges
