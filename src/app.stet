@@ -7,7 +7,7 @@ import ./pattern { search_key }
 import ./search { Match, Query }
 import ./series { Count, max_stitches }
 
-pub type Stitches = Count where it >= 1
+pub type Stitches = Int where 1 <= it <= max_stitches
 
 // What the keys are doing. `choosing_techniques` has the position of the one that's selected.
 pub type Mode = browsing | typing_name | choosing_techniques(Size) | reading(Page)
