@@ -17,6 +17,7 @@ pub type Standing = fits | near(Count) | far(Count) | unmeasured | flagged
 
 pub fn standing(widths: Series?, stitches: Count?) -> Standing {
   claim (result is :flagged) == (widths is none)
+  claim (result is :unmeasured) == (widths is not none and stitches is none)
   claim (result is :fits) == (widths is some(all) and stitches is some(count) and is_in(all, count))
   claim if widths is some(all) and stitches is some(count) {
     (result is :fits | :near(_))
@@ -53,6 +54,8 @@ pub fn candidates(patterns: [Pattern], query: Query) -> List<Match> {
     }
   }
 
+  claim is_in_dictionary_order(result)
+
   var matches = List<Match>()
   for at, found in patterns {
     has_name = query.name_words.all(word => found.key.contains(word))
@@ -69,12 +72,26 @@ spec fn is_wanted(found: Pattern, query: Query) -> Bool {
     and every technique in found.techniques { not query.unknown_techniques.has(technique) }
 }
 
+spec fn is_in_dictionary_order(matches: [Match]) -> Bool {
+  every later in 0..matches.size {
+    every earlier in 0..later { matches[earlier].at < matches[later].at }
+  }
+}
+
 // The candidates that are worth listing, with the best fit first. Ties keep their order.
 pub fn shortlist(matches: [Match], query: Query) -> List<Match> {
   claim every found: Match {
     result.has(found)
       == (matches.has(found)
         and (query.shows_all or query.stitches is none or found.standing is :fits | :near(_)))
+  }
+
+  claim every found in result { result.count_of(found) == matches.count_of(found) }
+  claim if query.stitches is none { result == matches }
+  claim if query.stitches is some(count) and is_in_dictionary_order(matches) {
+    every later in 0..result.size {
+      every earlier in 0..later { is_listed_before(result[earlier], result[later], count) }
+    }
   }
 
   count = query.stitches else return copy matches
@@ -86,4 +103,26 @@ pub fn shortlist(matches: [Match], query: Query) -> List<Match> {
   })
 
   kept
+}
+
+// The one that's fewer stitches off comes first, and a flagged one last.
+spec fn is_listed_before(first: Match, second: Match, count: Int) -> Bool {
+  (first_off, second_off) = (stitches_off(first, count), stitches_off(second, count))
+  if first_off == second_off { return first.at < second.at }
+  first_off is some(less) and (second_off is not some(more) or less < more)
+}
+
+spec fn stitches_off(found: Match, count: Int) -> Int? {
+  match found.standing {
+    :fits | :unmeasured => 0
+    :near(width) | :far(width) => max(width - count, count - width)
+    :flagged => none
+  }
+}
+
+pub proof fn no_pattern_is_listed_twice(patterns: [Pattern], query: Query) {
+  spec listed = shortlist(candidates(patterns, query), query)
+  claim every later in 0..listed.size {
+    every earlier in 0..later { listed[earlier].at != listed[later].at }
+  }
 }
