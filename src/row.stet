@@ -11,6 +11,8 @@ pub type Run {
 }
   claim @tally.uses == @stitches.sum(stitch => stitch.tally.uses)
   claim @tally.makes == @stitches.sum(stitch => stitch.tally.makes)
+  claim every stitch in @stitches { @kinds.has(stitch) }
+  claim every kind in @kinds { @stitches.has(kind) }
 
 pub fn Run.new() -> Run { Run {} }
 
@@ -20,18 +22,36 @@ pub fn Run.of(stitch: Frozen<Stitch>) -> Run {
 
 pub fn Run.add(edit self, other: Run) fails TooWide {
   claim if succeeds { @stitches == old @stitches + other.stitches }
+  claim fails
+    == (old @tally.uses + other.tally.uses > max_stitches
+      or old @tally.makes + other.tally.makes > max_stitches)
 
   @tally = sum_of(@tally, other.tally)
   @stitches.extend(other.stitches)
-  for stitch in other.kinds {
-    if not @kinds.any(kind => kind.name == stitch.name) { @kinds.push(stitch) }
-  }
+  for stitch in other.kinds { @kinds.push_unique(stitch) }
 }
 
 pub fn Run.times(self, count: Count) -> Run fails TooWide {
+  claim if succeeds { result.stitches == copies_of(@stitches, count) }
+  claim if succeeds {
+    result.tally.uses == count * @tally.uses and result.tally.makes == count * @tally.makes
+  }
+
+  claim fails == (count * @tally.uses > max_stitches or count * @tally.makes > max_stitches)
+
   var all = Run {}
-  for _ in 0..count { all.add(self) }
+  for done in 0..count {
+    invariant all.stitches == copies_of(@stitches, done)
+    invariant all.tally.uses == done * @tally.uses and all.tally.makes == done * @tally.makes
+
+    all.add(self)
+  }
+
   all
+}
+
+pub spec fn copies_of(stitches: [Frozen<Stitch>], count: Int) -> [Frozen<Stitch>] {
+  if count <= 0 { [] } else { copies_of(stitches, count - 1) + stitches }
 }
 
 fn sum_of(a: Tally, b: Tally) -> Tally {
@@ -54,6 +74,9 @@ pub type Row {
 
 pub fn Row.new(take before: Run, take repeat: Run, take after: Run) -> Row fails TooWide {
   require repeat.stitches.is_empty() or (repeat.tally.uses > 0 and repeat.tally.makes > 0)
+  claim if succeeds {
+    result.before == before and result.repeat == repeat and result.after == after
+  }
 
   edges = sum_of(before.tally, after.tally)
   _ = sum_of(edges, repeat.tally)  // The edges and one repeat have to fit on a needle together.
@@ -61,5 +84,15 @@ pub fn Row.new(take before: Run, take repeat: Run, take after: Run) -> Row fails
   Row { before, repeat, after, shape }
 }
 
+pub spec fn has_stitch(row: Row, stitch: Frozen<Stitch>) -> Bool {
+  row.before.stitches.has(stitch)
+    or row.repeat.stitches.has(stitch)
+    or row.after.stitches.has(stitch)
+}
+
 // Each stitch that the row has, without going through its every occurrence.
-pub fn Row.kinds(self) -> List<Frozen<Stitch>> { @before.kinds + @repeat.kinds + @after.kinds }
+pub fn Row.kinds(self) -> List<Frozen<Stitch>> {
+  claim every stitch: Frozen<Stitch> { result.has(stitch) == has_stitch(self, stitch) }
+
+  @before.kinds + @repeat.kinds + @after.kinds
+}
