@@ -11,11 +11,22 @@ const sample_table: Str = embed "../dictionary/abbreviations.csv"
 
 // Both lists are in alphabetical order.
 pub type Dictionary { pub readonly patterns: List<Pattern>, pub readonly techniques: List<Text> }
+  claim every found in @patterns {
+    every technique in found.techniques { @techniques.has(technique) }
+  }
 
 pub fn Dictionary.of(take patterns: List<Pattern>) -> Dictionary {
   patterns.sort_by(found => found.key[..])
-  techniques = Set.of(patterns.flat_map(found => found.techniques)).keys().sorted()
-  Dictionary { patterns, techniques }
+  var techniques = Set<Text>()
+  for at, found in patterns {
+    invariant every done in patterns[..at] {
+      every technique in done.techniques { techniques.has(technique) }
+    }
+
+    techniques.extend(found.techniques)
+  }
+
+  Dictionary { patterns, techniques: techniques.keys().sorted() }
 }
 
 pub fn Dictionary.sample() -> Dictionary {

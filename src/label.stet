@@ -8,7 +8,7 @@ pub data Span { first: Count, last: Count } where 1 <= first <= last
 
 // `fills_side` is for "Row 2 and all WS rows", which stands for any later row on the same side that
 // has no line of its own.
-pub data Label { spans: List<Span>, side: Side?, fills_side: Bool }
+pub data Label { spans: List<Span>, side: Side?, fills_side: Bool } where spans.size > 0
 
 pub fn read(written: Str) -> Label {
   text = normalize(written)

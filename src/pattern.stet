@@ -5,7 +5,7 @@ import ./design { Design }
 import ./fit { BadRow }
 import ./instruction
 import ./label { Ending, Label }
-import ./row { Row }
+import ./row { Row, needs }
 import ./series { Count, Series, max_stitches }
 import ./words { Unreadable }
 
@@ -18,14 +18,19 @@ pub data Flag { row: Int?, line: Line?, message: Text }
 // `row_lines` has the position in the pattern's lines of each row.
 pub type Verdict = sound(design: Design, row_lines: List<Size>) | flagged(Flag)
 
-pub data Pattern {
-  name: Text,
-  key: Text,  // The name as it's sorted and searched.
-  file: Text,
-  lines: List<Line>,
-  techniques: List<Text>,
-  verdict: Verdict,
+pub type Pattern {
+  pub readonly name: Text,
+  pub readonly key: Text,  // The name as it's sorted and searched.
+  pub readonly file: Text,
+  pub readonly lines: List<Line>,
+  pub readonly techniques: List<Text>,
+  pub readonly verdict: Verdict,
 }
+  claim if @verdict is :sound(design, _) {
+    every technique: Text {
+      @techniques.has(technique) == any row in design.rows { needs(row.value, technique) }
+    }
+  }
 
 pub fn Pattern.widths(self) -> Series? {
   if @verdict is :sound(design, _) { design.widths } else { none }
@@ -103,21 +108,45 @@ fn read_instruction(written: Str, table: Abbreviations) -> Instruction {
 }
 
 fn Draft.techniques(self) -> List<Text> {
+  claim every technique: Text { result.has(technique) == is_needed_by(@entries, technique) }
+
   var found = Set<Text>()
-  for entry in @entries {
-    :stitches(row) = entry.instruction else continue
-    for stitch in row.kinds() {
-      if stitch.technique is some(technique) { found.add(technique) }
+  for at, entry in @entries {
+    invariant every technique: Text {
+      found.has(technique) == is_needed_by(@entries[..at], technique)
     }
+
+    if entry.instruction is :stitches(row) { row.add_techniques_to(edit found) }
   }
 
   found.keys().sorted()
 }
 
+spec fn is_needed_by(entries: [Entry], technique: Text) -> Bool {
+  any entry in entries {
+    entry.instruction is :stitches(row) and needs(row.value, technique)
+  }
+}
+
 fn Draft.verdict(self, lines: [Line]) -> Verdict fails Flag {
+  // The design has every row that's written out, and no other.
+  claim if succeeds and result is :sound(design, _) {
+    every row: Frozen<Row> {
+      design.rows.has(row) == any entry in @entries { entry.instruction == :stitches(row) }
+    }
+  }
+
   var rows = Rows { first_side: @first_side() }
   var unread = @stray
-  for number in 1..=@row_count() {
+  for number in 1..@row_count() + 1 {
+    invariant every row in rows.rows {
+      any entry in @entries { entry.instruction == :stitches(row) }
+    }
+
+    invariant every entry in @entries {
+      if entry.first_row() < number and entry.instruction is :stitches(row) { rows.rows.has(row) }
+    }
+
     rows.add(self, number, lines) catch flag {
       unread = flag
       break
@@ -139,6 +168,8 @@ fn Draft.verdict(self, lines: [Line]) -> Verdict fails Flag {
 }
 
 fn Draft.row_count(self) -> Int {
+  claim every entry in @entries { entry.first_row() <= result }
+
   numbered = @entries.flat_map(entry => entry.label.spans.map(span => span.last)).max() else 0
   if @ending is some((_, :repeat_rows(span))) { return max(numbered, span.last) }
 
@@ -203,6 +234,12 @@ fn Rows.add(edit self, draft: Draft, number: Int, lines: [Line]) fails Flag {
 }
 
 fn Draft.entry_for(self, number: Int, lines: [Line]) -> Entry fails Flag {
+  claim if succeeds {
+    @entries.has(result) and every entry in @entries {
+      if entry.first_row() == number { entry == result }
+    }
+  }
+
   var found = @entries.filter(entry => entry.names(number))
   if found.is_empty() { found = @entries.filter(entry => entry.fills(number)) }
   match found {

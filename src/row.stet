@@ -90,9 +90,29 @@ pub spec fn has_stitch(row: Row, stitch: Frozen<Stitch>) -> Bool {
     or row.after.stitches.has(stitch)
 }
 
+pub spec fn needs(row: Row, technique: Text) -> Bool {
+  any stitch: Frozen<Stitch> { has_stitch(row, stitch) and stitch.technique == technique }
+}
+
 // Each stitch that the row has, without going through its every occurrence.
 pub fn Row.kinds(self) -> List<Frozen<Stitch>> {
   claim every stitch: Frozen<Stitch> { result.has(stitch) == has_stitch(self, stitch) }
 
   @before.kinds + @repeat.kinds + @after.kinds
+}
+
+pub fn Row.add_techniques_to(self, edit found: Set<Text>) {
+  claim every technique: Text {
+    found.has(technique) == ((old found).has(technique) or needs(self, technique))
+  }
+
+  kinds = @kinds()
+  for at, stitch in kinds {
+    invariant every technique: Text {
+      found.has(technique)
+        == ((old found).has(technique) or any kind in kinds[..at] { kind.technique == technique })
+    }
+
+    if stitch.technique is some(technique) { found.add(technique) }
+  }
 }

@@ -1,5 +1,7 @@
 // Narrows the dictionary to what a knitter has asked for.
+import ./abbreviations { Stitch }
 import ./pattern { Pattern }
+import ./row { has_stitch }
 import ./series { Count, Series, is_in }
 
 // A pattern is a near miss if adding or losing this many stitches, or fewer, makes it fit.
@@ -124,5 +126,15 @@ pub proof fn no_pattern_is_listed_twice(patterns: [Pattern], query: Query) {
   spec listed = shortlist(candidates(patterns, query), query)
   claim every later in 0..listed.size {
     every earlier in 0..later { listed[earlier].at != listed[later].at }
+  }
+}
+
+// She never starts on a pattern from the list, and then meets a stitch that she can't work.
+pub proof fn no_stitch_is_beyond_her(patterns: [Pattern], query: Query, stitch: Frozen<Stitch>) {
+  require stitch.technique is some(technique) and query.unknown_techniques.has(technique)
+  claim every found in shortlist(candidates(patterns, query), query) {
+    if patterns[found.at].verdict is :sound(design, _) {
+      every row in design.rows { not has_stitch(row.value, stitch) }
+    }
   }
 }
