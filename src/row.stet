@@ -39,18 +39,20 @@ pub fn Run.times(self, count: Count) -> Run fails TooWide {
 
   claim fails == (count * @tally.uses > max_stitches or count * @tally.makes > max_stitches)
 
-  var all = Run {}
-  for done in 0..count {
+  if count == 0 { return Run {} }
+  var all = copy self
+  for done in 1..count {
     invariant all.stitches == copies_of(@stitches, done)
     invariant all.tally.uses == done * @tally.uses and all.tally.makes == done * @tally.makes
 
-    all.add(self)
+    all.tally = sum_of(all.tally, @tally)
+    all.stitches.extend(@stitches)
   }
 
   all
 }
 
-pub spec fn copies_of(stitches: [Frozen<Stitch>], count: Int) -> [Frozen<Stitch>] {
+spec fn copies_of(stitches: [Frozen<Stitch>], count: Int) -> [Frozen<Stitch>] {
   if count <= 0 { [] } else { copies_of(stitches, count - 1) + stitches }
 }
 
