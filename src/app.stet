@@ -2,7 +2,7 @@
 import unicode
 import ./abbreviations { normalize }
 import ./dictionary { Dictionary }
-import ./page { Layout, Page }
+import ./page { Layout, Page, is_laid_out }
 import ./pattern { search_key }
 import ./search { Match, Query }
 import ./series { Count, max_stitches }
@@ -87,6 +87,12 @@ pub fn App.toggle_all_techniques(edit self) {
 
 // `at` is a position in the dictionary.
 pub fn App.open(edit self, at: Size) {
+  claim @mode is :reading(page) and page.at == at and match @dictionary.patterns[at].verdict {
+    :sound(design, _) =>
+      page.layout is some(layout) and is_laid_out(layout, design, @query.stitches)
+    :flagged(_) => page.layout is none
+  }
+
   layout = if @dictionary.patterns[at].verdict is :sound(design, _) {
     Layout.new(design, @query.stitches)
   } else {

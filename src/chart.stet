@@ -3,7 +3,7 @@
 // Columns count from 0 at the right-hand edge, where a right-side row begins. Squares are only
 // worked out for the part that's asked for, so a wide chart costs no more than a narrow one.
 import ./abbreviations { Side, Stitch, squares_for }
-import ./design { Design, Working }
+import ./design { Design, Working, adds_up }
 import ./pattern { side_of }
 import ./row { Row, Run }
 import ./series { Count }
@@ -32,8 +32,20 @@ pub type Chart {
   lead: Size,
 }
 
+// The rows are the design's, in the order that they're knitted. The first uses `width` stitches,
+// and each of the others uses what the one below it made.
+pub spec fn is_worked_on(rows: [ChartRow], design: Design, width: Int) -> Bool {
+  rows.size >= design.rows.size and every up, row in rows {
+    row.at == (if up < design.rows.size { up } else { up - design.rows.size + design.setup_rows })
+      and design.rows.get(row.at) == row.row
+      and adds_up(row.row.value, row.working)
+      and row.working.uses == if up == 0 { width } else { rows[up - 1].working.makes }
+  }
+}
+
 pub fn Chart.new(design: Design, width: Count) -> Chart {
   require design.widths.has(width)
+  claim is_worked_on(result.rows, design, width)
 
   rows = rows_of(design, width)
 
@@ -56,8 +68,15 @@ pub fn Chart.new(design: Design, width: Count) -> Chart {
 }
 
 fn rows_of(design: Design, width: Count) -> List<ChartRow> {
+  claim is_worked_on(result, design, width)
+
   var rows = List<ChartRow>(), step: Int = design.widths.step
-  for at, working in design.work(width) {
+  workings = design.work(width)
+  for at, working in workings {
+    invariant rows.size == at and every up, row in rows {
+      row.at == up and row.row == design.rows[up] and row.working == workings[up]
+    }
+
     row = design.rows[at]
     per_step = if row.shape.repeat is some(tally) { step / tally.uses } else { 0 }
     step = per_step * row.repeat.tally.makes

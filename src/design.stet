@@ -18,6 +18,9 @@ pub type Design {
 pub fn Design.new(take rows: List<Frozen<Row>>, setup_rows: Size, first_side: Side) -> Design
     fails BadRow {
   require 0 < rows.size and setup_rows <= rows.size
+  claim if succeeds {
+    result.rows == rows and result.setup_rows == setup_rows and result.first_side == first_side
+  }
 
   widths = fit.widths_of(rows.map(row => row.shape), setup_rows)
   Design { rows, setup_rows, first_side, widths }
@@ -34,11 +37,17 @@ pub fn Design.work(self, width: Count) -> List<Working> {
       and working.uses == if at == 0 { width } else { result[at - 1].makes }
   }
 
+  claim if @setup_rows < @rows.size { result[@setup_rows].uses == result[result.size - 1].makes }
+
   spec shapes = @rows.map(row => row.shape)
   proof earlier_rows_work(shapes, 0, shapes.size, width)
   var workings = List<Working>(), on_needle: Size = width
   for at, row in @rows {
     invariant workings.size == at and fit.made_after(shapes, at, width) == on_needle
+    invariant every done, working in workings {
+      fit.made_after(shapes, done, width) == working.uses
+    }
+
     invariant on_needle == if at == 0 { width } else { workings[at - 1].makes }
 
     proof earlier_rows_work(shapes, at + 1, shapes.size, width)
@@ -58,8 +67,9 @@ pub fn Design.work(self, width: Count) -> List<Working> {
 }
 
 // The row's edges and that many whole repeats use and make just what's said.
-spec fn adds_up(row: Row, working: Working) -> Bool {
-  working.uses
+pub spec fn adds_up(row: Row, working: Working) -> Bool {
+  (working.repeats == 0) == row.repeat.stitches.is_empty()
+    and working.uses
       == row.before.tally.uses + working.repeats * row.repeat.tally.uses + row.after.tally.uses
     and working.makes
       == row.before.tally.makes + working.repeats * row.repeat.tally.makes + row.after.tally.makes
