@@ -5,20 +5,37 @@
 import ./abbreviations { Side, Stitch, squares_for }
 import ./design { Design, Working, adds_up }
 import ./pattern { side_of }
-import ./row { Row, Run }
+import ./row { Row, Run, copies_of }
 import ./series { Count }
+
+part chart_lemmas
 
 pub data Square { symbol: Char, stitch: Frozen<Stitch> }
 
 // `at` is the row's position in the design. `period` is how many of its squares go with one repeat
 // of the whole pattern.
-pub data ChartRow {
-  at: Size,
-  row: Frozen<Row>,
-  side: Side,
-  working: Working,
+pub type ChartRow {
+  pub readonly at: Size,
+  pub readonly row: Frozen<Row>,
+  pub readonly side: Side,
+  pub readonly working: Working,
   squares: Size,
   period: Size,
+}
+  claim @squares == as_knitted(@row.value, @working.repeats).size
+
+// The stitch for each of a row's squares, in the order that they're worked.
+spec fn as_knitted(row: Row, repeats: Int) -> [Frozen<Stitch>] {
+  by_square(row.before.stitches)
+    + copies_of(by_square(row.repeat.stitches), repeats)
+    + by_square(row.after.stitches)
+}
+
+spec fn by_square(stitches: [Frozen<Stitch>]) -> [Frozen<Stitch>] {
+  claim result.size == stitches.sum(stitch => max(stitch.tally.makes, 1))
+
+  last = stitches.last() else return []
+  by_square(stitches[..stitches.size - 1]) + copies_of([last], max(last.tally.makes, 1))
 }
 
 // The columns that the pattern's repeats take up, `size` for each, from column `start`.
@@ -31,6 +48,9 @@ pub type Chart {
   spacing: Repeats,
   lead: Size,
 }
+  claim every row in @rows {
+    row.period <= @spacing.size and row.span(@spacing) <= @columns
+  }
 
 // The rows are the design's, in the order that they're knitted. The first uses `width` stitches,
 // and each of the others uses what the one below it made.
@@ -101,7 +121,11 @@ fn rows_of(design: Design, width: Count) -> List<ChartRow> {
   rows
 }
 
-fn squares_in(run: Run) -> Size { run.stitches.sum(stitch => Int(squares_for(stitch.tally))) }
+fn squares_in(run: Run) -> Size {
+  claim result == by_square(run.stitches).size
+
+  run.stitches.sum(stitch => Int(squares_for(stitch.tally)))
+}
 
 pub fn Chart.repeats(self) -> Repeats {
   Repeats { ..@spacing, start: @indent(@rows[@lead]) + @spacing.start }
@@ -138,8 +162,43 @@ fn Chart.square_in(self, row: ChartRow, column: Size) -> Size? {
   along - (past_edge / @spacing.size + 1) * gap
 }
 
+// Each of a row's squares has one column in the chart, and they're in order.
+pub proof fn each_square_is_placed_once(
+  chart: Chart,
+  row: ChartRow,
+  right: Size,
+  left: Size,
+  square: Size,
+) {
+  require chart.rows.has(row)
+  claim if chart.square_in(row, right) is some(found) {
+    right < chart.columns and found < row.squares
+  }
+
+  claim if right < left
+      and chart.square_in(row, right) is some(first)
+      and chart.square_in(row, left) is some(second) {
+    first < second
+  }
+
+  claim if square < row.squares {
+    Size.of(column_of(chart, row, square)) is some(column)
+      and chart.square_in(row, column) == square
+  }
+}
+
 // The squares in `count` columns from `first`, from right to left. One with no stitch is none.
 pub fn Chart.squares(self, row: ChartRow, first: Size, count: Size) -> List<Square?> {
+  spec knitted = as_knitted(row.row.value, row.working.repeats)
+  spec from_the_right = if row.side is :right_side { knitted } else { knitted.reversed() }
+  claim result.size == count
+  claim every offset, square in result {
+    match @square_in(row, first + offset) {
+      some(at) => square is some(drawn) and from_the_right.get(at) == drawn.stitch
+      none => square is none
+    }
+  }
+
   before = spell_out(row.row.before, row.side)
   repeat = spell_out(row.row.repeat, row.side)
   after = spell_out(row.row.after, row.side)
@@ -150,6 +209,7 @@ pub fn Chart.squares(self, row: ChartRow, first: Size, count: Size) -> List<Squa
     if past_edge < 0 {
       before[worked]
     } else if past_edge < repeated {
+      proof find_in_copies(by_square(row.row.repeat.stitches), row.working.repeats, past_edge)
       repeat[past_edge % repeat.size]
     } else {
       after[past_edge - repeated]
@@ -159,10 +219,17 @@ pub fn Chart.squares(self, row: ChartRow, first: Size, count: Size) -> List<Squa
 
 // The run's squares in the order that they're worked.
 fn spell_out(run: Run, side: Side) -> List<Square> {
+  claim result.map(square => square.stitch) == by_square(run.stitches)
+
   var squares = List<Square>()
-  for stitch in run.stitches {
+  for at, stitch in run.stitches {
+    invariant squares.map(square => square.stitch) == by_square(run.stitches[..at])
+
     symbol = stitch.symbol(side)
     for part in 0..symbol.size {
+      invariant squares.map(square => square.stitch)
+        == by_square(run.stitches[..at]) + copies_of([stitch], part)
+
       squares.push(Square {
         symbol: symbol[if side is :right_side { symbol.size - 1 - part } else { part }],
         stitch,

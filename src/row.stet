@@ -52,7 +52,9 @@ pub fn Run.times(self, count: Count) -> Run fails TooWide {
   all
 }
 
-spec fn copies_of(stitches: [Frozen<Stitch>], count: Int) -> [Frozen<Stitch>] {
+pub spec fn copies_of(stitches: [Frozen<Stitch>], count: Int) -> [Frozen<Stitch>] {
+  claim result.size == max(count, 0) * stitches.size
+
   if count <= 0 { [] } else { copies_of(stitches, count - 1) + stitches }
 }
 
