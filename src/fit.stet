@@ -38,6 +38,42 @@ pub spec fn fits(shapes: [Shape], setup_rows: Int, width: Int) -> Bool {
   made is not none and made == made_after(shapes, setup_rows, width)
 }
 
+// The width that shows why a row is flagged may be more than a needle holds, but not more than
+// this.
+const max_large_count = 3 * max_stitches * max_stitches
+
+type LargeCount = Int where 0 <= it <= max_large_count
+
+// Whatever the first `rows` rows leave on the needle is in `made`, and they can leave its first two
+// counts. Only one series is like that.
+spec fn can_leave(shapes: [Shape], rows: Int, made: Series) -> Bool {
+  (every width: LargeCount {
+    if made_after(shapes, rows, width) is some(count) { is_in(made, count) }
+  })
+    and (any width: LargeCount { made_after(shapes, rows, width) == made.first })
+    and (any width: LargeCount { made_after(shapes, rows, width) == made.first + made.step })
+}
+
+// The row's repeat doesn't divide the repeat that the rows below it leave, and isn't a multiple of
+// it.
+spec fn is_out_of_step(shapes: [Shape], row: Int) -> Bool {
+  shapes.get(row)?.repeat is some(repeat) and any made: Series {
+    can_leave(shapes, row, made) and made.step % repeat.uses != 0 and repeat.uses % made.step != 0
+  }
+}
+
+// At some width the rows can be worked once but can't start over, and no two widths do better.
+spec fn is_unclosed(shapes: [Shape], setup_rows: Int) -> Bool {
+  (any width: LargeCount {
+    made_after(shapes, shapes.size, width) is not none and not fits(shapes, setup_rows, width)
+  })
+    and every width: Count {
+      every other: Count {
+        if fits(shapes, setup_rows, width) and fits(shapes, setup_rows, other) { width == other }
+      }
+    }
+}
+
 // The counts that the row can be worked on, with one repeat, two and so on.
 pub fn Shape.uses(self) -> Series {
   step = @repeat?.uses else 0
@@ -71,11 +107,11 @@ fn Progress.after(self, shape: Shape) -> Progress? {
   proved require is_side_by_side(self)
   claim if succeeds and result is some(next) { is_side_by_side(next) }
   claim if succeeds {
-    every width: Count { follows(self, shape, result, width) }
+    every width: LargeCount { follows(self, shape, result, width) }
   }
 
   shared = @on_needle.shared_with(shape.uses())
-  prove every width: Count {
+  prove every width: LargeCount {
     if beside(@widths, @on_needle, width) is some(count) {
       (made_by(shape, count) is not none) == (shared is some(counts) and is_in(counts, count))
     }
@@ -92,7 +128,7 @@ fn Progress.after(self, shape: Shape) -> Progress? {
     on_needle: shape.makes().pick(repeats),
   }
 
-  prove every width: Count { follows(self, shape, next, width) } by {
+  prove every width: LargeCount { follows(self, shape, next, width) } by {
     follow_row(self, shape, workable, kept, repeats, next, width)
   }
 
@@ -106,30 +142,42 @@ pub fn widths_of(shapes: [Shape], setup_rows: Size) -> Series {
     every width: Count { is_in(result, width) == fits(shapes, setup_rows, width) }
   }
 
-  // No row before the flagged one is to blame, and an uneven row can't be worked at any width.
+  claim if succeeds {
+    every row in 0..shapes.size { not is_out_of_step(shapes, row) }
+  }
+
+  // No row before the flagged one is to blame.
   claim if fails BadRow(bad) {
     bad.row < shapes.size and any width: Count { made_after(shapes, bad.row, width) is not none }
   }
 
-  claim if fails BadRow(bad) and bad.reason is :uneven(_) {
-    every width: Count { made_after(shapes, bad.row + 1, width) is none }
+  claim if fails BadRow(bad) {
+    every row in 0..bad.row { not is_out_of_step(shapes, row) }
+  }
+
+  // The flagged row is bad, for the reason that's given.
+  claim if fails BadRow(bad) {
+    match bad.reason {
+      :uneven(made) => can_leave(shapes, bad.row, made)
+        and every width: LargeCount { made_after(shapes, bad.row + 1, width) is none }
+      :out_of_step(made) => can_leave(shapes, bad.row, made) and is_out_of_step(shapes, bad.row)
+      :unclosed(made, _) => bad.row == setup_rows
+        and can_leave(shapes, shapes.size, made)
+        and is_unclosed(shapes, setup_rows)
+      :too_wide => true
+    }
   }
 
   any_width = Series { first: 1, step: 1 }
   var progress = Progress { widths: any_width, after_setup: any_width, on_needle: any_width }
   for row, shape in shapes {
-    invariant every width: Count {
-      made_after(shapes, row, width) == beside(progress.widths, progress.on_needle, width)
-    }
-
-    invariant every width: Count {
-      if is_in(progress.widths, width) {
-        made_after(shapes, min(row, setup_rows), width)
-          == beside(progress.widths, progress.after_setup, width)
-      }
-    }
+    invariant is_side_by_side(progress) and has_worked(progress, shapes, row)
+    invariant has_set_up(progress, shapes, min(row, setup_rows))
+    invariant every earlier in 0..row { not is_out_of_step(shapes, earlier) }
 
     made = progress.on_needle
+    proof leaves_on_needle(shapes, row, progress)
+    proof in_step_if_nested(shapes, row, made)
     if not made.nests_with(shape.uses()) { fail BadRow { row, reason: :out_of_step(made) } }
     next = progress.after(shape) catch TooWide(_) { fail BadRow { row, reason: :too_wide } }
     progress = copy next else fail BadRow { row, reason: :uneven(made) }
@@ -137,6 +185,8 @@ pub fn widths_of(shapes: [Shape], setup_rows: Size) -> Series {
   }
 
   if progress.on_needle != progress.after_setup {
+    proof leaves_on_needle(shapes, shapes.size, progress)
+    proof cannot_start_over(shapes, setup_rows, progress)
     fail BadRow { row: setup_rows, reason: :unclosed(progress.on_needle, progress.after_setup) }
   }
 

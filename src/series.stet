@@ -169,3 +169,11 @@ pub proof fn position_of_count(series: Series, position: Int) {
   claim is_in(series, count_at(series, position))
   claim position_in(series, count_at(series, position)) == position
 }
+
+pub proof fn same_by_first_two(a: Series, b: Series) {
+  require is_in(a, b.first),
+    is_in(a, b.first + b.step),
+    is_in(b, a.first),
+    is_in(b, a.first + a.step)
+  claim a == b
+}
