@@ -40,7 +40,7 @@ pub fn Design.work(self, width: Count) -> List<Working> {
   claim if @setup_rows < @rows.size { result[@setup_rows].uses == result[result.size - 1].makes }
 
   spec shapes = @rows.map(row => row.shape)
-  proof earlier_rows_work(shapes, 0, shapes.size, width)
+  proof fit.earlier_rows_work(shapes, 0, shapes.size, width)
   var workings = List<Working>(), on_needle: Size = width
   for at, row in @rows {
     invariant workings.size == at and fit.made_after(shapes, at, width) == on_needle
@@ -50,7 +50,7 @@ pub fn Design.work(self, width: Count) -> List<Working> {
 
     invariant on_needle == if at == 0 { width } else { workings[at - 1].makes }
 
-    proof earlier_rows_work(shapes, at + 1, shapes.size, width)
+    proof fit.earlier_rows_work(shapes, at + 1, shapes.size, width)
     edges = row.shape.edges
     repeats = if row.shape.repeat is some(tally) {
       (on_needle - edges.uses) / tally.uses
@@ -73,9 +73,4 @@ pub spec fn adds_up(row: Row, working: Working) -> Bool {
       == row.before.tally.uses + working.repeats * row.repeat.tally.uses + row.after.tally.uses
     and working.makes
       == row.before.tally.makes + working.repeats * row.repeat.tally.makes + row.after.tally.makes
-}
-
-proof fn earlier_rows_work(shapes: [fit.Shape], earlier: Int, later: Int, width: Int) {
-  require 0 <= earlier <= later, fit.made_after(shapes, later, width) is not none
-  claim fit.made_after(shapes, earlier, width) is not none
 }

@@ -4,7 +4,7 @@
 // and an offset row often has one repeat fewer and wider edges.
 import ./series { Count, Series, TooWide, count_at, is_in, max_stitches, position_in }
 
-part fit_lemmas
+part fit_lemmas, fit_limit_lemmas
 
 pub data Tally { uses: Count, makes: Count }
 
@@ -74,6 +74,29 @@ spec fn is_unclosed(shapes: [Shape], setup_rows: Int) -> Bool {
     }
 }
 
+// The first `rows` rows can be worked, but on the narrowest width or the next they overfill the
+// needle.
+spec fn is_too_wide(shapes: [Shape], rows: Int) -> Bool {
+  (any width: LargeCount {
+    made_after(shapes, rows, width) is not none and overfills(shapes, rows, width)
+  })
+    and every narrower: Count {
+      every wider: Count {
+        if narrower < wider
+            and made_after(shapes, rows, narrower) is not none
+            and made_after(shapes, rows, wider) is not none {
+          overfills(shapes, rows, wider)
+        }
+      }
+    }
+}
+
+spec fn overfills(shapes: [Shape], rows: Int, width: Int) -> Bool {
+  any done in 0..=rows {
+    made_after(shapes, done, width) is some(count) and count > max_stitches
+  }
+}
+
 // The counts that the row can be worked on, with one repeat, two and so on.
 pub fn Shape.uses(self) -> Series {
   step = @repeat?.uses else 0
@@ -110,6 +133,9 @@ fn Progress.after(self, shape: Shape) -> Progress? {
     every width: LargeCount { follows(self, shape, result, width) }
   }
 
+  claim if fails { outgrows(self, shape) }
+
+  proof outgrows_before_row(self, shape)
   shared = @on_needle.shared_with(shape.uses())
   prove every width: LargeCount {
     if beside(@widths, @on_needle, width) is some(count) {
@@ -122,6 +148,7 @@ fn Progress.after(self, shape: Shape) -> Progress? {
   workable = try shared
   kept = @on_needle.positions_of(workable)
   repeats = shape.uses().positions_of(workable)
+  proof outgrows_in_row(self, shape, workable, kept, repeats)
   next = Progress {
     widths: @widths.pick(kept),
     after_setup: @after_setup.pick(kept),
@@ -164,7 +191,7 @@ pub fn widths_of(shapes: [Shape], setup_rows: Size) -> Series {
       :unclosed(made, _) => bad.row == setup_rows
         and can_leave(shapes, shapes.size, made)
         and is_unclosed(shapes, setup_rows)
-      :too_wide => true
+      :too_wide => is_too_wide(shapes, bad.row + 1)
     }
   }
 
@@ -179,7 +206,11 @@ pub fn widths_of(shapes: [Shape], setup_rows: Size) -> Series {
     proof leaves_on_needle(shapes, row, progress)
     proof in_step_if_nested(shapes, row, made)
     if not made.nests_with(shape.uses()) { fail BadRow { row, reason: :out_of_step(made) } }
-    next = progress.after(shape) catch TooWide(_) { fail BadRow { row, reason: :too_wide } }
+    next = progress.after(shape) catch TooWide(_) {
+      proof too_wide_if_outgrown(shapes, min(row, setup_rows), row, progress)
+      fail BadRow { row, reason: :too_wide }
+    }
+
     progress = copy next else fail BadRow { row, reason: :uneven(made) }
     if row < setup_rows { progress.after_setup = progress.on_needle }
   }
@@ -191,4 +222,25 @@ pub fn widths_of(shapes: [Shape], setup_rows: Size) -> Series {
   }
 
   progress.widths
+}
+
+// She isn't kept from a pattern whose repeats are in step, and which she could knit at two widths.
+pub proof fn good_rows_are_not_flagged(
+  shapes: [Shape],
+  setup_rows: Size,
+  narrower: Count,
+  wider: Count,
+) {
+  require setup_rows <= shapes.size, narrower < wider
+  require fits(shapes, setup_rows, narrower), fits(shapes, setup_rows, wider)
+  require not overfills(shapes, shapes.size, wider)
+  require every row in 0..shapes.size { not is_out_of_step(shapes, row) }
+  claim widths_of(shapes, setup_rows) succeeds
+
+  prove every rows in 0..=shapes.size {
+    made_after(shapes, rows, narrower) is not none and made_after(shapes, rows, wider) is not none
+  } by {
+    earlier_rows_work(shapes, rows, shapes.size, narrower)
+    earlier_rows_work(shapes, rows, shapes.size, wider)
+  }
 }

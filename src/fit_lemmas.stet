@@ -147,3 +147,8 @@ spec fn starts_over(progress: Progress, width: Int) -> Bool {
   is_in(progress.widths, width)
     and count_at(progress.on_needle, position) == count_at(progress.after_setup, position)
 }
+
+pub proof fn earlier_rows_work(shapes: [Shape], earlier: Int, later: Int, width: Int) {
+  require 0 <= earlier <= later, made_after(shapes, later, width) is not none
+  claim made_after(shapes, earlier, width) is not none
+}

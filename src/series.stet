@@ -100,6 +100,11 @@ pub spec fn is_part_of(part: Series, whole: Series) -> Bool {
     and if whole.step == 0 { part.step == 0 } else { part.step % whole.step == 0 }
 }
 
+pub spec fn only_meet_above_limit(a: Series, b: Series) -> Bool {
+  (every count: Count { not (is_in(a, count) and is_in(b, count)) })
+    and any count in 0..=2 * max_stitches { is_in(a, count) and is_in(b, count) }
+}
+
 // The counts that are in both series, or none if no count is.
 pub fn Series.shared_with(self, other: Series) -> Series? {
   require @nests_with(other)
@@ -114,6 +119,8 @@ pub fn Series.shared_with(self, other: Series) -> Series? {
     is_part_of(shared, self) and is_part_of(shared, other)
   }
 
+  claim if fails { only_meet_above_limit(self, other) }
+
   is_coarser = @step == 0 or (other.step > 0 and @step >= other.step)
   (coarse, fine) = if is_coarser { (self, other) } else { (other, self) }
 
@@ -126,6 +133,7 @@ pub fn Series.shared_with(self, other: Series) -> Series? {
 
   first = coarse.first + skipped * coarse.step
   if not fine.has(first) { return none }
+  prove first <= 2 * max_stitches and is_in(self, first) and is_in(other, first)
   Series { first: Count.of(first) else fail TooWide {}, step: coarse.step }
 }
 
@@ -139,9 +147,14 @@ pub fn Series.positions_of(self, part: Series) -> Series {
   Series { first: (part.first - @first) / @step, step: part.step / @step }
 }
 
+pub spec fn can_pick(whole: Series, positions: Series) -> Bool {
+  count_at(whole, positions.first) <= max_stitches and positions.step * whole.step <= max_stitches
+}
+
 // The counts that come at these positions.
 pub fn Series.pick(self, positions: Series) -> Series {
   claim if succeeds { is_picked(self, positions, result) }
+  claim succeeds == can_pick(self, positions)
 
   Series {
     first: Count.of(@first + positions.first * @step) else fail TooWide {},
@@ -176,4 +189,10 @@ pub proof fn same_by_first_two(a: Series, b: Series) {
     is_in(b, a.first),
     is_in(b, a.first + a.step)
   claim a == b
+}
+
+pub proof fn over_if_not_picked(whole: Series, positions: Series, rank: Int) {
+  claim if not can_pick(whole, positions) and (rank > 0 or positions.step == 0) {
+    count_at(whole, count_at(positions, rank)) > max_stitches
+  }
 }
