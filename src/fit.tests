@@ -1,3 +1,5 @@
+import ./knitting_model { Outcome }
+
 fn row(edges: (Count, Count), repeat: (Count, Count)) -> Shape {
   Shape {
     edges: Tally { uses: edges.0, makes: edges.1 },
@@ -97,5 +99,81 @@ test "the widths are those that can be knitted, stitch by stitch" (rows: [SmallR
 
   for width in 1..=120 {
     expect widths.has(width) == (knit_all(shapes, width) is not none)
+  }
+}
+
+fn outcome_of(shapes: [Shape], setup_rows: Size, widest: Size) -> Outcome {
+  widths = widths_of(shapes, setup_rows) catch bad {
+    return :flagged(bad.row, match bad.reason {
+      :uneven(_) => :uneven
+      :out_of_step(_) => :out_of_step
+      :unclosed(_, _) => :unclosed
+      :too_wide => :too_wide
+    })
+  }
+
+  :fits(List.filled_by(widest, at => at + 1).filter(width => widths.has(width)))
+}
+
+// Level rows let a pattern get as far as starting over, and flared ones take it to the limit.
+type Growth = level | changed | flared
+
+fn shape_of(small: SmallRow, growth: Growth) -> Shape {
+  match growth {
+    :level => level(small.edges.0, small.repeat_uses)
+    :changed => row(small.edges, (small.repeat_uses, small.repeat_makes + 1))
+    :flared => row(small.edges, (small.repeat_uses, 60 * (small.repeat_makes + 1)))
+  }
+}
+
+test "rows that are repeated have the model's widths, or its bad row and reason" (
+  rows: [(SmallRow, Growth)],
+  setup: u8,
+) {
+  shapes = rows.first_items(5).map(((small, growth)) => shape_of(small, growth))
+  setup_rows = setup % (shapes.size + 1)
+  widest = 4_000  // Five rows that each make 1 of every 4 stitches have two widths below this.
+  expect outcome_of(shapes, setup_rows, widest)
+    == knitting_model.outcome(shapes, setup_rows, widest)
+}
+
+test "so has every pair of rows with small numbers" {
+  var shapes = List<Shape>()
+  for edges in [(0, 0), (0, 1), (1, 0), (1, 1), (2, 1)] {
+    shapes.push(row(edges, (0, 0)))
+    for uses in 1..=3 {
+      for makes in 1..=3 { shapes.push(row(edges, (uses, makes))) }
+    }
+  }
+
+  setup_rows = each(0, 1, 2)
+  for first in shapes {
+    for second in shapes {
+      expect outcome_of([first, second], setup_rows, 40)
+        == knitting_model.outcome([first, second], setup_rows, 40)
+    }
+  }
+}
+
+test "9,999 stitches aren't too many, wherever the count is highest" {
+  expect widths_of([row((0, 0), (101, 1)), level(0, 99)], 2) == from(9_999, 9_999)
+  expect widths_of([level(0, 99), row((0, 0), (1, 101))], 2) == from(99, 99)
+  expect widths_of([level(1, 2), level(9_998, 1)], 0) == from(9_999, 2)
+}
+
+test "10,000 are" {
+  shapes = each(
+    [row((0, 0), (100, 1)), level(0, 100)],
+    [level(0, 100), row((0, 0), (1, 100))],
+    [level(0, 2), level(9_998, 1)],
+  )
+  expect widths_of(shapes, 2) fails BadRow { row: 1, reason: :too_wide }
+}
+
+test "a row is in step with all the rows below it, and not just the last" {
+  expect widths_of([level(0, 12), level(0, 4), level(0, 6)], 0) == from(12, 12)
+  expect widths_of([level(0, 4), plain, level(0, 6)], 0) fails BadRow {
+    row: 2,
+    reason: :out_of_step(_),
   }
 }
