@@ -150,7 +150,7 @@ fn read_stitches(edit words: Words, table: Abbreviations) -> Run {
 
     count = if takes_count { words.eat_number() } else { none }
     if count is not none {
-      _ = words.eat_any(["times", "stitches", "stitch", "sts", "st"])
+      _ = words.eat_any(["times", "time", "stitches", "stitch", "sts", "st"])
     }
 
     if start.next_word().size > start.rest.size - words.rest.size { break }  // As in "k7tog".

@@ -1,3 +1,6 @@
+import random
+import ./drawn_rows { draw_row, drawn_table, names_in }
+import ./fit { Shape, Tally }
 import ./samples { sample_table }
 
 fn names(run: Run) -> Text { run.stitches.map(stitch => stitch.name).join(" ") }
@@ -58,6 +61,7 @@ test "the stitches that a repeat leaves have to be those that are worked after i
   expect spelled("k to end, yo") == "| k | yo"
 }
 
+expect spelled("yo 1 time, k2tog 1 time") == "yo k2tog |  |"
 expect spelled("") == "expected a stitch at the end"
 expect spelled("k2 tog") == "expected a comma before \"tog\""
 expect spelled("*k2, p2") == "expected a comma or \"rep from *\" at the end"
@@ -79,4 +83,24 @@ const pieces = [
 
 test "no mix of words makes it panic" (choices: [u8]) {
   _ = spelled(choices.map(choice => pieces[choice % pieces.size]).join(""))
+}
+
+type Several = Int where 0 <= it <= 40
+
+test "a row reads back the same, however it's written" (
+  edges: (Several, Several),
+  repeat: (Several, Several)?,
+  seed: u64,
+) {
+  // A row has to use a stitch, and a repeat has to both use and make one.
+  shape = Shape {
+    edges: Tally { uses: edges.0 + if repeat is none { 1 } else { 0 }, makes: edges.1 },
+    repeat: repeat.map(((uses, makes)) => Tally { uses: uses + 1, makes: makes + 1 }),
+  }
+
+  var rng = random.new(seed)
+  drawn = draw_row(edit rng, shape)
+  written = drawn.write(edit rng)
+  found = read(written, drawn_table())
+  expect (written, names_in(found), found.shape) == (written, drawn.names(), shape)
 }
