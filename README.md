@@ -41,7 +41,7 @@ The table needs the columns `abbreviation`, `uses` and `makes`. It may also have
 - Brackets are worked a set number of times, as in `(yo, k1) 6 times`, `[k1, p1] twice` or `(k1, p1) x3`.
 - Rows can share a line, as in `Rows 1, 3 and 5-7:`, or refer back, as in `Row 6: As row 2`.
 - All of the rows are repeated, unless a line says `Repeat rows 3-10` or `Do not repeat`.
-- A line that's indented further carries on the one above, and one that starts with `#` is ignored.
+- A line that's indented further carries on the one above, unless it starts with a label such as `Row 3:`. One that starts with `#` is ignored.
 
 ## What's proved, and what's only tested
 Once a pattern's rows have been read into stitches, these are proved for every count up to 9,999:

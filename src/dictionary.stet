@@ -2,6 +2,7 @@
 import io
 import unicode
 import ./abbreviations { Abbreviations, BadTable, normalize }
+import ./label
 import ./pattern { Flag, Line, Pattern }
 
 pub const table_file = "abbreviations.csv"
@@ -83,7 +84,7 @@ pub fn read_file(file: Str, bytes: [u8], table: Abbreviations) -> List<Pattern> 
     if sections.is_empty() { sections.push(Section { name: title_of(file) }) }
     edit lines = sections[sections.size - 1].lines
     depth = written.size - written.trim_start().size
-    if depth > indent and not lines.is_empty() {
+    if depth > indent and not lines.is_empty() and not starts_row(line) {
       lines[lines.size - 1].text.add(" {line}")
     } else {
       lines.push(Line { number: at + 1, text: line })
@@ -97,4 +98,11 @@ pub fn read_file(file: Str, bytes: [u8], table: Abbreviations) -> List<Pattern> 
 fn heading_in(line: Str) -> Str? {
   (heading, name) = line.cut(':')
   if normalize(heading) == "pattern" { unicode.trim(try name) } else { none }
+}
+
+// A row that carried on a note would never be checked, and its pattern would fit too many widths.
+fn starts_row(line: Str) -> Bool {
+  (heading, some(_)) = line.cut(':') else return false
+  _ = label.read(heading) catch _ { return false }
+  true
 }

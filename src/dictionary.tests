@@ -54,6 +54,16 @@ test "a line that's indented further carries on the one above" {
     == ["A: multiple of 6"]
 }
 
+test "a row that's indented under a note isn't lost in it" {
+  expect read_text([
+    "Row 1: knit",
+    "Note: Now the rib, which starts on",
+    "  row 2.",
+    "  Row 2: *k3,",
+    "    p3*",
+  ]) == ["Ribs: multiple of 6"]
+}
+
 test "a bad pattern or file doesn't hide the others" {
   io.make_folders("group/folder.txt")
   io.save("group/abbreviations.csv", "abbreviation,uses,makes,technique\nk,1,1,\np,1,1,Purling")

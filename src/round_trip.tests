@@ -161,9 +161,8 @@ fn write_file(edit rng: Rng, lines: [Written]) -> (Text, Map<Int, Int>) {
     for row in line.rows { line_numbers[row] = file.size + 1 }
     file.push(indent)
     for at, word in line.text.words().list() {
-      if at > 0 and not line.text.starts_with("#") and rng.below(10) == 0 {
-        file.push("{indent}  ")
-      }
+      can_break = at > 0 and word != "Row" and not line.text.starts_with("#")
+      if can_break and rng.below(10) == 0 { file.push("{indent}  ") }
 
       file[file.size - 1].add("{word} ")
     }
