@@ -69,6 +69,12 @@ pub fn App.toggle_technique(edit self, technique: Str) {
 pub data NoSuchTechnique { name: Text }
 
 pub fn App.know_only(edit self, names: [Text]) fails NoSuchTechnique {
+  claim if succeeds {
+    every technique in @dictionary.techniques {
+      @knows(technique) == names.map(name => normalize(name)).has(technique)
+    }
+  }
+
   known = names.map(name => normalize(name))
   for name in known {
     if not @dictionary.techniques.has(name) { fail NoSuchTechnique { name } }

@@ -52,12 +52,13 @@ pub type Chart {
     row.period <= @spacing.size and row.span(@spacing) <= @columns
   }
 
-// The rows are the design's, in the order that they're knitted. The first uses `width` stitches,
+// The rows are the design's, in order and on alternate sides. The first uses `width` stitches,
 // and each of the others uses what the one below it made.
 pub spec fn is_worked_on(rows: [ChartRow], design: Design, width: Int) -> Bool {
   rows.size >= design.rows.size and every up, row in rows {
     row.at == (if up < design.rows.size { up } else { up - design.rows.size + design.setup_rows })
       and design.rows.get(row.at) == row.row
+      and (row.side == design.first_side) == (up % 2 == 0)
       and adds_up(row.row.value, row.working)
       and row.working.uses == if up == 0 { width } else { rows[up - 1].working.makes }
   }
@@ -94,7 +95,10 @@ fn rows_of(design: Design, width: Count) -> List<ChartRow> {
   workings = design.work(width)
   for at, working in workings {
     invariant rows.size == at and every up, row in rows {
-      row.at == up and row.row == design.rows[up] and row.working == workings[up]
+      row.at == up
+        and row.row == design.rows[up]
+        and row.working == workings[up]
+        and row.side == side_of(up + 1, design.first_side)
     }
 
     row = design.rows[at]

@@ -166,6 +166,7 @@ test "10,000 are" {
     [row((0, 0), (100, 1)), level(0, 100)],
     [level(0, 100), row((0, 0), (1, 100))],
     [level(0, 2), level(9_998, 1)],
+    [row((0, 99), (100, 1)), level(0, 100)],  // Its widths are 100, 10,100 and so on.
   )
   expect widths_of(shapes, 2) fails BadRow { row: 1, reason: :too_wide }
 }

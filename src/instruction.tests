@@ -68,6 +68,7 @@ expect spelled("*k2, p2") == "expected a comma or \"rep from *\" at the end"
 expect spelled("*k2; rep from * 3 more times") == "expected a comma before \"3 more times\""
 expect spelled("(k2, p2]") == "expected a comma or \")\" before \"]\""
 expect spelled("(k2, p2) 3") == "expected \"times\" at the end"
+expect spelled("(k2, p2) x") == "expected a number at the end"
 expect spelled("*k1*, *p1*") == "it has two repeats"
 expect spelled("k1, *yo*") == "its repeat has to both use and make stitches"
 expect spelled("yo") == "it uses no stitches"

@@ -23,7 +23,10 @@ test "a label that makes no sense is refused" {
     "Rows 4-2",
     "Rows 1-10000",
     "Row 1 (XS)",
+    "Row 1 (RS",
     "Row 1 and",
+    "Row 1 and all rows",
+    "Row 1 and all RS",
     "Row 1 (RS) and all WS rows",
   )
   expect read(written) fails Unreadable { .. }

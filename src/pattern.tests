@@ -65,6 +65,7 @@ test "a line that makes no sense is never skipped" {
   expect outcome(["Row 1: knit", "Row 2 purl"]) == "row 0, line 2: expected a colon before \"purl\""
 }
 
+expect outcome(["Row 1: knit", "Row 2"]) == "row 0, line 2: expected a colon at the end"
 expect outcome(["Row 1: knit", "Row 3: knit"]) == "row 2, line 0: it's missing"
 expect outcome(["Row 1: knit", "Repeat rows 1-2"]) == "row 2, line 0: it's missing"
 expect outcome(["Rows 1-3: knit", "Row 2: purl"]) == "row 2, line 2: it's given twice"

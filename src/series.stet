@@ -64,6 +64,8 @@ pub fn Series.closest(self, count: Count) -> Count {
     if is_in(self, other) { (result - count).abs() <= (other - count).abs() }
   }
 
+  claim if result > count { not is_in(self, count - (result - count)) }
+
   if @has(count) { return count }
   fewer = @below(count) else return @first
   more = @above(count) else return fewer

@@ -107,6 +107,14 @@ test "a flagged pattern opens at its first bad row, with the reason" {
   expect shows("/fir\r\r", "> Rows 7, 9 and 11: k2tog")
 }
 
+test "a pattern whose trouble isn't with a row is flagged too" {
+  var app = App.new(Dictionary.of([samples.pattern_of("Empty", "Note: To come.")]), none)
+  var session = ui.Session.new((80, 24))
+  expect ui.highlighted_text(render(edit session, edit app)).contains("flagged")
+  session.send_keys("\r")
+  expect render(edit session, edit app).text().contains("Flagged: it has no rows.")
+}
+
 test "a bad row far down a long pattern is scrolled to" {
   var text = ""
   for number in 1..=80 {
