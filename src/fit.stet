@@ -199,12 +199,12 @@ pub fn widths_of(shapes: [Shape], setup_rows: Size) -> Series {
   var progress = Progress { widths: any_width, after_setup: any_width, on_needle: any_width }
   for row, shape in shapes {
     invariant is_side_by_side(progress) and has_worked(progress, shapes, row)
+
+    // `after_setup` follows the needle through the setup rows, and then stays as they left it.
     invariant has_set_up(progress, shapes, min(row, setup_rows))
-    invariant every earlier in 0..row { not is_out_of_step(shapes, earlier) }
 
     made = progress.on_needle
     proof leaves_on_needle(shapes, row, progress)
-    proof in_step_if_nested(shapes, row, made)
     if not made.nests_with(shape.uses()) { fail BadRow { row, reason: :out_of_step(made) } }
     next = progress.after(shape) catch TooWide(_) {
       proof too_wide_if_outgrown(shapes, min(row, setup_rows), row, progress)
@@ -216,7 +216,6 @@ pub fn widths_of(shapes: [Shape], setup_rows: Size) -> Series {
   }
 
   if progress.on_needle != progress.after_setup {
-    proof leaves_on_needle(shapes, shapes.size, progress)
     proof cannot_start_over(shapes, setup_rows, progress)
     fail BadRow { row: setup_rows, reason: :unclosed(progress.on_needle, progress.after_setup) }
   }

@@ -92,26 +92,7 @@ proof fn leaves_on_needle(shapes: [Shape], rows: Int, progress: Progress) {
   claim can_leave(shapes, rows, progress.on_needle)
 
   Progress { widths, on_needle, .. } = progress
-  prove made_after(shapes, rows, widths.first) == on_needle.first
   prove made_after(shapes, rows, widths.first + widths.step) == on_needle.first + on_needle.step
-  prove every width: LargeCount {
-    if is_in(widths, width) {
-      is_in(on_needle, count_at(on_needle, position_in(widths, width)))
-    }
-  } by {
-    series.position_of_count(on_needle, position_in(widths, width))
-  }
-}
-
-proof fn in_step_if_nested(shapes: [Shape], row: Int, made: Series) {
-  require 0 <= row < shapes.size, can_leave(shapes, row, made)
-  claim is_out_of_step(shapes, row) == not made.nests_with(shapes[row].uses())
-
-  prove every other: Series {
-    if can_leave(shapes, row, other) { other == made }
-  } by {
-    series.same_by_first_two(made, other)
-  }
 }
 
 // Two different series agree at one position at most, so they differ at the first or the second.
@@ -138,8 +119,6 @@ proof fn agree_once(progress: Progress, width: Count, other: Count) {
   require progress.on_needle != progress.after_setup
   require starts_over(progress, width), starts_over(progress, other)
   claim width == other
-
-  prove position_in(progress.widths, width) == position_in(progress.widths, other)
 }
 
 spec fn starts_over(progress: Progress, width: Int) -> Bool {

@@ -46,9 +46,7 @@ proof fn outgrows_before_row(before: Progress, shape: Shape) {
     if is_in(before.on_needle, count) and is_in(shape.uses(), count) { outgrows(before, shape) }
   } by {
     position = position_in(before.on_needle, count)
-    width = count_at(before.widths, position)
     work_at_position(before, shape, position)
-    prove can_work(before, shape, width) and is_over_limit(before, shape, width)
   }
 }
 
@@ -61,9 +59,6 @@ proof fn work_at_position(before: Progress, shape: Shape, position: Int) {
   claim 0 <= width <= max_large_count
     and can_work(before, shape, width)
     and position_in(before.widths, width) == position
-
-  series.position_of_count(before.widths, position)
-  follow_width(before, shape, width)
 }
 
 proof fn outgrows_in_row(
@@ -83,14 +78,11 @@ proof fn outgrows_in_row(
     if narrower < wider and can_work(before, shape, narrower) and can_work(before, shape, wider) {
       rank_width(before, shape, workable, kept, repeats, narrower)
       rank_width(before, shape, workable, kept, repeats, wider)
-      prove position_in(before.widths, narrower) < position_in(before.widths, wider)
     }
   }
 
   second = count_at(kept, 1)
   series.count_in_part(before.on_needle, kept, workable, 1)
-  prove is_in(workable, count_at(workable, 1))
-  work_at_position(before, shape, second)
   rank_width(before, shape, workable, kept, repeats, count_at(before.widths, second))
 }
 
@@ -138,11 +130,9 @@ proof fn rank_width(
 
   follow_width(before, shape, width)
   count = count_at(before.on_needle, position)
-  prove is_in(workable, count)
   rank = position_in(workable, count)
   series.find_in_part(before.on_needle, kept, workable, count)
   series.find_in_part(shape.uses(), repeats, workable, count)
-  prove (kept.step == 0) == (repeats.step == 0)
   series.over_if_not_picked(before.widths, kept, rank)
   series.over_if_not_picked(before.after_setup, kept, rank)
   series.over_if_not_picked(shape.makes(), repeats, rank)
@@ -163,8 +153,5 @@ proof fn too_wide_if_outgrown(shapes: [Shape], setup_rows: Int, row: Int, before
     }
   } by {
     prove width == 0 or made_after(shapes, 0, width) == width
-    prove made_after(shapes, setup_rows, width) == beside(before.widths, before.after_setup, width)
-    prove made_after(shapes, row, width) == beside(before.widths, before.on_needle, width)
-    prove made_after(shapes, row + 1, width) is not none
   }
 }

@@ -185,14 +185,6 @@ pub proof fn position_of_count(series: Series, position: Int) {
   claim position_in(series, count_at(series, position)) == position
 }
 
-pub proof fn same_by_first_two(a: Series, b: Series) {
-  require is_in(a, b.first),
-    is_in(a, b.first + b.step),
-    is_in(b, a.first),
-    is_in(b, a.first + a.step)
-  claim a == b
-}
-
 pub proof fn over_if_not_picked(whole: Series, positions: Series, rank: Int) {
   claim if not can_pick(whole, positions) and (rank > 0 or positions.step == 0) {
     count_at(whole, count_at(positions, rank)) > max_stitches
