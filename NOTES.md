@@ -2,7 +2,7 @@
 
 ## Open questions
 - **Does row 1 have to follow on from the last row?** The spec only speaks of "the previous row". A dictionary's rows are worked over and over, and a slip in the last row would go unseen otherwise, so they do. A pattern can say `Repeat rows 3-10` or `Do not repeat` instead.
-- **Is a row bad if it only comes out even by luck?** A repeat of 7 on top of a repeat of 6 meets it every 42 stitches, but is almost surely a slip, so it's flagged. A row's repeat has to divide the repeat below it, or be a multiple of it. Rows that can start over at just one of their widths are flagged too.
+- **Is a row bad if it only comes out even by luck?** A repeat of 7 on top of a repeat of 6 meets it every 42 stitches, but is almost surely a slip, so it's flagged. A row's repeat has to divide the repeat that the rows below it leave, or be a multiple of it. So a deliberate 4 on 6 is flagged, even with a plain row between them, unless there's a 12 below both. Rows that can start over at just one of their widths are flagged too.
 - **How near is a near miss?** Within 4 stitches. Any pattern can be opened for its closest widths, however far off they are.
 - **What do the community's files look like?** None were given, so README.md defines a format that's close to how patterns are printed.
 
@@ -11,7 +11,7 @@
 2. If a pattern that isn't flagged comes out even on my stitches, it says so.
 3. A pattern that doesn't add up, or can't be read, is flagged at its first bad row and never offered as a fit. It doesn't keep me from the other patterns.
 4. The widths that I'm offered do fit, and no closer one does.
-5. The list has just the patterns that match my width, the name that I typed and the techniques that I know.
+5. The list has just the patterns that match my width, the name that I typed and the techniques that I know, and has each of them once.
 6. The chart shows each stitch of each row once, in the order that I work them.
 
 ## Other rules
@@ -21,6 +21,7 @@
 - A repeat that says "to last 3 sts" or "to end" has to be followed by just that many stitches, or its row is flagged.
 - A line that isn't understood, or a row that's missing or given twice, flags its pattern. A `.txt` file that can't be read is listed as a flagged pattern. A bad table stops the program, with the line's number.
 - A pattern with no `Pattern:` line is named after its file. Subfolders and files that start with a dot aren't read.
+- A row that says only `k` or `p` goes all the way across. One stitch by itself is `k1`.
 - A number straight after an abbreviation, as in `k3`, is a count only if the stitch makes one and uses at most one. The longest abbreviation in the table wins.
 - Row 1 is on the right side unless a row is marked otherwise, and the sides alternate. Knitting in the round isn't covered.
 - "Row 2 and all WS rows" covers each later row on that side that has no line of its own, up to the end of the repeat, or else to an even number of rows.

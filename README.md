@@ -44,11 +44,19 @@ The table needs the columns `abbreviation`, `uses` and `makes`. It may also have
 - A line that's indented further carries on the one above, unless it starts with a label such as `Row 3:`. One that starts with `#` is ignored.
 
 ## What's proved, and what's only tested
-Once a pattern's rows have been read into stitches, these are proved for every count up to 9,999:
-- A pattern that isn't flagged fits a count exactly when each row's edges and whole repeats use just what the previous row made, and the last row leaves what the first repeated row needs.
-- When the counts get a pattern flagged, the rows before the flagged one can all be worked at some width.
-- The widths that are offered do fit, and no closer one does.
-- The list has just the patterns that have each word of the name, need no technique that's unticked, and fit or are within 4 stitches. With no count, or after `a`, width is left out of that.
-- A pattern that fits is charted on your own count, and the numbers of repeats that its rows are given add up exactly.
+The proofs begin once a pattern's rows have been read into stitches, and end before anything is put on the screen. They cover every count up to 9,999.
 
-Only tested: reading the table and the written rows, finding a pattern's techniques, that a good pattern isn't flagged, the order of the list, where each symbol goes in the chart, and the screens and keys. The chart is compared with a model that knits a stitch at a time.
+- **Widths.** A pattern that isn't flagged fits a count exactly when each row's edges and whole repeats use just what the previous row made, and the last row leaves what the first repeated row needs. The widths that are offered do fit, and no closer one does.
+- **Miscounts.** When the check of the counts names a row, the rows before it are in step and can all be worked at some width, and one of these is true:
+  - The row can't be worked at any width.
+  - It's out of step: its repeat neither divides the repeat that the rows below leave, nor is a multiple of it. Rows that pass the check are never out of step.
+  - It's the first repeated row, and the rows can be worked once at a width where they can't start over. They start over at one width at most.
+  - The rows as far as that one need more than 9,999 stitches, on their narrowest width or the next.
+- **Counts in a row.** Stitches that are worked several times, as in `k3` or `(yo, k1) 6 times`, are written out exactly that often, and that's only refused if they'd use or make more than 9,999. Reading the number is only tested.
+- **Techniques.** A pattern that isn't flagged needs just the techniques of its stitches, so if it's listed, none of its stitches has a technique that's unticked. For a flagged pattern, only the rows that could be read count.
+- **The list.** It has just the patterns that have each word of the name, need no technique that's unticked, and fit or are within 4 stitches. With no count, or after `a`, width is left out of that. No pattern is there twice. With a count, the closest come first and the flagged ones last. Ignoring case and accents, and putting ties in order of name, are only tested.
+- **The chart.** An opened pattern is charted on your own count if it fits, or else on the closest width that does. Its rows are the pattern's, in order and on alternate sides. The first uses that many stitches, and each of the others uses what the one below made. A row has the squares of each of its stitches once, in the order that they're worked. Which symbol a square has, and where the "no stitch" squares and the brackets go, are only tested.
+
+Also only tested: reading the table and the files, turning a bad row into a flag with its number, line and message, and the screens and keys. Patterns are drawn at random, written out in the forms above and read back. They have to give the same rows and techniques, and the widths or the first bad row that a model finds by knitting each width.
+
+Checked at run time: any index or sum that the compiler can't prove safe, and that a chart is only asked for on a width that fits. The proofs don't say that the program never panics.
