@@ -42,6 +42,12 @@ test "the longest abbreviation wins" {
   expect spelled_with(table, "sl1, k1, psso, k1, 2/2 rc") == "sl1, k1, psso k 2/2 rc |  |"
 }
 
+test "an abbreviation isn't taken for a bracket, an ending or a full stop" {
+  name = each("(k1, yo, k1)", "end k1", "inc.")
+  table = Abbreviations.read("abbreviation,uses,makes\nk,1,1\nyo,0,1\n\"{name}\",1,3")
+  expect spelled_with(table, "k1, {name}") == "k {name} |  |"
+}
+
 test "a row adds up what its stitches use and make" {
   shape = read("k2, *yo, k1, yo, sk2p, yo; rep from * to last 2 sts, ssk", sample_table()).shape
   expect shape.edges.uses == 4 and shape.edges.makes == 3
