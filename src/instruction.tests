@@ -1,5 +1,5 @@
 import random
-import ./drawn_rows { draw_row, drawn_table, names_in }
+import ./drawn_rows { draw_row, drawn_table, names_in, one_of }
 import ./fit { Shape, Tally }
 import ./samples { sample_table }
 
@@ -110,4 +110,33 @@ test "a row reads back the same, however it's written" (
   written = drawn.write(edit rng)
   found = read(written, drawn_table())
   expect (written, names_in(found), found.shape) == (written, drawn.names(), shape)
+}
+
+// These also mean something else in a row.
+const name_words: List<Text> = [
+  "k", "k1", "yo", "knit", "end", "ending with", "rep", "to end", "across", "twice", "x", "3", "st",
+]
+
+fn draw_name(edit rng: random.Rng) -> Text {
+  parts = List.filled_by(1 + rng.below(3), _ => one_of(edit rng, name_words))
+  name = parts.join(one_of(edit rng, [" ", ", ", ".", "-", "/"]))
+  one_of(edit rng, [name, name, "{name}.", "({name})", "[{name}]", "({name}) in next st"])
+}
+
+test "whatever a stitch is called in the table, it's read as itself anywhere in a row" (seed: u64) {
+  var rng = random.new(seed)
+  name = draw_name(edit rng)
+  lines = Set.of<Text>(["k", "p", "yo", name]).map(known => "\"{known}\",1,1")
+  table = Abbreviations.read("abbreviation,uses,makes\n{lines.join("\n")}")
+  stop = one_of(edit rng, ["", "."])
+  for (written, stitches) in [
+    ("{name}, p1", "{name} p |  |"),
+    ("p1, {name}", "p {name} |  |"),
+    ("*{name}, {name}; rep from *", "| {name} {name} |"),
+    ("*p1*, end with {name}", "| p | {name}"),
+    ("({name}, p1) twice", "{name} p {name} p |  |"),
+    ("{name} to end", "| {name} |"),
+  ] {
+    expect (written, spelled_with(table, written + stop)) == (written, stitches)
+  }
 }
