@@ -6,7 +6,7 @@ import ./words { Unreadable, Words }
 
 pub fn read(written: Str, table: Abbreviations) -> Row fails Unreadable {
   text = normalize(written)
-  read_row(text.trim_suffix("."), table) catch e {
+  read_row(text, table) catch e {
     fail match e {
       Unreadable(problem) => problem
       TooWide(_) => Unreadable { message: "it has more than {max_stitches} stitches" }
@@ -30,9 +30,9 @@ fn read_row(text: Str, table: Abbreviations) -> Row {
       :repeated(found) => repeat = found
     }
 
-    if words.is_done() { break }
+    if is_row_done(words) { break }
     if not words.eat_separator() { fail words.expected("a comma") }
-    _ = words.eat_any(["ending with", "end with", "end"])
+    eat_end_with(edit words, table)
   }
 
   if repeat is some(found) {
@@ -42,6 +42,24 @@ fn read_row(text: Str, table: Abbreviations) -> Row {
 
   if before.tally.uses == 0 { fail Unreadable { message: "it uses no stitches" } }
   Row.new(before, Run.new(), after)
+}
+
+// The full stop isn't trimmed off beforehand, since it may belong to an abbreviation such as
+// "inc.".
+fn is_row_done(words: Words) -> Bool { words.rest is "" | "." }
+
+// Takes the "end" off "end k1", unless the table has a stitch of that name.
+fn eat_end_with(edit words: Words, table: Abbreviations) {
+  var ahead = copy words
+  if not ahead.eat_any(["ending with", "end with", "end"]) { return }
+  if left_after_item(ahead, table) < left_after_item(words, table) { words = ahead }
+}
+
+// How much of the row comes after the next item, or all of it if that can't be read.
+fn left_after_item(take words: Words, table: Abbreviations) -> Size {
+  all = words.rest.size
+  _ = read_item(edit words, table) catch _ { return all }
+  words.rest.size
 }
 
 fn check_repeat(repeat: Repeat, after: Run) {
@@ -66,8 +84,9 @@ fn read_part(edit words: Words, table: Abbreviations, is_first: Bool) -> Part {
   // "Purl", with no number, is all the way across, and so is a row that only says "p".
   start = words.rest
   run = read_item(edit words, table)
-  written = start[..start.size - words.rest.size].trim()
-  is_across = written is "knit" | "purl" or (is_first and words.is_done() and written is "k" | "p")
+  written = start[..start.size - words.rest.size].trim().trim_suffix(".")
+  is_across =
+    written is "knit" | "purl" or (is_first and is_row_done(words) and written is "k" | "p")
   leaves = read_extent(edit words)
   if leaves is not none or is_across { :repeated(Repeat { run, leaves }) } else { :once(run) }
 }
@@ -111,11 +130,19 @@ fn read_extent(edit words: Words) -> Count? {
 fn read_item(edit words: Words, table: Abbreviations) -> Run {
   max_depth 32
 
-  closing = if words.eat("(") { ")" } else if words.eat("[") { "]" } else { "" }
+  // The table comes first, since an abbreviation may start with a bracket, as "(k1, yo, k1)" does.
   var run = Run.new()
-  if closing.is_empty() {
-    run = read_stitches(edit words, table)
+  if eat_stitches(edit words, table) is some(stitches) {
+    run = stitches
   } else {
+    closing = if words.eat("(") {
+      ")"
+    } else if words.eat("[") {
+      "]"
+    } else {
+      fail no_stitch(words)
+    }
+
     loop {
       run.add(read_item(edit words, table))
       if words.eat(closing) { break }
@@ -138,27 +165,32 @@ fn read_times(edit words: Words) -> Count? {
   count
 }
 
-// Reads the longest abbreviation that comes next, so that "k2tog" isn't "k2", and then any count.
-fn read_stitches(edit words: Words, table: Abbreviations) -> Run {
-  start = copy words
+// Takes the longest abbreviation that comes next, so that "k2tog" isn't "k2", and then any count.
+fn eat_stitches(edit words: Words, table: Abbreviations) -> Run? {
+  var ahead = copy words
   for size in reverse 1..=max(table.longest_name, "knit".size) {
     name = words.rest.slice(0, size) else continue
     stitch = table.get(name) else table.get(short_form(name)) else continue
     takes_count = is_countable(stitch.value) and not name[size - 1].is_digit()
     if not takes_count and words.rest.get(size) is some('0'..='9') { continue }
-    if not words.eat(name) { continue }
+    if not ahead.eat(name) { continue }
 
-    count = if takes_count { words.eat_number() } else { none }
+    count = if takes_count { ahead.eat_number() } else { none }
     if count is not none {
-      _ = words.eat_any(["times", "time", "stitches", "stitch", "sts", "st"])
+      _ = ahead.eat_any(["times", "time", "stitches", "stitch", "sts", "st"])
     }
 
-    if start.next_word().size > start.rest.size - words.rest.size { break }  // As in "k7tog".
+    if words.next_word().size > words.rest.size - ahead.rest.size { break }  // As in "k7tog".
+    words = ahead
     return Run.of(stitch).times(count else 1)
   }
 
-  if start.next_word().is_empty() { fail start.expected("a stitch") }
-  fail Unreadable { message: "\"{start.next_word()}\" isn't in the table of abbreviations" }
+  none
+}
+
+fn no_stitch(words: Words) -> Unreadable {
+  if words.next_word().is_empty() { return words.expected("a stitch") }
+  Unreadable { message: "\"{words.next_word()}\" isn't in the table of abbreviations" }
 }
 
 table short_form(name: Str) -> Str {

@@ -29,6 +29,7 @@ test "a starred repeat can be written in any of the usual ways" {
 test "a plain row goes all the way across" {
   expect spelled(each("Purl.", "p", "p to end", "purl across", "*p1; rep from *")) == "| p |"
   expect spelled(each("k2, purl to last st, k1", "k2, purl, k")) == "k k | p | k"
+  expect spelled_with(Abbreviations.read("abbreviation,uses,makes\np.,1,1"), "P.") == "| p. |"
 }
 
 test "brackets are written out" {
@@ -70,7 +71,7 @@ test "the stitches that a repeat leaves have to be those that are worked after i
 expect spelled("yo 1 time, k2tog 1 time") == "yo k2tog |  |"
 expect spelled("") == "expected a stitch at the end"
 expect spelled("k2 tog") == "expected a comma before \"tog\""
-expect spelled("*k2, p2") == "expected a comma or \"rep from *\" at the end"
+expect spelled(each("*k2, p2", "*k2, p2.")) == "expected a comma or \"rep from *\" at the end"
 expect spelled("*k2; rep from * 3 more times") == "expected a comma before \"3 more times\""
 expect spelled("(k2, p2]") == "expected a comma or \")\" before \"]\""
 expect spelled("(k2, p2) 3") == "expected \"times\" at the end"
@@ -114,7 +115,8 @@ test "a row reads back the same, however it's written" (
 
 // These also mean something else in a row.
 const name_words: List<Text> = [
-  "k", "k1", "yo", "knit", "end", "ending with", "rep", "to end", "across", "twice", "x", "3", "st",
+  "k", "k1", "yo", "knit up", "end", "ending with", "rep", "to end", "across", "twice", "x", "3",
+  "st",
 ]
 
 fn draw_name(edit rng: random.Rng) -> Text {

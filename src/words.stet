@@ -13,7 +13,9 @@ pub fn Words.new(text: Str) -> Words { Words { rest: text.trim_start() } }
 
 pub fn Words.is_done(self) -> Bool { @rest.is_empty() }
 
-pub fn Words.next_word(self) -> Str { @rest[..@rest.find_in(word_breaks) else @rest.size] }
+pub fn Words.next_word(self) -> Str {
+  @rest[..@rest.find_in(word_breaks) else @rest.size].trim_suffix(".")
+}
 
 // Takes the phrase if it comes next, and isn't just the start of a longer word.
 pub fn Words.eat(edit self, phrase: Str) -> Bool {
@@ -44,6 +46,7 @@ pub fn Words.eat_number(edit self) -> Count? {
 }
 
 pub fn Words.expected(self, what: Str) -> Unreadable {
-  place = if @is_done() { "at the end" } else { "before \"{@rest}\"" }
+  rest = @rest.trim_suffix(".")
+  place = if rest.is_empty() { "at the end" } else { "before \"{rest}\"" }
   Unreadable { message: "expected {what} {place}" }
 }
