@@ -65,6 +65,16 @@ test "a line that makes no sense is never skipped" {
   expect outcome(["Row 1: knit", "Row 2 purl"]) == "row 0, line 2: expected a colon before \"purl\""
 }
 
+test "a row with a slip in its label is flagged, and not the good row above it" {
+  expect outcome([
+    "Row 1: *k4*",
+    "Row 2 and all WS rows: purl",
+    "Row 3: *k4, yo*",
+    "Row 4 (dec): *p3, p2tog*",
+    "Row 5: *k2, p2*",
+  ]) == "row 4, line 4: expected \"RS\" or \"WS\" before \"dec)\""
+}
+
 expect outcome(["Row 1: knit", "Row 2"]) == "row 0, line 2: expected a colon at the end"
 expect outcome(["Row 1: knit", "Row 3: knit"]) == "row 2, line 0: it's missing"
 expect outcome(["Row 1: knit", "Repeat rows 1-2"]) == "row 2, line 0: it's missing"
