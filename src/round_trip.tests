@@ -8,7 +8,7 @@ import ./knitting_model
 import ./pattern { Pattern }
 
 // A mistake in writing a row down. Miscounts are in the rows themselves.
-type Slip = unknown_stitch | left_out | given_twice
+type Slip = unknown_stitch | left_out | given_twice | bad_label
 
 // Rows count from 0 here. If none is repeated, they're all setup rows.
 data Drawn { rows: List<DrawnRow>, setup_rows: Size, first_side: Side, slip: (Size, Slip)? }
@@ -33,7 +33,11 @@ fn draw(edit rng: Rng) -> Drawn {
   Drawn {
     setup_rows: [0, rng.below(rows.size), rows.size][rng.below(3)],
     first_side: Side.all[rng.below(2)],
-    slip: if rng.below(4) == 0 { (rng.below(rows.size), Slip.all[rng.below(3)]) } else { none },
+    slip: if rng.below(4) == 0 {
+      (rng.below(rows.size), Slip.all[rng.below(Slip.all.size)])
+    } else {
+      none
+    },
     rows,
   }
 }
@@ -101,12 +105,25 @@ fn Drawn.write_ending(self, edit rng: Rng) -> Text {
   one_of(edit rng, ["Repeat rows {span}", "Rep rows {span} for pattern."])
 }
 
+const bad_labels: List<Text> = [
+  "Row N (dec):",
+  "Row N and all even rows:",
+  "Rwo N:",
+  "RN:",
+  "Row N.",
+]
+
 fn Drawn.write_slip(self, edit rng: Rng, row: Size, slip: Slip) -> List<Written> {
-  text = "Row {row + 1}: {@rows[row].write(edit rng).trim_suffix(".")}"
+  stitches = @rows[row].write(edit rng)
+  text = "Row {row + 1}: {stitches.trim_suffix(".")}"
   match slip {
     :unknown_stitch => [Written { text: "{text}, k7tog", rows: [row] }]
     :left_out => []
     :given_twice => List.filled(2, Written { text, rows: [row] })
+    :bad_label => {
+      label = one_of(edit rng, bad_labels).replace("N", "{row + 1}")
+      [Written { text: "{label} {stitches}", rows: [row] }]
+    }
   }
 }
 
@@ -222,6 +239,8 @@ test "a pattern comes back with its rows, widths and techniques, or its first ba
 test "many drawn patterns are sound, and the others have every kind of fault" {
   outcomes = List.filled_by(300, seed => expect_round_trip(u64(seed)))
   expect outcomes.count(outcome => outcome == "sound") >= 100
-  expect Set.of(outcomes).keys().sorted()
-    == ["given_twice", "left_out", "out_of_step", "sound", "unclosed", "uneven", "unknown_stitch"]
+  expect Set.of(outcomes).keys().sorted() == [
+    "bad_label", "given_twice", "left_out", "out_of_step", "sound", "unclosed", "uneven",
+    "unknown_stitch",
+  ]
 }
