@@ -31,6 +31,17 @@ pub fn read(written: Str) -> Label {
   Label { spans, side, fills_side }
 }
 
+const row_letters = ascii_set("rows")
+
+// The row that a line seems to start on, even if its label has a slip, as "Rwo 4" and "Row 4 (dec)"
+// do.
+pub fn guess_row(written: Str) -> Count? {
+  text = normalize(written)
+  if not text.starts_with("r") { return none }
+  var words = Words.new(text[text.skip(0, row_letters)..])
+  words.eat_number() catch _ { none }
+}
+
 // Takes a comma or an "and", if another number follows it.
 fn eat_list_separator(edit words: Words) -> Bool {
   var ahead = copy words

@@ -67,14 +67,19 @@ type Instruction = stitches(Frozen<Row>) | same_as(Count) | unreadable(Text)
 // A line that gives one or more rows. `at` is its position in the pattern's lines.
 data Entry { at: Size, label: Label, instruction: Instruction }
 
-// A pattern's lines, each read by itself. `stray` is the first one that made no sense.
-data Draft { entries: List<Entry> = [], ending: (Size, Ending)? = none, stray: Flag? = none }
+// A line that made no sense, and the row that it seems to be meant for.
+data Stray { line: Line, message: Text, meant_for: Count? }
+
+fn Stray.flag(self, row: Int?) -> Flag { Flag { row, line: @line, message: @message } }
+
+// A pattern's lines, each read by itself.
+data Draft { entries: List<Entry> = [], ending: (Size, Ending)? = none, strays: List<Stray> = [] }
 
 fn Draft.read(lines: [Line], table: Abbreviations) -> Draft {
   var draft = Draft {}
   for at, line in lines {
     draft.add(at, line.text, table) catch e {
-      if draft.stray is none { draft.stray = Flag { row: none, line, message: e.message } }
+      draft.strays.push(Stray { line, message: e.message, meant_for: label.guess_row(line.text) })
     }
   }
 
@@ -137,7 +142,7 @@ fn Draft.verdict(self, lines: [Line]) -> Verdict fails Flag {
   }
 
   var rows = Rows { first_side: @first_side() }
-  var unread = @stray
+  var unread = @strays.first().map(stray => stray.flag(none))
   for number in 1..@row_count() + 1 {
     invariant every row in rows.rows {
       any entry in @entries { entry.instruction == :stitches(row) }
@@ -170,7 +175,8 @@ fn Draft.verdict(self, lines: [Line]) -> Verdict fails Flag {
 fn Draft.row_count(self) -> Int {
   claim every entry in @entries { entry.first_row() <= result }
 
-  numbered = @entries.flat_map(entry => entry.label.spans.map(span => span.last)).max() else 0
+  labeled = @entries.flat_map(entry => entry.label.spans.map(span => span.last)).max() else 0
+  numbered = max(labeled, @strays.filter_map(stray => stray.meant_for).max() else 0)
   if @ending is some((_, :repeat_rows(span))) { return max(numbered, span.last) }
 
   // "Row 2 and all WS rows" also stands for the row that follows the last numbered one.
@@ -241,7 +247,14 @@ fn Draft.entry_for(self, number: Int, lines: [Line]) -> Entry fails Flag {
   }
 
   var found = @entries.filter(entry => entry.names(number))
-  if found.is_empty() { found = @entries.filter(entry => entry.fills(number)) }
+  if found.is_empty() {
+    if @strays.first_where(stray => stray.meant_for == number) is some(stray) {
+      fail stray.flag(number)
+    }
+
+    found = @entries.filter(entry => entry.fills(number))
+  }
+
   match found {
     [only] => only
     [_, second, ..] => fail Flag {
@@ -250,9 +263,10 @@ fn Draft.entry_for(self, number: Int, lines: [Line]) -> Entry fails Flag {
       message: "it's given twice",
     }
     [] => {
-      // A line that made no sense is likely to be the missing row, with a slip in its label.
-      stray = @stray else fail Flag { row: number, line: none, message: "it's missing" }
-      fail Flag { ..stray, row: number }
+      // A line that made no sense and has no number, such as "Next row:", is likely to be this one.
+      unplaced = @strays.first_where(stray => stray.meant_for is none)
+        else fail Flag { row: number, line: none, message: "it's missing" }
+      fail unplaced.flag(number)
     }
   }
 }

@@ -61,8 +61,10 @@ test "of a miscount and an unreadable row, the earlier one is flagged" {
 test "a line that makes no sense is never skipped" {
   expect outcome(["Row 1: knit", "Rwo 2: purl", "Row 3: knit"])
     .starts_with("row 2, line 2: expected \"Row\"")
-  expect outcome(["Row 1: knit", "Rwo 2: purl"]).starts_with("row 0, line 2: expected \"Row\"")
-  expect outcome(["Row 1: knit", "Row 2 purl"]) == "row 0, line 2: expected a colon before \"purl\""
+  expect outcome(["Row 1: knit", "Rwo 2: purl"]).starts_with("row 2, line 2: expected \"Row\"")
+  expect outcome(["Row 1: knit", "Row 2 purl"]) == "row 2, line 2: expected a colon before \"purl\""
+  expect outcome(["Row 1: knit", "Next row: purl", "Row 3: knit"]).starts_with("row 2, line 2:")
+  expect outcome(["Row 1: knit", each("Hello", "Row 1 is easy")]).starts_with("row 0, line 2:")
 }
 
 test "a row with a slip in its label is flagged, and not the good row above it" {
@@ -75,7 +77,8 @@ test "a row with a slip in its label is flagged, and not the good row above it" 
   ]) == "row 4, line 4: expected \"RS\" or \"WS\" before \"dec)\""
 }
 
-expect outcome(["Row 1: knit", "Row 2"]) == "row 0, line 2: expected a colon at the end"
+expect outcome(["Row 1: knit", "Row 2"]) == "row 2, line 2: expected a colon at the end"
+expect outcome(["Row 1: knit", "Rwo 3: knit"]) == "row 2, line 0: it's missing"
 expect outcome(["Row 1: knit", "Row 3: knit"]) == "row 2, line 0: it's missing"
 expect outcome(["Row 1: knit", "Repeat rows 1-2"]) == "row 2, line 0: it's missing"
 expect outcome(["Rows 1-3: knit", "Row 2: purl"]) == "row 2, line 2: it's given twice"
