@@ -64,6 +64,32 @@ test "a row that's indented under a note isn't lost in it" {
   ]) == ["Ribs: multiple of 6"]
 }
 
+test "nor is a row with a slip in its label" {
+  expect read_text(["Row 1: knit", "Note: Now the rib.", "  Row 2 and all even rows: *k3, p3*"])
+    == ["Ribs: row 2, line 3"]
+}
+
+test "nor is the line that says which rows repeat" {
+  expect read_text(["Rows 1-3: knit", "Note: Keep it loose.", "  Repeat rows 1-4."])
+    == ["Ribs: row 4, line 0"]
+}
+
+test "a note that wraps doesn't cut its pattern in two" {
+  expect read_text([
+    "Row 1: knit",
+    "Note: Ann changed this",
+    "  pattern: it had bobbles.",
+    "Row 2: *k3, p3*",
+  ]) == ["Ribs: multiple of 6"]
+}
+
+test "a row isn't lost after a line that ends as some editors end them" {
+  end = each("\r", "\u{2028}")
+  expect read_text(["Row 1: knit", "Note: Now the rib.{end}Row 2: *k3, p3*"])
+    == ["Ribs: multiple of 6"]
+  expect read_text(["# Ann's{end}Row 1: *k3, p3*"]) == ["Ribs: multiple of 6"]
+}
+
 test "a bad pattern or file doesn't hide the others" {
   io.make_folders("group/folder.txt")
   io.save("group/abbreviations.csv", "abbreviation,uses,makes,technique\nk,1,1,\np,1,1,Purling")
