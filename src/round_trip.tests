@@ -73,7 +73,14 @@ fn Drawn.write(self, edit rng: Rng) -> List<Written> {
   ending = @write_ending(edit rng)
   var lines: List<Written> = [
     Written { text: ending },
-    Written { text: one_of(edit rng, ["", "Note: Row 1: k3, drop", "# Row 1: k3"]) },
+    Written {
+      text: one_of(edit rng, [
+        "",
+        "Note: Row 1: k3, drop",
+        "Note: An old pattern: go slowly",
+        "# Row 1: k3",
+      ]),
+    },
   ]
 
   var unwritten = List.filled_by(@rows.size, row => Int(row))
@@ -173,19 +180,29 @@ fn write_label(edit rng: Rng, rows: [Int]) -> Text {
 // Returns the file's text, and the number of the last line on which each row is given.
 fn write_file(edit rng: Rng, lines: [Written]) -> (Text, Map<Int, Int>) {
   var file: List<Text> = ["Pattern: Drawn"], line_numbers = Map<Int, Int>()
-  indent = one_of(edit rng, ["", "  ", "\t"])
-  for line in lines {
+  margin = one_of(edit rng, ["", "  ", "\t"])
+  for position, line in lines {
     for row in line.rows { line_numbers[row] = file.size + 1 }
+
+    // A row with no colon can't be told from more of a note, so it isn't indented under one.
+    is_under_note = position > 0 and lines[position - 1].text.starts_with("Note")
+    is_nested = is_under_note and (line.text.has(':') or line.rows.is_empty()) and rng.below(2) == 0
+    indent = if is_nested { "{margin} " } else { margin }
     file.push(indent)
-    for at, word in line.text.words().list() {
-      can_break = at > 0 and word != "Row" and not line.text.starts_with("#")
-      if can_break and rng.below(10) == 0 { file.push("{indent}  ") }
+
+    // A nested line has to show what it is before it wraps.
+    var can_break = false
+    for word in line.text.words() {
+      odds = if word == "pattern:" { 2 } else { 10 }
+      if can_break and word != "Row" and rng.below(odds) == 0 { file.push("{indent}  ") }
 
       file[file.size - 1].add("{word} ")
+      if not line.text.starts_with("#") and (word.has(':') or not is_nested) { can_break = true }
     }
   }
 
-  (file.join(one_of(edit rng, ["\n", "\r\n"])), line_numbers)
+  line_end = one_of(edit rng, ["\n", "\r\n", "\r", "\u{b}", "\u{85}", "\u{2028}", "\u{2029}"])
+  (file.join(line_end), line_numbers)
 }
 
 // Returns what became of the pattern, in a word.
