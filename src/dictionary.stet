@@ -72,27 +72,36 @@ data Section { name: Text, lines: List<Line> = [] }
 // Lines that come before any "Pattern:" make a pattern that's named after the file.
 pub fn read_file(file: Str, bytes: [u8], table: Abbreviations) -> List<Pattern> {
   text = bytes.utf8() else return [unreadable(file, "its file isn't saved as UTF-8")]
-  var sections = List<Section>(), indent = 0
-  for at, written in text.trim_prefix("\u{feff}").lines() {
+  var sections = List<Section>()
+  var indent = 0, is_in_note = false  // These are about the line that was started last.
+  for at, written in lines_of(text) {
     line = unicode.trim(written)
     if line.is_empty() or line.starts_with("#") { continue }
-    if heading_in(line) is some(name) {
-      sections.push(Section { name: if name.is_empty() { title_of(file) } else { name } })
-      continue
-    }
 
-    if sections.is_empty() { sections.push(Section { name: title_of(file) }) }
-    edit lines = sections[sections.size - 1].lines
     depth = written.size - written.trim_start().size
-    if depth > indent and not lines.is_empty() and not starts_row(line) {
+    has_line_above = sections.last() is some(section) and not section.lines.is_empty()
+    if has_line_above and depth > indent and carries_on(line, is_in_note) {
+      edit lines = sections[sections.size - 1].lines
       lines[lines.size - 1].text.add(" {line}")
+    } else if heading_in(line) is some(name) {
+      sections.push(Section { name: if name.is_empty() { title_of(file) } else { name } })
     } else {
-      lines.push(Line { number: at + 1, text: line })
+      if sections.is_empty() { sections.push(Section { name: title_of(file) }) }
+      sections[sections.size - 1].lines.push(Line { number: at + 1, text: line })
       indent = depth
+      is_in_note = label.is_note(line)
     }
   }
 
   sections.map(section => Pattern.check(section.name, file, section.lines, table))
+}
+
+// Besides LF, old Macs end a line with CR, and word processors have line breaks of their own.
+fn lines_of(text: Str) -> List<Text> {
+  plain = text.trim_prefix("\u{feff}").replace("\r\n", "\n")
+  unicode
+    .split_where(plain, char => char is '\n' | '\r' | '\u{b}' | '\u{85}' | '\u{2028}' | '\u{2029}')
+    .map(line => Text(line))
 }
 
 fn heading_in(line: Str) -> Str? {
@@ -100,9 +109,10 @@ fn heading_in(line: Str) -> Str? {
   if normalize(heading) == "pattern" { unicode.trim(try name) } else { none }
 }
 
-// A row that carried on a note would never be checked, and its pattern would fit too many widths.
-fn starts_row(line: Str) -> Bool {
-  (heading, some(_)) = line.cut(':') else return false
-  _ = label.read(heading) catch _ { return false }
-  true
+// Whether an indented line is more of the one above. Whatever a note takes in is never checked, so
+// it mustn't take in anything that looks like a row, or its pattern would fit too many widths.
+fn carries_on(line: Str, is_in_note: Bool) -> Bool {
+  if line.has(':') and label.guess_row(line) is not none { return false }
+  if not is_in_note { return heading_in(line) is none }
+  (label.read_ending(line) catch _ { none }) is none
 }

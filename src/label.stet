@@ -78,6 +78,8 @@ fn read_side(edit words: Words) -> Side? {
   none
 }
 
+pub fn is_note(line: Str) -> Bool { normalize(line.cut(':').0) is "note" | "notes" }
+
 // What a pattern says to do after its last row.
 pub type Ending = repeat_rows(Span) | stop
 

@@ -87,8 +87,7 @@ fn Draft.read(lines: [Line], table: Abbreviations) -> Draft {
 }
 
 fn Draft.add(edit self, at: Size, text: Str, table: Abbreviations) fails Unreadable {
-  (heading, rest) = text.cut(':')
-  if abbreviations.normalize(heading) is "note" | "notes" { return }
+  if label.is_note(text) { return }
   if label.read_ending(text) is some(ending) {
     if @ending is not none {
       fail Unreadable { message: "it's already said which rows repeat" }
@@ -98,6 +97,7 @@ fn Draft.add(edit self, at: Size, text: Str, table: Abbreviations) fails Unreada
     return
   }
 
+  (heading, rest) = text.cut(':')
   found = label.read(heading)
   written = rest else fail Unreadable { message: "expected a colon at the end" }
   @entries.push(Entry { at, label: found, instruction: read_instruction(written, table) })
