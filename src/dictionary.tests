@@ -90,6 +90,11 @@ test "a row isn't lost after a line that ends as some editors end them" {
   expect read_text(["# Ann's{end}Row 1: *k3, p3*"]) == ["Ribs: multiple of 6"]
 }
 
+test "a good pattern isn't flagged for how it's indented" {
+  expect read_text(["Row 1: *k3,", each("  p3*\n  Note: Keep it loose.", "\u{a0}\u{a0}p3*")])
+    == ["Ribs: multiple of 6"]
+}
+
 test "a bad pattern or file doesn't hide the others" {
   io.make_folders("group/folder.txt")
   io.save("group/abbreviations.csv", "abbreviation,uses,makes,technique\nk,1,1,\np,1,1,Purling")
