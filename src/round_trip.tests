@@ -180,13 +180,15 @@ fn write_label(edit rng: Rng, rows: [Int]) -> Text {
 // Returns the file's text, and the number of the last line on which each row is given.
 fn write_file(edit rng: Rng, lines: [Written]) -> (Text, Map<Int, Int>) {
   var file: List<Text> = ["Pattern: Drawn"], line_numbers = Map<Int, Int>()
-  margin = one_of(edit rng, ["", "  ", "\t"])
+  margin = one_of(edit rng, ["", "  ", "\t", "\u{a0}", "\u{3000}"])
   for position, line in lines {
     for row in line.rows { line_numbers[row] = file.size + 1 }
 
     // A row with no colon can't be told from more of a note, so it isn't indented under one.
     is_under_note = position > 0 and lines[position - 1].text.starts_with("Note")
-    is_nested = is_under_note and (line.text.has(':') or line.rows.is_empty()) and rng.below(2) == 0
+    can_nest = line.text.starts_with("Note")
+      or (is_under_note and (line.text.has(':') or line.rows.is_empty()))
+    is_nested = can_nest and rng.below(2) == 0
     indent = if is_nested { "{margin} " } else { margin }
     file.push(indent)
 
