@@ -78,7 +78,7 @@ pub fn read_file(file: Str, bytes: [u8], table: Abbreviations) -> List<Pattern> 
     line = unicode.trim(written)
     if line.is_empty() or line.starts_with("#") { continue }
 
-    depth = written.size - written.trim_start().size
+    depth = unicode.split_prefix_where(written, char => char.is_space()).0.char_count()
     has_line_above = sections.last() is some(section) and not section.lines.is_empty()
     if has_line_above and depth > indent and carries_on(line, is_in_note) {
       edit lines = sections[sections.size - 1].lines
@@ -113,6 +113,6 @@ fn heading_in(line: Str) -> Str? {
 // it mustn't take in anything that looks like a row, or its pattern would fit too many widths.
 fn carries_on(line: Str, is_in_note: Bool) -> Bool {
   if line.has(':') and label.guess_row(line) is not none { return false }
-  if not is_in_note { return heading_in(line) is none }
+  if not is_in_note { return heading_in(line) is none and not label.is_note(line) }
   (label.read_ending(line) catch _ { none }) is none
 }
