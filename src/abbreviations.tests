@@ -16,6 +16,12 @@ test "three columns will do, in any order, case and spacing" {
   expect kfb.tally == Tally { uses: 1, makes: 2 } and kfb.symbol(:wrong_side) == ['k', 'k']
 }
 
+test "a decrease doesn't look like a knit stitch when the table has no symbols" {
+  table = "abbreviation,uses,makes\nk2tog,2,1\nk,1,1"
+  expect stitch_in(table, "k").symbol(:right_side) == ['k']
+  expect stitch_in(table, "k2tog").symbol(:right_side) == ['2']
+}
+
 test "one character fills all of a stitch's squares" {
   table = "abbreviation,uses,makes,symbol\nc3,3,3,<\ndrop,1,0,↓"
   expect stitch_in(table, "c3").symbol(:right_side) == ['<', '<', '<']
