@@ -22,6 +22,40 @@ test "a decrease doesn't look like a knit stitch when the table has no symbols" 
   expect stitch_in(table, "k2tog").symbol(:right_side) == ['2']
 }
 
+table Letter | written: Str {
+  k          | "k"
+  p          | "p"
+  two        | "2"
+  wide       | "目"
+}
+
+test "a stitch that's given no symbol looks like no other, on either side" (
+  drawn: [([Letter], Bool, Bool)],
+) {
+  var text = "abbreviation,uses,makes,symbol,wrong side symbol", has_symbol = Map<Text, Bool>()
+  for (letters, has_right, has_wrong) in drawn.first_items(60) {
+    name = letters.first_items(4).map(letter => letter.written).join("")
+    if name.is_empty() or has_symbol.has(name) { continue }
+    has_symbol[name] = has_right
+    text.add("\n{name},1,1,{if has_right { "k" } else { "" }},{if has_wrong { "2" } else { "" }}")
+  }
+
+  table = Abbreviations.read(text)
+  stitches = has_symbol.keys().map(name => table.get(name) else panic("{name} isn't there"))
+  for stitch in stitches.filter(found => has_symbol.get(found.name) == false) {
+    symbol = stitch.symbol(:right_side)
+    expect unicode.char_width(symbol[0]) == 1
+    expect stitches.count(other => Side.all.any(side => other.symbol(side) == symbol)) == 1
+  }
+}
+
+test "there are enough symbols for 400 stitches, and a longer table is still read" {
+  names = List.filled_by(1_000, number => "s{number}")
+  table = Abbreviations.read("abbreviation,uses,makes\n{names.join(",1,1\n")},1,1")
+  symbols = names.filter_map(name => table.get(name)?.right_side_symbol)
+  expect Set.of(symbols[..400]).size == 400 and symbols[999] == ['?']
+}
+
 test "one character fills all of a stitch's squares" {
   table = "abbreviation,uses,makes,symbol\nc3,3,3,<\ndrop,1,0,↓"
   expect stitch_in(table, "c3").symbol(:right_side) == ['<', '<', '<']
