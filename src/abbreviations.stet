@@ -43,8 +43,10 @@ pub fn Abbreviations.get(self, name: Str) -> Frozen<Stitch>? { @by_name.get(name
 
 pub fn Abbreviations.read(text: Str) -> Abbreviations fails BadTable {
   var by_name = Map<Text, Frozen<Stitch>>(), longest_name: Size = 0
-  for line in read_lines(text) {
-    stitch = line.stitch()
+  lines = read_lines(text)
+  stand_ins = choose_stand_ins(lines)
+  for line in lines {
+    stitch = line.stitch(stand_ins)
     if by_name.has(stitch.name) { fail line.error("\"{stitch.name}\" is in the table twice") }
     longest_name = max(longest_name, stitch.name.size)
     by_name[stitch.name] = Frozen.of(stitch)
@@ -83,17 +85,45 @@ fn read_lines(text: Str) -> List<Line> fails BadTable {
 
 fn Line.error(self, message: Str) -> BadTable { BadTable { line: @number, message } }
 
-fn Line.stitch(self) -> Stitch {
-  name = normalize(@cells.get("abbreviation") else "")
-  initial = name.chars.first() else fail @error("the abbreviation is blank")
+fn Line.name(self) -> Text { normalize(@cells.get("abbreviation") else "") }
+
+// From A to the end of Unicode's extended Latin.
+const spare_letters =
+  List.filled_by(0x250, code => Char(u32(code))).filter(char => unicode.is_letter(char))
+
+// Gives each stitch that has no symbol a character of its own, for as long as they last. That's
+// from its name if possible, and the shortest names choose first, so "k" is k and "k2tog" is 2.
+fn choose_stand_ins(lines: [Line]) -> Map<Text, Char> {
+  var taken = Set<Char>(), chosen = Map<Text, Char>()
+  for line in lines {
+    for heading in ["symbol", "wrong side symbol"] {
+      if line.cells.get(heading) is some(symbol) { taken.extend(symbol.char_list()) }
+    }
+  }
+
+  names = lines.filter(line => not line.cells.has("symbol")).map(line => line.name())
+  for name in names.sorted_by(unsorted => unsorted.size) {
+    choices = name.char_list() + copy spare_letters
+    free = choices.first_where(
+      char => not taken.has(char) and not char.is_space() and unicode.char_width(char) == 1
+    ) else continue
+    taken.add(free)
+    chosen[name] = free
+  }
+
+  chosen
+}
+
+fn Line.stitch(self, stand_ins: Map<Text, Char>) -> Stitch {
+  name = @name()
+  if name.is_empty() { fail @error("the abbreviation is blank") }
   tally = Tally { uses: @count("uses"), makes: @count("makes") }
   if tally.uses == 0 and tally.makes == 0 {
     fail @error("\"{name}\" neither uses nor makes a stitch")
   }
 
   squares = squares_for(tally)
-  fallback = if unicode.char_width(initial) == 1 { initial } else { '?' }
-  symbol = @symbol("symbol", squares) else List.filled(squares, fallback)
+  symbol = @symbol("symbol", squares) else List.filled(squares, stand_ins.get(name) else '?')
   Stitch {
     name,
     tally,
