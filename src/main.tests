@@ -78,6 +78,14 @@ test "--knows hides the patterns that need anything else" {
   expect main() == 0 and Stdout.out.contains("Vine Lace") and not Stdout.out.contains("Honeycomb")
 }
 
+test "a stitch can need two techniques" {
+  run_as_written()
+  group_folder("abbreviation,uses,makes,technique\nk,1,1,\np,1,1,\"purling, yarn in front\"")
+  Env.arguments = ["group", "--knows", "purling, yarn in front"]
+  Stdin.after(1s, "q")
+  expect main() == 0 and Stdout.out.contains("Ann's Rib")
+}
+
 test "a misspelled technique is refused, with the choices" {
   Env.arguments = ["--knows", "cabels"]
   expect main() == 2 and Log.lines.any(line => line.contains("cabels") and line.contains("cables"))
