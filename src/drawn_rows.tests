@@ -5,22 +5,22 @@ import ./fit { Shape, Tally }
 import ./row { Row, Run }
 
 // `is_counted` says that a number can come straight after it, as in "k3".
-table Kind | written: Str    | uses: Int | makes: Int | technique: Str | is_counted: Bool {
-  knit     | "k"             | 1         | 1          | ""             | true
-  purl     | "p"             | 1         | 1          | ""             | true
-  slip     | "sl"            | 1         | 1          | "slipping"     | true
-  over     | "yo"            | 0         | 1          | "yarn overs"   | true
-  twisted  | "k1 tbl"        | 1         | 1          | "twisting"     | false
-  together | "k2tog"         | 2         | 1          | "decreases"    | false
-  passed   | "sl1, k1, psso" | 2         | 1          | "decreases"    | false
-  lifted   | "m1"            | 0         | 1          | "increases"    | false
-  doubled  | "kfb"           | 1         | 2          | "increases"    | false
-  cable    | "2/1 rc"        | 3         | 3          | "cables"       | false
-  dropped  | "drop"          | 1         | 0          | "dropping"     | false
+table Kind | written: Str    | uses: Int | makes: Int | techniques: Str       | is_counted: Bool {
+  knit     | "k"             | 1         | 1          | ""                    | true
+  purl     | "p"             | 1         | 1          | ""                    | true
+  slip     | "sl"            | 1         | 1          | "slipping"            | true
+  over     | "yo"            | 0         | 1          | "yarn overs"          | true
+  twisted  | "k1 tbl"        | 1         | 1          | "twisting"            | false
+  together | "k2tog"         | 2         | 1          | "decreases"           | false
+  passed   | "sl1, k1, psso" | 2         | 1          | "slipping, decreases" | false
+  lifted   | "m1"            | 0         | 1          | "increases"           | false
+  doubled  | "kfb"           | 1         | 2          | "increases"           | false
+  cable    | "2/1 rc"        | 3         | 3          | "cables"              | false
+  dropped  | "drop"          | 1         | 0          | "dropping"            | false
 }
 
 pub fn drawn_table() -> Abbreviations {
-  lines = Kind.all.map(kind => "\"{kind.written}\",{kind.uses},{kind.makes},{kind.technique}")
+  lines = Kind.all.map(kind => "\"{kind.written}\",{kind.uses},{kind.makes},\"{kind.techniques}\"")
   Abbreviations.read("abbreviation,uses,makes,technique\n{lines.join("\n")}") catch e {
     panic("{e.message}")
   }
@@ -56,7 +56,7 @@ pub fn DrawnRow.shape(self) -> Shape {
 
 pub fn DrawnRow.techniques(self) -> List<Text> {
   stitches_in(@before + @repeat + @after)
-    .map(kind => Text(kind.technique))
+    .flat_map(kind => kind.techniques.split_text(", ").map(name => Text(name)))
     .filter(name => name != "")
 }
 
