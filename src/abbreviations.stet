@@ -13,7 +13,7 @@ pub table Side | label: Str | other: Side {
 pub data Stitch {
   name: Text,
   tally: Tally,
-  technique: Text?,  // None for a stitch that every knitter knows.
+  techniques: List<Text>,  // Empty for a stitch that every knitter knows.
   meaning: Text,
   right_side_symbol: List<Char>,
   wrong_side_symbol: List<Char>,
@@ -37,6 +37,11 @@ pub data BadTable { line: Int, message: Text }
 
 // Puts what people write into one form, in lower case and with single spaces.
 pub fn normalize(text: Str) -> Text { unicode.words(unicode.lower(text)).join(" ") }
+
+// The table and --knows both list techniques with commas between them.
+pub fn techniques_in(list: Str) -> List<Text> {
+  list.split(',').filter(name => not name.is_blank()).map(name => normalize(name))
+}
 
 // `name` has to be normalized.
 pub fn Abbreviations.get(self, name: Str) -> Frozen<Stitch>? { @by_name.get(name) }
@@ -127,7 +132,7 @@ fn Line.stitch(self, stand_ins: Map<Text, Char>) -> Stitch {
   Stitch {
     name,
     tally,
-    technique: @cells.get("technique").map(technique => normalize(technique)),
+    techniques: techniques_in(@cells.get("technique") else ""),
     meaning: @cells.get("meaning") else "",
     wrong_side_symbol: @symbol("wrong side symbol", squares) else symbol,
     right_side_symbol: symbol,

@@ -6,9 +6,9 @@ fn stitch_in(table: Str, name: Str) -> Stitch {
 
 test "the sample table is read" {
   k2tog = stitch_in(sample, "k2tog")
-  expect k2tog.tally == Tally { uses: 2, makes: 1 } and k2tog.technique == "decreases"
+  expect k2tog.tally == Tally { uses: 2, makes: 1 } and k2tog.techniques == ["decreases"]
   expect stitch_in(sample, "p").symbol(:wrong_side) == stitch_in(sample, "k").symbol(:right_side)
-  expect stitch_in(sample, "k").technique is none
+  expect stitch_in(sample, "k").techniques.is_empty()
 }
 
 test "three columns will do, in any order, case and spacing" {

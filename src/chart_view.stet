@@ -2,6 +2,7 @@
 import unicode
 import extra/term_ui as ui
 import extra/tui { Color, Frame, Run, Style }
+import ./abbreviations { Stitch }
 import ./chart { Chart, ChartRow }
 import ./page { Layout }
 import ./styles { plain, quiet, strong, styled }
@@ -78,11 +79,7 @@ fn draw(edit frame: Frame, layout: Layout, window: Window, techniques: [Text]) {
     y = window.rows - 1 - up
     row = chart.rows[at]
     for offset, square in chart.squares(row, window.first_column, window.columns) {
-      style = if square is some(drawn) {
-        style_of(drawn.stitch.technique, techniques)
-      } else {
-        quiet
-      }
+      style = if square is some(drawn) { style_of(drawn.stitch.value, techniques) } else { quiet }
 
       symbol = if square is some(drawn) { "{drawn.symbol}" } else { no_stitch }
       frame.put(
@@ -100,8 +97,8 @@ fn draw(edit frame: Frame, layout: Layout, window: Window, techniques: [Text]) {
   draw_ruler(edit frame, chart, window)
 }
 
-fn style_of(technique: Text?, techniques: [Text]) -> Style {
-  name = technique else return plain
+fn style_of(stitch: Stitch, techniques: [Text]) -> Style {
+  name = stitch.techniques.first() else return plain
   at = techniques.find(name) else panic("the dictionary lists all of its patterns' techniques")
   Style { color: technique_colors[at % technique_colors.size], bold: true }
 }
@@ -169,7 +166,7 @@ pub fn show_key(chart: Chart, techniques: [Text]) {
       entry.stitch.name
     })
 
-    runs.push(styled(symbol, style_of(entries[0].stitch.technique, techniques)))
+    runs.push(styled(symbol, style_of(entries[0].stitch.value, techniques)))
     runs.push(styled(" {names.join(", ")}".replace(" ", "\u{a0}") + "   ", quiet))
   }
 

@@ -7,7 +7,7 @@ import screen_io { ScreenIo }
 import system
 import terminal
 import extra/term_ui as ui
-import ./abbreviations { BadTable }
+import ./abbreviations { BadTable, techniques_in }
 import ./app { App, Stitches }
 import ./dictionary { Dictionary, table_file }
 import ./view
@@ -57,8 +57,7 @@ fn main() -> u8 {
 
   var app = App.new(patterns, options.stitches)
   if options.knows is some(list) {
-    names = list.split(',').filter(name => not name.is_blank()).map(name => Text(name))
-    app.know_only(names) catch e {
+    app.know_only(techniques_in(list)) catch e {
       choices = system.unquoted_line(app.dictionary.techniques.join(", "))
       return io.report(2, "stitches: no pattern needs {e.name}. The techniques are: {choices}")
     }

@@ -95,7 +95,7 @@ pub spec fn has_stitch(row: Row, stitch: Frozen<Stitch>) -> Bool {
 }
 
 pub spec fn needs(row: Row, technique: Text) -> Bool {
-  any stitch: Frozen<Stitch> { has_stitch(row, stitch) and stitch.technique == technique }
+  any stitch: Frozen<Stitch> { has_stitch(row, stitch) and stitch.techniques.has(technique) }
 }
 
 // Each stitch that the row has, without going through its every occurrence.
@@ -114,9 +114,10 @@ pub fn Row.add_techniques_to(self, edit found: Set<Text>) {
   for at, stitch in kinds {
     invariant every technique: Text {
       found.has(technique)
-        == ((old found).has(technique) or any kind in kinds[..at] { kind.technique == technique })
+        == ((old found).has(technique)
+          or any kind in kinds[..at] { kind.techniques.has(technique) })
     }
 
-    if stitch.technique is some(technique) { found.add(technique) }
+    found.extend(stitch.techniques)
   }
 }

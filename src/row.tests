@@ -18,5 +18,5 @@ test "a run that's worked no times has no kinds of stitch" {
 test "two stitches with one name are different kinds" {
   var run = only_stitch("1,1,").times(2)
   run.add(only_stitch("1,1,cables").times(2))
-  expect run.kinds.map(kind => kind.technique) == [none, "cables"]
+  expect run.kinds.map(kind => kind.techniques) == [[], ["cables"]]
 }

@@ -131,7 +131,7 @@ pub proof fn no_pattern_is_listed_twice(patterns: [Pattern], query: Query) {
 
 // She never starts on a pattern from the list, and then meets a stitch that she can't work.
 pub proof fn no_stitch_is_beyond_her(patterns: [Pattern], query: Query, stitch: Frozen<Stitch>) {
-  require stitch.technique is some(technique) and query.unknown_techniques.has(technique)
+  require any technique in stitch.techniques { query.unknown_techniques.has(technique) }
   claim every found in shortlist(candidates(patterns, query), query) {
     if patterns[found.at].verdict is :sound(design, _) {
       every row in design.rows { not has_stitch(row.value, stitch) }
