@@ -82,6 +82,10 @@ pub fn Row.new(take before: Run, take repeat: Run, take after: Run) -> Row fails
     result.before == before and result.repeat == repeat and result.after == after
   }
 
+  claim fails
+    == (before.tally.uses + repeat.tally.uses + after.tally.uses > max_stitches
+      or before.tally.makes + repeat.tally.makes + after.tally.makes > max_stitches)
+
   edges = sum_of(before.tally, after.tally)
   _ = sum_of(edges, repeat.tally)  // The edges and one repeat have to fit on a needle together.
   shape = Shape { edges, repeat: if repeat.stitches.is_empty() { none } else { repeat.tally } }

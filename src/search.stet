@@ -1,5 +1,6 @@
 // Narrows the dictionary to what a knitter has asked for.
 import ./abbreviations { Stitch }
+import ./fit
 import ./pattern { Pattern }
 import ./row { has_stitch }
 import ./series { Count, Series, is_in }
@@ -126,6 +127,16 @@ pub proof fn no_pattern_is_listed_twice(patterns: [Pattern], query: Query) {
   spec listed = shortlist(candidates(patterns, query), query)
   claim every later in 0..listed.size {
     every earlier in 0..later { listed[earlier].at != listed[later].at }
+  }
+}
+
+// She's told that a pattern fits just when its own rows come out even on her stitches.
+pub proof fn a_fit_comes_out_even(patterns: [Pattern], query: Query, count: Count) {
+  require query.stitches == count
+  claim every found in candidates(patterns, query) {
+    (found.standing is :fits)
+      == (patterns[found.at].verdict is :sound(design, _)
+        and fit.fits(design.rows.map(row => row.shape), design.setup_rows, count))
   }
 }
 
