@@ -27,7 +27,7 @@ Type `94`, then `/feather` and Enter, and then Enter again to open it:
 ## A dictionary
 It's a folder like [dictionary/](dictionary), with patterns in `.txt` files and a table in `abbreviations.csv`.
 
-The table needs the columns `abbreviation`, `uses` and `makes`. It may also have `technique` (blank if everyone knows the stitch), `meaning`, `symbol` and `wrong side symbol`. A symbol is one character, or one for each stitch that's made.
+The table needs the columns `abbreviation`, `uses` and `makes`. It may also have `technique` (blank if everyone knows the stitch, and with commas between several), `meaning`, `symbol` and `wrong side symbol`. A symbol is one character, or one for each stitch that's made. A stitch that has none is given a character of its own.
 
     Pattern: Little Arrowhead
     Note: Any remarks go on lines like this one.
@@ -41,22 +41,22 @@ The table needs the columns `abbreviation`, `uses` and `makes`. It may also have
 - Brackets are worked a set number of times, as in `(yo, k1) 6 times`, `[k1, p1] twice` or `(k1, p1) x3`.
 - Rows can share a line, as in `Rows 1, 3 and 5-7:`, or refer back, as in `Row 6: As row 2`.
 - All of the rows are repeated, unless a line says `Repeat rows 3-10` or `Do not repeat`.
-- A line that's indented further carries on the one above, unless it starts with a label such as `Row 3:`. One that starts with `#` is ignored.
+- A line that's indented further carries on the one above, unless it starts with a row's label and has its colon, as in `Row 3:`. Under a row, `Note:` and `Pattern:` start afresh too. Under a note, `Repeat rows 3-10` and `Do not repeat` do. A line that starts with `#` is ignored.
 
 ## What's proved, and what's only tested
-The proofs begin once a pattern's rows have been read into stitches, and end before anything is put on the screen. They cover every count up to 9,999.
+The proofs begin once a pattern's rows have been read into stitches and put in order, and it's known which of them repeat. They end before anything is put on the screen. They cover every count up to 9,999.
 
-- **Widths.** A pattern that isn't flagged fits a count exactly when each row's edges and whole repeats use just what the previous row made, and the last row leaves what the first repeated row needs. The widths that are offered do fit, and no closer one does.
+- **Widths.** A pattern that isn't flagged fits a count exactly when each row's edges and whole repeats use just what the previous row made, and the last row leaves what the first repeated row needs. That's also just when the search counts it as a fit. The widths that are offered do fit, and no closer one does.
 - **Miscounts.** When the check of the counts names a row, the rows before it are in step and can all be worked at some width, and one of these is true:
   - The row can't be worked at any width.
   - It's out of step: its repeat neither divides the repeat that the rows below leave, nor is a multiple of it. Rows that pass the check are never out of step.
   - It's the first repeated row, and the rows can be worked once at a width where they can't start over. They start over at one width at most.
   - The rows as far as that one need more than 9,999 stitches, on their narrowest width or the next.
-- **Counts in a row.** Stitches that are worked several times, as in `k3` or `(yo, k1) 6 times`, are written out exactly that often, and that's only refused if they'd use or make more than 9,999. Reading the number is only tested.
+- **Counts in a row.** Stitches that are worked several times, as in `k3` or `(yo, k1) 6 times`, are written out exactly that often, and that's only refused if they'd use or make more than 9,999. The same limit is all that refuses a row's edges and one repeat as too wide. Reading the number is only tested.
 - **Techniques.** A pattern that isn't flagged needs just the techniques of its stitches, so if it's listed, none of its stitches has a technique that's unticked. For a flagged pattern, only the rows that could be read count.
 - **The list.** It has just the patterns that have each word of the name, need no technique that's unticked, and fit or are within 4 stitches. With no count, or after `a`, width is left out of that. No pattern is there twice. With a count, the closest come first and the flagged ones last. Ignoring case and accents, and putting ties in order of name, are only tested.
 - **The chart.** An opened pattern is charted on your own count if it fits, or else on the closest width that does. Its rows are the pattern's, in order and on alternate sides. The first uses that many stitches, and each of the others uses what the one below made. A row has the squares of each of its stitches once, in the order that they're worked. Which symbol a square has, and where the "no stitch" squares and the brackets go, are only tested.
 
-Also only tested: reading the table and the files, turning a bad row into a flag with its number, line and message, and the screens and keys. Patterns are drawn at random, written out in the forms above and read back. They have to give the same rows and techniques, and the widths or the first bad row that a model finds by knitting each width.
+Also only tested: reading the table and the files, turning a bad row into a flag with its number, line and message, and the screens and keys. Patterns are drawn at random, written out in the forms above and read back. They have to give the same rows and techniques, and the widths or the first bad row that a model finds by knitting each width. Abbreviations are drawn too, and each has to be read as itself and, if it has no symbol, look like no other.
 
 Checked at run time: any index or sum that the compiler can't prove safe, and that a chart is only asked for on a width that fits. The proofs don't say that the program never panics.
