@@ -198,6 +198,7 @@ pub fn widths_of(shapes: [Shape], setup_rows: Size) -> Series {
   any_width = Series { first: 1, step: 1 }
   var progress = Progress { widths: any_width, after_setup: any_width, on_needle: any_width }
   for row, shape in shapes {
+    // `progress` has just the widths that the rows so far can be worked on, and what each leaves.
     invariant is_side_by_side(progress) and has_worked(progress, shapes, row)
 
     // `after_setup` follows the needle through the setup rows, and then stays as they left it.
