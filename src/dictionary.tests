@@ -69,6 +69,21 @@ test "nor is a row with a slip in its label" {
     == ["Ribs: row 2, line 3"]
 }
 
+test "nor is a row with no colon" {
+  row = each("Row 2 *k2, p2; rep from * to end.", "Row 2 (k2, p2) to end", "Row 2 (WS) as row 1")
+  expect read_text(["Row 1: Knit.", "Note: Keep it loose.", "  {row}"]) == ["Ribs: row 2, line 3"]
+}
+
+test "a row with no colon is flagged at that row, even if another line gives it too" {
+  expect read_text(["Row 1: Knit.", "Note: Keep it loose.", "  Row 1 *k2, p2*"])
+    == ["Ribs: row 1, line 3"]
+}
+
+test "any other line with no colon is more of the note" {
+  more = each("Row 1 is easy to pull tight.", "Row 2", "Rwo 2 purl", "Row 2 *k2,", "*k2, p2*")
+  expect read_text(["Row 1: Knit.", "Note: Keep it loose.", "  {more}"]) == ["Ribs: any number"]
+}
+
 test "nor is the line that says which rows repeat" {
   expect read_text(["Rows 1-3: knit", "Note: Keep it loose.", "  Repeat rows 1-4."])
     == ["Ribs: row 4, line 0"]
