@@ -8,7 +8,7 @@ import ./knitting_model
 import ./pattern { Pattern }
 
 // A mistake in writing a row down. Miscounts are in the rows themselves.
-type Slip = unknown_stitch | left_out | given_twice | bad_label
+type Slip = unknown_stitch | left_out | given_twice | bad_label | no_colon
 
 // Rows count from 0 here. If none is repeated, they're all setup rows.
 data Drawn { rows: List<DrawnRow>, setup_rows: Size, first_side: Side, slip: (Size, Slip)? }
@@ -66,8 +66,8 @@ fn Drawn.side_label(self, row: Int) -> Str {
   if (row % 2 == 0) == (@first_side is :right_side) { "RS" } else { "WS" }
 }
 
-// A line of the file, and the rows that it gives.
-data Written { text: Text, rows: List<Int> = [] }
+// A line of the file, and the rows that it gives. One that `hides` is put under a note of its own.
+data Written { text: Text, rows: List<Int> = [], hides: Bool = false }
 
 fn Drawn.write(self, edit rng: Rng) -> List<Written> {
   ending = @write_ending(edit rng)
@@ -131,6 +131,10 @@ fn Drawn.write_slip(self, edit rng: Rng, row: Size, slip: Slip) -> List<Written>
       label = one_of(edit rng, bad_labels).replace("N", "{row + 1}")
       [Written { text: "{label} {stitches}", rows: [row] }]
     }
+    :no_colon => {
+      line = @write_line(edit rng, List.filled_by(@rows.size - row, at => row + at), can_fill: true)
+      [Written { text: line.text.replace(":", ""), rows: [row], hides: true }]
+    }
   }
 }
 
@@ -182,9 +186,14 @@ fn write_file(edit rng: Rng, lines: [Written]) -> (Text, Map<Int, Int>) {
   var file: List<Text> = ["Pattern: Drawn"], line_numbers = Map<Int, Int>()
   margin = one_of(edit rng, ["", "  ", "\t", "\u{a0}", "\u{3000}"])
   for position, line in lines {
+    if line.hides { file.push("{margin}Note: Keep it loose.") }
     for row in line.rows { line_numbers[row] = file.size + 1 }
+    if line.hides {
+      file.push("{margin} {line.text}")
+      continue
+    }
 
-    // A row with no colon can't be told from more of a note, so it isn't indented under one.
+    // A bad label with no colon can't be told from more of a note, so it isn't indented under one.
     is_under_note = position > 0 and lines[position - 1].text.starts_with("Note")
     can_nest = line.text.starts_with("Note")
       or (is_under_note and (line.text.has(':') or line.rows.is_empty()))
@@ -259,7 +268,7 @@ test "many drawn patterns are sound, and the others have every kind of fault" {
   outcomes = List.filled_by(300, seed => expect_round_trip(u64(seed)))
   expect outcomes.count(outcome => outcome == "sound") >= 100
   expect Set.of(outcomes).keys().sorted() == [
-    "bad_label", "given_twice", "left_out", "out_of_step", "sound", "unclosed", "uneven",
-    "unknown_stitch",
+    "bad_label", "given_twice", "left_out", "no_colon", "out_of_step", "sound", "unclosed",
+    "uneven", "unknown_stitch",
   ]
 }
