@@ -23,7 +23,7 @@
 - If it states its multiple, the first row that doesn't come out even on all of the stated widths is flagged instead, and the message names that multiple. Widths that are only too narrow for the edges and one repeat don't count. The stated widths have no end, so a row with no repeat never bears them out. A multiple of 0, or a second one, flags the pattern.
 - An abbreviation that uses and makes nothing is a marker. It shows in the written rows, but not in the chart, the key or the list of stitches under the written rows, and any technique or symbol that the table gives it is ignored. A row or a repeat that has only markers is flagged.
 - A line that isn't understood, or a row that's missing or given twice, flags its pattern. A `.txt` file that can't be read is listed as a flagged pattern. A bad table stops the program, with the line's number.
-- A label with a slip, such as `Rwo 4:` or `Row 4 (dec):`, is flagged at that row, even if it's indented under a note. There, a row with no number or no colon on its first line can't be told from the note, and is read as more of it.
+- A label with a slip, such as `Rwo 4:` or `Row 4 (dec):`, is flagged at that row, even if it's indented under a note. A row that lacks only its colon is flagged at that row wherever it stands, even if another line gives that row too.
 - A line ends at LF, CR, CR LF or a word processor's line break.
 - A pattern with no `Pattern:` line is named after its file. Subfolders and files that start with a dot aren't read.
 - A row that says only `k` or `p`, apart from any markers, goes all the way across. One stitch by itself is `k1`.

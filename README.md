@@ -41,7 +41,9 @@ The table needs the columns `abbreviation`, `uses` and `makes`. It may also have
 - Brackets are worked a set number of times, as in `(yo, k1) 6 times`, `[k1, p1] twice` or `(k1, p1) x3`.
 - Rows can share a line, as in `Rows 1, 3 and 5-7:`, or refer back, as in `Row 6: As row 2`.
 - All of the rows are repeated, unless a line says `Repeat rows 3-10` or `Do not repeat`.
-- A line that's indented further carries on the one above, unless it starts with a row's label and has its colon, as in `Row 3:`. Under a row, `Note:` and `Pattern:` start afresh too. Under a note, `Repeat rows 3-10` and `Do not repeat` do. A line that starts with `#` is ignored.
+- A line that's indented further carries on the one above, unless it starts with a row's label and has its colon, as in `Row 3:`. Under a row, `Note:` and `Pattern:` start afresh too. Under a note, `Repeat rows 3-10` and `Do not repeat` do.
+- Under a note, a row that lacks only its colon, as in `Row 2 *k2, p2*`, flags the pattern at that row. The line has to start with a row's label, and all the rest of that one line has to read as a row's instructions. So a row with no colon is still lost in the note if it also has a slip in its label or its stitches, or wraps partway through. So is a row with no number.
+- A line that starts with `#` is ignored.
 
 ## What's proved, and what's only tested
 The proofs begin once a pattern's rows have been read into stitches and put in order, and it's known which of them repeat. They end before anything is put on the screen. They cover every count up to 9,999.

@@ -3,7 +3,7 @@ import io
 import unicode
 import ./abbreviations { Abbreviations, BadTable, normalize }
 import ./label
-import ./pattern { Flag, Line, Pattern }
+import ./pattern { Flag, Line, Pattern, row_without_colon }
 
 pub const table_file = "abbreviations.csv"
 
@@ -80,7 +80,7 @@ pub fn read_file(file: Str, bytes: [u8], table: Abbreviations) -> List<Pattern> 
 
     depth = unicode.split_prefix_where(written, char => char.is_space()).0.char_count()
     has_line_above = sections.last() is some(section) and not section.lines.is_empty()
-    if has_line_above and depth > indent and carries_on(line, is_in_note) {
+    if has_line_above and depth > indent and carries_on(line, is_in_note, table) {
       edit lines = sections[sections.size - 1].lines
       lines[lines.size - 1].text.add(" {line}")
     } else if heading_in(line) is some(name) {
@@ -111,8 +111,8 @@ fn heading_in(line: Str) -> Str? {
 
 // Whether an indented line is more of the one above. Whatever a note takes in is never checked, so
 // it mustn't take in anything that looks like a row, or its pattern would fit too many widths.
-fn carries_on(line: Str, is_in_note: Bool) -> Bool {
+fn carries_on(line: Str, is_in_note: Bool, table: Abbreviations) -> Bool {
   if line.has(':') and label.guess_row(line) is not none { return false }
   if not is_in_note { return heading_in(line) is none and not label.is_note(line) }
-  (label.read_ending(line) catch _ { none }) is none
+  (label.read_ending(line) catch _ { none }) is none and row_without_colon(line, table) is none
 }

@@ -13,22 +13,46 @@ pub data Label { spans: List<Span>, side: Side?, fills_side: Bool } where spans.
 pub fn read(written: Str) -> Label {
   text = normalize(written)
   var words = Words.new(text)
+  spans = read_spans(edit words)
+  marked = read_marked_side(edit words)
+  found = finish_label(edit words, spans, marked)
+  if not words.is_done() { fail words.expected("a colon") }
+  found
+}
+
+// The label that a line starts with, and the rest of the line, where no colon divides them.
+pub fn split_off(written: Str) -> (Label, Text) {
+  text = normalize(written)
+  var words = Words.new(text)
+  spans = read_spans(edit words)
+
+  // A bracket that isn't a side belongs to the rest, as in "Row 2 (k1, p1) to end".
+  var ahead = copy words
+  marked = read_marked_side(edit ahead) catch _ { none }
+  if marked is not none { words = copy ahead }
+
+  found = finish_label(edit words, spans, marked)
+  (found, Text(words.rest))
+}
+
+fn read_spans(edit words: Words) -> List<Span> {
   if not words.eat_any(["rows", "row"]) { fail words.expected("\"Row\", \"Note\" or \"Repeat\"") }
 
   var spans: List<Span> = [read_span(edit words)]
   while eat_list_separator(edit words) { spans.push(read_span(edit words)) }
+  spans
+}
 
-  var side = read_marked_side(edit words)
-  fills_side = words.eat_any(["and all", "& all"])
-  if fills_side {
-    filled = read_side(edit words) else fail words.expected("\"RS\" or \"WS\"")
-    if not words.eat("rows") { fail words.expected("\"rows\"") }
-    if side == filled.other { fail Unreadable { message: "it's marked both RS and WS" } }
-    side = filled
+// Reads any "and all WS rows".
+fn finish_label(edit words: Words, take spans: List<Span>, marked: Side?) -> Label {
+  if not words.eat_any(["and all", "& all"]) {
+    return Label { spans, side: marked, fills_side: false }
   }
 
-  if not words.is_done() { fail words.expected("a colon") }
-  Label { spans, side, fills_side }
+  filled = read_side(edit words) else fail words.expected("\"RS\" or \"WS\"")
+  if not words.eat("rows") { fail words.expected("\"rows\"") }
+  if marked == filled.other { fail Unreadable { message: "it's marked both RS and WS" } }
+  Label { spans, side: filled, fills_side: true }
 }
 
 const row_letters = ascii_set("rows")

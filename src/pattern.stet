@@ -7,7 +7,7 @@ import ./instruction
 import ./label { Ending, Label }
 import ./row { Row, needs }
 import ./series { Count, Series, max_stitches }
-import ./words { Unreadable }
+import ./words { Unreadable, Words }
 
 // `number` is the line's place in its file.
 pub data Line { number: Int, text: Text }
@@ -97,10 +97,23 @@ fn Draft.add(edit self, at: Size, text: Str, table: Abbreviations) fails Unreada
     return
   }
 
+  if row_without_colon(text, table) is some((found, problem)) {
+    @entries.push(Entry { at, label: found, instruction: :unreadable(problem.message) })
+    return
+  }
+
   (heading, rest) = text.cut(':')
   found = label.read(heading)
   written = rest else fail Unreadable { message: "expected a colon at the end" }
   @entries.push(Entry { at, label: found, instruction: read_instruction(written, table) })
+}
+
+// If only a colon keeps this line from being read as a row, returns its label and what to say.
+pub fn row_without_colon(text: Str, table: Abbreviations) -> (Label, Unreadable)? {
+  if text.has(':') { return none }
+  (found, rest) = label.split_off(text) catch _ { return none }
+  if read_instruction(rest, table) is :unreadable(_) { return none }
+  (found, Words.new(rest).expected("a colon"))
 }
 
 fn read_instruction(written: Str, table: Abbreviations) -> Instruction {
