@@ -40,6 +40,25 @@ test "a stitch count narrows the list to the fits and near misses" {
   expect ui.highlighted_text(frame_after("94{down}")).contains("Double Rib")
 }
 
+// The same for any patterns, on a screen of this many columns and 30 lines.
+fn lines_on(columns: Size, take patterns: Dictionary, keys: Str) -> List<Text> {
+  var app = App.new(patterns, none), session = ui.Session.new((columns, 30))
+  session.send_keys(keys, uses_alt: false)
+  render(edit session, edit app).text().lines().map(line => line.words().list().join(" "))
+}
+
+test "a narrow list keeps the names, and how each pattern stands" {
+  expect lines_on(40, Dictionary.sample(), "94").has("Quatrefoil Eyelets 96 (2 more)")
+  expect lines_on(50, Dictionary.sample(), "94").any(line => line.starts_with("Feather and Fan "))
+  expect lines_on(40, Dictionary.sample(), "94a").has("Fir Cone flagged")
+}
+
+test "a pattern's widths aren't cut short, in the list or on its page" {
+  wide = Dictionary.of([samples.pattern_of("Wide", "Row 1: k101, *k50, p50*\nRow 2: Purl.")])
+  expect lines_on(130, wide, "").has("Wide multiple of 100 + 101")
+  expect not lines_on(29, wide, "\r")[0].contains("multiple")
+}
+
 test "a shows the rest too" {
   expect not shows("94\x1b[F", "Fir Cone") and shows("94a\x1b[F", "Fir Cone flagged at row 7")
 }
