@@ -1,4 +1,5 @@
 // A Session runs the view with no terminal.
+import unicode
 import extra/tui { Frame }
 import ./dictionary { Dictionary }
 import ./samples
@@ -57,6 +58,56 @@ test "a pattern's widths aren't cut short, in the list or on its page" {
   wide = Dictionary.of([samples.pattern_of("Wide", "Row 1: k101, *k50, p50*\nRow 2: Purl.")])
   expect lines_on(130, wide, "").has("Wide multiple of 100 + 101")
   expect not lines_on(29, wide, "\r")[0].contains("multiple")
+}
+
+type Few = Int where 1 <= it <= 25
+type Many = Int where 2 <= it <= 4_000
+
+// A pattern for a multiple of `repeat` + `edges`, whose name has some double-width letters.
+data Listed { letters: Few, wide_letters: Few, repeat: Many, edges: Many }
+
+fn Listed.name(self) -> Text { "N".repeat(@letters) + "目".repeat(@wide_letters - 1) }
+fn Listed.widths(self) -> Text { "multiple of {@repeat} + {@edges}" }
+fn Listed.on_one(self) -> Text { "{@repeat + @edges} ({@repeat + @edges - 1} more)" }
+
+fn dictionary_of(drawn: [Listed]) -> Dictionary {
+  Dictionary.of(
+    drawn.map(one => samples.pattern_of(one.name(), "Row 1: sl{one.edges}, *k{one.repeat}*"))
+  )
+}
+
+fn widest(texts: [Text]) -> Int { texts.map(text => unicode.display_width(text)).max() else 0 }
+
+test "on any screen, names and standings get room first, then whole widths, then techniques" (
+  drawn: [Listed; 3],
+  size: u8,
+) {
+  columns = 20 + size % 130
+  rows = lines_on(columns, dictionary_of(drawn), "1a")[5..8]
+  room = columns - 3  // Less the margins and the scroll bar.
+  names = drawn.map(one => one.name()) + ["Pattern"]
+  needed = widest(names) + 1 + widest(drawn.map(one => one.on_one()))
+  for one in drawn {
+    if needed + 1 + one.widths().size <= room {
+      expect rows.any(row => row.starts_with("{one.name()} {one.widths()} {one.on_one()}"))
+    } else if needed <= room {
+      expect rows.has("{one.name()} {one.on_one()}")
+    } else {
+      expect rows.any(
+        row => row.replace("N", "").replace("目", "").trim_prefix("…").trim() == one.on_one()
+      )
+    }
+  }
+}
+
+test "on any screen, a pattern's page has its widths whole or not at all" (one: Listed, size: u8) {
+  columns = 20 + size % 130
+  heading = lines_on(columns, dictionary_of([one]), "\r")[0]
+  if columns >= unicode.display_width(one.name()) + one.widths().size + 6 {
+    expect heading.starts_with("{one.name()} {one.widths()}")
+  } else {
+    expect not heading.has('m')
+  }
 }
 
 test "a shows the rest too" {
