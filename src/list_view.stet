@@ -4,7 +4,7 @@ import extra/tui { Run }
 import ./app { App }
 import ./pattern { Pattern }
 import ./search { Match, Query, Standing }
-import ./series
+import ./series { Series }
 import ./styles { bad, close, good, plain, quiet, strong, styled }
 
 pub fn show(edit app: App) {
@@ -126,43 +126,121 @@ fn why_empty(app: App, candidates: [Match]) -> Str {
   "Nothing fits or comes close. Press a to see the rest."
 }
 
-fn patterns(edit app: App, listed: [Match]) {
-  heading = if app.query.stitches is some(count) { "On {count}" } else { "" }
-  columns = [
-    ui.TableColumn { title: "Pattern", width: :weighted(5) },
-    ui.TableColumn { title: "Widths", width: :fixed(20) },
-    ui.TableColumn { title: heading, width: :fixed(16) },
-    ui.TableColumn { title: "Techniques", width: :weighted(5) },
-  ]
+type Column = name | widths | standing | techniques
 
-  app.selected = ui.table_list(
-    "patterns",
-    columns,
-    listed.size,
-    app.selected,
-    takes_focus: false,
-    (row, column) => {
-      found = listed[row]
-      text = cell(app.dictionary.patterns[found.at], found.standing, app.query, column)
-      ui.label(text.text, style: text.style)
-    },
-  )
+fn Column.title(self, query: Query) -> Text {
+  match self {
+    :name => "Pattern"
+    :widths => "Widths"
+    :standing => if query.stitches is some(count) { "On {count}" } else { "" }
+    :techniques => "Techniques"
+  }
 }
 
-fn cell(found: Pattern, standing: Standing, query: Query, column: Size) -> Run {
+// What the table puts between two columns, and after the last.
+const column_gap = 1
+const scroll_bar = 1
+
+// The columns that there's room for, from left to right, and how wide each is. The standing and the
+// name get room first, then the widths, and then the techniques.
+fn fit_columns(app: App, listed: [Match], room: Size) -> List<(Column, Size)> {
+  var name = Column.name.title(app.query).size, standing = Column.standing.title(app.query).size
+  var widths_sizes = List<Size>(), measured = Set<Series>()
+  for found in listed {
+    written = app.dictionary.patterns[found.at]
+    name = max(name, tui.display_width(written.name))
+
+    // This runs at every key, and most of a long list's patterns share their widths with another.
+    if written.widths() is some(all) {
+      if measured.has(all) { continue }
+      measured.add(all)
+    }
+
+    standing = max(standing, standing_cell(found.standing, app.query).text.size)
+    widths_sizes.push(widths_cell(written).text.size)
+  }
+
+  for_name = max(room - scroll_bar - if standing > 0 { standing + column_gap } else { 0 }, 0)
+  name = min(name, for_name)
+  for_widths = for_name - name - column_gap
+  widths = widths_sizes.filter(size => size <= for_widths).max() else 0
+  var columns: List<(Column, Size)> = [(:name, name), (:widths, widths), (:standing, standing)]
+  columns.retain(((_, size)) => size > 0)
+
+  // Where the techniques have room, the other columns are set one space further apart.
+  techniques = for_widths - widths - column_gap - columns.size
+  if techniques < Column.techniques.title(app.query).size
+      or widths_sizes.any(size => size > widths) {
+    return columns
+  }
+
+  for edit column in columns { column.1 += 1 }
+  columns + [(:techniques, techniques)]
+}
+
+fn patterns(edit app: App, listed: [Match]) {
+  ui.with_size((room, _) => {
+    columns = fit_columns(app, listed, room)
+    widths_room = columns.first_where(((column, _)) => column is :widths)?.1 else 0
+    titles = columns.map(((column, _)) => column.title(app.query))
+    app.selected = ui.table_list(
+      "patterns",
+      List.filled_by(columns.size, at => ui.TableColumn {
+        title: titles[at],
+        width: :fixed(columns[at].1),
+      }),
+      listed.size,
+      app.selected,
+      takes_focus: false,
+      (row, at) => {
+        found = listed[row]
+        text = cell(
+          app.dictionary.patterns[found.at],
+          found.standing,
+          app.query,
+          columns[at].0,
+          widths_room,
+        )
+        ui.label(text.text, style: text.style)
+      },
+    )
+  })
+}
+
+// Widths that were cut short would look like other widths, so they're shown whole or not at all. A
+// flag that has no room among the widths is shown as the standing.
+fn cell(
+  found: Pattern,
+  standing: Standing,
+  query: Query,
+  column: Column,
+  widths_room: Size,
+) -> Run {
+  widths = widths_cell(found)
+  shows_widths = widths.text.size <= widths_room
   match column {
-    0 => styled(found.name, plain)
-    1 => match found.verdict {
-      :sound(design, _) => styled(design.widths.describe(), plain)
-      :flagged(flag) =>
-        styled(if flag.row is some(row) { "flagged at row {row}" } else { "flagged" }, bad)
-    }
-    2 => match (standing, query.stitches) {
-      (:fits, _) => styled("fits", good)
-      (:near(width), some(count)) => styled(series.describe_change(count, width), close)
-      (:far(width), some(count)) => styled(series.describe_change(count, width), quiet)
-      else => styled("", plain)
-    }
-    else => styled(found.techniques.join(", "), quiet)
+    :name => styled(found.name, plain)
+    :widths if shows_widths => widths
+    :standing if standing is not :flagged or not shows_widths => standing_cell(standing, query)
+    :techniques => styled(found.techniques.join(", "), quiet)
+    :widths | :standing => styled("", plain)
+  }
+}
+
+fn widths_cell(found: Pattern) -> Run {
+  match found.verdict {
+    :sound(design, _) => styled(design.widths.describe(), plain)
+    :flagged(flag) =>
+      styled(if flag.row is some(row) { "flagged at row {row}" } else { "flagged" }, bad)
+  }
+}
+
+fn standing_cell(standing: Standing, query: Query) -> Run {
+  match (standing, query.stitches) {
+    (:fits, _) => styled("fits", good)
+    (:near(width), some(count)) => styled(series.describe_change(count, width), close)
+    (:far(width), some(count)) => styled(series.describe_change(count, width), quiet)
+    (:flagged, some(_)) => styled("flagged", bad)
+    else => styled("", plain)
   }
 }

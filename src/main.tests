@@ -2,6 +2,7 @@
 import sockets { FakeSignals }
 import system { FakeDisk, FakeEnv, FakeLog, FakeStdin, FakeStdout }
 import unix { FakeTerminal }
+import extra/tui
 
 with Env = FakeEnv.new(),
   Fs, Disk, FileInfo, FileControl = FakeDisk.new(),
@@ -71,11 +72,20 @@ test "a stitch count that's out of range is refused" {
   expect main() == 2
 }
 
+// What was on the screen when the program left it. The output itself may skip over a space.
+fn last_screen() -> Text {
+  var screen = tui.Pane.new(80, 24, 0)
+  _ = screen.push(Stdout.out.cut_bytes("\x1b[?1049l").0)
+  screen.frame(0).text()
+}
+
 test "--knows hides the patterns that need anything else" {
   run_as_written()
   Env.arguments = ["--knows", "Yarn overs, decreases"]
   Stdin.after(1s, "q")
-  expect main() == 0 and Stdout.out.contains("Vine Lace") and not Stdout.out.contains("Honeycomb")
+  expect main() == 0
+    and last_screen().contains("Vine Lace")
+    and not Stdout.out.contains("Honeycomb")
 }
 
 test "a stitch can need two techniques" {

@@ -13,12 +13,7 @@ import ./styles { bad, close, good, plain, quiet, strong, styled }
 pub fn show(edit app: App, take page: Page) {
   patterns = copy app.dictionary
   found = patterns.patterns[page.at]
-  widths = if found.widths() is some(all) { "   {all.describe()}" } else { "" }
-  ui.styled_text(
-    [styled(found.name, strong), styled(widths, plain), styled("   {found.file}", quiet)],
-    wraps: false,
-  )
-
+  heading(found)
   match found.verdict {
     :flagged(flag) => flagged(found, flag)
     :sound(design, row_lines) => {
@@ -43,6 +38,17 @@ pub fn show(edit app: App, take page: Page) {
   }
 
   if ui.is_pressed(:escape, help: "back") { app.close() } else { app.mode = :reading(page) }
+}
+
+// The widths are left out unless they fit whole, even if an ellipsis follows them.
+fn heading(found: Pattern) {
+  ui.with_size(height: :fixed(1), (room, _) => {
+    var runs: List<Run> = [styled(found.name, strong)]
+    widths = if found.widths() is some(all) { "   {all.describe()}" } else { "" }
+    if tui.display_width(found.name) + widths.size < room { runs.push(styled(widths, plain)) }
+    runs.push(styled("   {found.file}", quiet))
+    ui.styled_text(runs, wraps: false)
+  })
 }
 
 // Says whether the pattern fits, and what to try if it doesn't.
