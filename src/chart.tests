@@ -51,6 +51,21 @@ test "a narrower row of a panel is centered" {
   expect picture(["Row 1: yo, k1, yo", "Row 2: p3tog"], 1) == ["#⋌#", "O·O"]
 }
 
+test "an edging's rows line up on the right" {
+  lines = ["Row 1: k3, yo, k1.", "Row 2: Purl.", "Row 3: k4, yo, k1.", "Row 4: p3tog, p3."]
+  expect picture(lines, 4) == ["##⋌···", "·O····", "#·····", "#·O···"]
+}
+
+test "a panel that grows at both edges stays centered" {
+  lines = [
+    "Row 1: k1, yo, k3, yo, k1.",
+    "Row 2: Purl.",
+    "Row 3: k1, yo, k5, yo, k1.",
+    "Row 4: p3tog, p3, p3tog.",
+  ]
+  expect picture(lines, 5) == ["##⋌···⋌##", "·O·····O·", "#·······#", "#·O···O·#"]
+}
+
 // Knits each row from the needle, a stitch at a time, and compares the stitches with the chart's.
 fn expect_true_chart(found: Design, width: Count) {
   chart = Chart.new(found, width)
