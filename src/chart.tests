@@ -125,3 +125,18 @@ test "so has the chart of any rows that add up" (rows: [([Move], [Move], [Move])
     }
   }
 }
+
+test "a panel whose rows can't all be centered lines up on the right, and no other chart does" (
+  rows: [[Move]],
+  is_panel: Bool,
+) {
+  var lines: List<Text> = ["Do not repeat", if is_panel { "Row 1: k40" } else { "Row 1: knit" }]
+  for moves in rows.first_items(6) { lines.push("Row {lines.size}: *p1*{write(moves)}") }
+  drawn = picture(lines.map(line => line[..]), 40)
+  can_center = drawn.all(row => row.count("#") % 2 == 0)
+  for row in drawn {
+    on_right = if is_panel and not can_center { 0 } else { row.count("#") / 2 }
+    expect row
+      == "#".repeat(row.count("#") - on_right) + row.replace("#", "") + "#".repeat(on_right)
+  }
+}
