@@ -47,6 +47,7 @@ pub type Chart {
   pub readonly columns: Size,
   spacing: Repeats,
   lead: Size,
+  is_edging: Bool,
 }
   claim every row in @rows {
     row.period <= @spacing.size and row.span(@spacing) <= @columns
@@ -85,7 +86,10 @@ pub fn Chart.new(design: Design, width: Count) -> Chart {
   }
 
   columns = rows.map(row => row.span(spacing)).max() else panic("a design has rows")
-  Chart { rows, columns, spacing, lead }
+
+  // A panel whose rows can't all be centered is taken to have a straight right-hand edge.
+  is_edging = design.widths.step == 0 and rows.any(row => row.squares % 2 != columns % 2)
+  Chart { rows, columns, spacing, lead, is_edging }
 }
 
 fn rows_of(design: Design, width: Count) -> List<ChartRow> {
@@ -149,8 +153,10 @@ fn ChartRow.span(self, spacing: Repeats) -> Size {
   @squares + @gaps(spacing) * (spacing.size - @period)
 }
 
-// A row that's narrower even with its gaps is centered.
-fn Chart.indent(self, row: ChartRow) -> Size { (@columns - row.span(@spacing)) / 2 }
+// A row that's narrower even with its gaps is centered, except in an edging.
+fn Chart.indent(self, row: ChartRow) -> Size {
+  if @is_edging { 0 } else { (@columns - row.span(@spacing)) / 2 }
+}
 
 // Which of the row's squares is in this column, counting from the right.
 fn Chart.square_in(self, row: ChartRow, column: Size) -> Size? {
