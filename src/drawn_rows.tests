@@ -111,7 +111,7 @@ pub fn one_of(edit rng: Rng, forms: [Text]) -> Text { forms[rng.below(forms.size
 
 pub fn DrawnRow.write(self, edit rng: Rng) -> Text {
   parts = [write_items(edit rng, @before), @write_repeat(edit rng), write_items(edit rng, @after)]
-  text = parts.filter(part => part != "").join(", ")
+  text = parts.filter(part => part != "").join(", ").replace("across, end,", "across, end")
   if text is "k" | "p" { return "{text}1" }  // By itself, it would go all the way across.
   one_of(edit rng, [text, "{text}.", text.upper_ascii()])
 }
@@ -132,6 +132,7 @@ fn DrawnRow.write_repeat(self, edit rng: Rng) -> Text {
 
   inner = write_items(edit rng, @repeat)
   starred = one_of(edit rng, ["*{inner}; rep from *", "* {inner}, repeat from *", "*{inner}*"])
+  if not @after.is_empty() and rng.below(4) == 0 { return "{starred} across, end" }
   one_of(edit rng, [starred, "{starred} {extent}", "({inner}) {extent}"])
 }
 

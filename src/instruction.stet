@@ -32,7 +32,7 @@ fn read_row(text: Str, table: Abbreviations) -> Row {
 
     if is_row_done(words) { break }
     if not words.eat_separator() { fail words.expected("a comma") }
-    eat_end_with(edit words, table)
+    _ = eat_end_with(edit words, table)
   }
 
   if repeat is some(found) {
@@ -49,10 +49,12 @@ fn read_row(text: Str, table: Abbreviations) -> Row {
 fn is_row_done(words: Words) -> Bool { words.rest is "" | "." }
 
 // Takes the "end" off "end k1", unless the table has a stitch of that name.
-fn eat_end_with(edit words: Words, table: Abbreviations) {
+fn eat_end_with(edit words: Words, table: Abbreviations) -> Bool {
   var ahead = copy words
-  if not ahead.eat_any(["ending with", "end with", "end"]) { return }
-  if left_after_item(ahead, table) < left_after_item(words, table) { words = ahead }
+  if not ahead.eat_any(["ending with", "end with", "end"]) { return false }
+  if left_after_item(ahead, table) >= left_after_item(words, table) { return false }
+  words = ahead
+  true
 }
 
 // How much of the row comes after the next item, or all of it if that can't be read.
@@ -78,7 +80,9 @@ fn check_repeat(repeat: Repeat, after: Run) {
 fn read_part(edit words: Words, table: Abbreviations, is_first: Bool) -> Part {
   if words.eat("*") {
     run = read_starred(edit words, table)
-    return :repeated(Repeat { run, leaves: read_extent(edit words) })
+    has_ending = is_across_then_end(words, table)
+    leaves = read_extent(edit words)
+    return :repeated(Repeat { run, leaves: if has_ending { none } else { leaves } })
   }
 
   // "Purl", with no number, is all the way across, and so is a row that only says "p".
@@ -114,6 +118,11 @@ fn eat_repeat_from(edit words: Words) -> Bool {
   _ = ahead.eat("to *")
   words = ahead
   true
+}
+
+// In "across, end k2", the repeat stops short for whatever the row ends with.
+fn is_across_then_end(take words: Words, table: Abbreviations) -> Bool {
+  words.eat("across") and words.eat_separator() and eat_end_with(edit words, table)
 }
 
 // Reads how far a repeat goes, and returns how many stitches that leaves.

@@ -68,6 +68,13 @@ test "the stitches that a repeat leaves have to be those that are worked after i
   expect spelled("k to end, yo") == "| k | yo"
 }
 
+test "a starred repeat that goes across can end with more stitches, if it says so" {
+  expect spelled("*k2; rep from * across, {each("end", "end with", "ending with")} p2, k1")
+    == "| k k | p p k"
+  expect spelled("*k2; rep from * {each("across, k2", "across, k1, end k1", "to end, end k2")}")
+    == "its repeat leaves 0 stitches, but what follows uses 2"
+}
+
 expect spelled("yo 1 time, k2tog 1 time") == "yo k2tog |  |"
 expect spelled("") == "expected a stitch at the end"
 expect spelled("k2 tog") == "expected a comma before \"tog\""

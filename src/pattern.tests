@@ -37,6 +37,13 @@ test "a slip at an edge is flagged" {
     == "row 2, line 2: it uses exactly 11, but row 1 makes exactly 12"
 }
 
+test "across, end k2 works two more stitches" {
+  row_2 = "Row 2: *p2, k2; rep from * across, end p2."
+  expect outcome(["Row 1: *k2, p2; rep from * across, end k2.", row_2])
+    == "2 rows, multiple of 4 + 2"
+  expect outcome(["Row 1: *k2, p2; rep from * across, k2.", row_2]).starts_with("row 1, line 1:")
+}
+
 test "the rows have to be repeatable, unless the pattern says that they aren't repeated" {
   rows: List<Str> = ["Row 1: {lost_yarn_over}", "Row 2: purl"]
   expect outcome(rows)
