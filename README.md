@@ -29,7 +29,7 @@ A chart's narrower rows are centered. But if a pattern fits just one width, and 
 ## A dictionary
 It's a folder like [dictionary/](dictionary), with patterns in `.txt` files and a table in `abbreviations.csv`.
 
-The table needs the columns `abbreviation`, `uses` and `makes`. It may also have `technique` (blank if everyone knows the stitch, and with commas between several), `meaning`, `symbol` and `wrong side symbol`. A symbol is one character, or one for each stitch that's made. A stitch that has none is given a character of its own.
+The table needs the columns `abbreviation`, `uses` and `makes`. It may also have `technique` (blank if everyone knows the stitch, and with commas between several), `meaning`, `symbol` and `wrong side symbol`. A symbol is one character, or one for each stitch that's made. A stitch that has none is given a character of its own. An abbreviation that uses and makes 0, such as `pm`, is a marker. It shows in the written rows, but has no square, isn't in the key and needs no technique.
 
     Pattern: Little Arrowhead
     Note: Any remarks go on lines like this one.

@@ -31,7 +31,12 @@ pub fn Stitch.symbol(self, side: Side) -> [Char] {
   }
 }
 
-pub type Abbreviations { by_name: Map<Text, Frozen<Stitch>>, pub readonly longest_name: Size }
+// A marker, such as "pm", uses and makes nothing. It isn't a stitch, so only its name is kept.
+pub type Abbreviations {
+  by_name: Map<Text, Frozen<Stitch>>,
+  markers: Set<Text>,
+  pub readonly longest_name: Size,
+}
 
 pub data BadTable { line: Int, message: Text }
 
@@ -46,18 +51,25 @@ pub fn techniques_in(list: Str) -> List<Text> {
 // `name` has to be normalized.
 pub fn Abbreviations.get(self, name: Str) -> Frozen<Stitch>? { @by_name.get(name) }
 
+pub fn Abbreviations.is_marker(self, name: Str) -> Bool { @markers.has(name) }
+
 pub fn Abbreviations.read(text: Str) -> Abbreviations fails BadTable {
-  var by_name = Map<Text, Frozen<Stitch>>(), longest_name: Size = 0
+  var by_name = Map<Text, Frozen<Stitch>>(), markers = Set<Text>(), longest_name: Size = 0
   lines = read_lines(text)
-  stand_ins = choose_stand_ins(lines)
+  stand_ins = choose_stand_ins(lines.filter(line => not line.is_marker()))
   for line in lines {
-    stitch = line.stitch(stand_ins)
-    if by_name.has(stitch.name) { fail line.error("\"{stitch.name}\" is in the table twice") }
-    longest_name = max(longest_name, stitch.name.size)
-    by_name[stitch.name] = Frozen.of(stitch)
+    name = line.name()
+    if name.is_empty() { fail line.error("the abbreviation is blank") }
+    stitch = if line.is_marker() { none } else { line.stitch(stand_ins) }
+    if by_name.has(name) or markers.has(name) {
+      fail line.error("\"{name}\" is in the table twice")
+    }
+
+    longest_name = max(longest_name, name.size)
+    if stitch is some(found) { by_name[name] = Frozen.of(found) } else { markers.add(name) }
   }
 
-  Abbreviations { by_name, longest_name }
+  Abbreviations { by_name, markers, longest_name }
 }
 
 // A row of the table, with its cells under their normalized headings.
@@ -92,6 +104,10 @@ fn Line.error(self, message: Str) -> BadTable { BadTable { line: @number, messag
 
 fn Line.name(self) -> Text { normalize(@cells.get("abbreviation") else "") }
 
+fn Line.is_marker(self) -> Bool {
+  @cells.get("uses")?.to_int() == 0 and @cells.get("makes")?.to_int() == 0
+}
+
 // From A to the end of Unicode's extended Latin.
 const spare_letters =
   List.filled_by(0x250, code => Char(u32(code))).filter(char => unicode.is_letter(char))
@@ -121,12 +137,7 @@ fn choose_stand_ins(lines: [Line]) -> Map<Text, Char> {
 
 fn Line.stitch(self, stand_ins: Map<Text, Char>) -> Stitch {
   name = @name()
-  if name.is_empty() { fail @error("the abbreviation is blank") }
   tally = Tally { uses: @count("uses"), makes: @count("makes") }
-  if tally.uses == 0 and tally.makes == 0 {
-    fail @error("\"{name}\" neither uses nor makes a stitch")
-  }
-
   squares = squares_for(tally)
   symbol = @symbol("symbol", squares) else List.filled(squares, stand_ins.get(name) else '?')
   Stitch {

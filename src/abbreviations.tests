@@ -62,6 +62,14 @@ test "one character fills all of a stitch's squares" {
   expect stitch_in(table, "drop").symbol(:right_side) == ['↓']
 }
 
+test "a marker isn't a stitch, and takes no symbol from one" {
+  text = "abbreviation,uses,makes,symbol\nm,0,0,{each("", "m", "<>")}\nm1,0,1,"
+  table = Abbreviations.read(text)
+  expect table.is_marker("m") and table.get("m") is none and not table.is_marker("m1")
+  expect stitch_in(text, "m1").symbol(:right_side) == ['m']
+  expect Abbreviations.read("{text}\n{each("M,0,0,", "M,1,1,")}") fails BadTable { line: 4, .. }
+}
+
 test "a bad line of the table is named" {
   bad = each(
     "K,1,1,",
@@ -70,7 +78,8 @@ test "a bad line of the table is named" {
     "p,1,-1,",
     "p,1,10000,",
     "p,,1,",
-    "pm,0,0,",
+    "k,0,0,",
+    ",0,0,",
     "p,1,1,ab",
     "p,1,1,目",
     "p,1",

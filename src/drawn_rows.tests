@@ -21,12 +21,14 @@ table Kind | written: Str    | uses: Int | makes: Int | techniques: Str       | 
 
 pub fn drawn_table() -> Abbreviations {
   lines = Kind.all.map(kind => "\"{kind.written}\",{kind.uses},{kind.makes},\"{kind.techniques}\"")
-  Abbreviations.read("abbreviation,uses,makes,technique\n{lines.join("\n")}") catch e {
+  Abbreviations.read(
+    "abbreviation,uses,makes,technique\npm,0,0,markers\n{lines.join("\n")}"
+  ) catch e {
     panic("{e.message}")
   }
 }
 
-type Item = stitch(Kind, times: Int) | bracket(List<Item>, times: Int)
+type Item = stitch(Kind, times: Int) | bracket(List<Item>, times: Int) | marker
 
 pub type DrawnRow { before: List<Item> = [], repeat: List<Item> = [], after: List<Item> = [] }
 
@@ -36,6 +38,7 @@ fn stitches_in(items: [Item]) -> List<Kind> {
     match item {
       :stitch(kind, times) => for _ in 0..times { kinds.push(kind) }
       :bracket(inner, times) => for _ in 0..times { kinds.append(stitches_in(inner)) }
+      :marker => {}
     }
   }
 
@@ -97,11 +100,13 @@ fn draw_items(edit rng: Rng, uses: Int, makes: Int) -> List<Item> {
     to_make -= tally.makes
   }
 
+  if rng.below(4) == 0 { items.push(:marker) }
   rng.shuffle(edit items)
   items
 }
 
 fn draw_item(edit rng: Rng, depth: Int) -> Item {
+  if rng.below(20) == 0 { return :marker }
   times = if rng.below(8) == 0 { rng.below(13) } else { 1 + rng.below(3) }
   if depth == 0 or rng.below(3) > 0 { return :stitch(Kind.all[rng.below(Kind.all.size)], times) }
   :bracket(List.filled_by(1 + rng.below(3), _ => draw_item(edit rng, depth - 1)), times)
@@ -113,6 +118,10 @@ pub fn DrawnRow.write(self, edit rng: Rng) -> Text {
   parts = [write_items(edit rng, @before), @write_repeat(edit rng), write_items(edit rng, @after)]
   text = parts.filter(part => part != "").join(", ").replace("across, end,", "across, end")
   if text is "k" | "p" { return "{text}1" }  // By itself, it would go all the way across.
+  if @repeat.is_empty() and stitches_in(@before) is [only] and text.contains("pm") {
+    return "{only.written} x1, pm"  // So it would with only markers.
+  }
+
   one_of(edit rng, [text, "{text}.", text.upper_ascii()])
 }
 
@@ -145,6 +154,7 @@ fn write_item(edit rng: Rng, item: Item) -> Text {
     :stitch(kind, times) if kind.is_counted and rng.below(2) == 0 => "{kind.written}{times}"
     :stitch(kind, times) if kind is :knit | :purl and rng.below(2) == 0 => "{kind.name} {times}"
     :stitch(kind, times) => "{kind.written}{write_times(edit rng, times)}"
+    :marker => "pm"
     :bracket(items, times) => {
       inner = write_items(edit rng, items)
       one_of(edit rng, ["({inner})", "[{inner}]"]) + write_times(edit rng, times)

@@ -18,13 +18,19 @@ pub fn read(written: Str, table: Abbreviations) -> Row fails Unreadable {
 // `leaves` is the number of stitches that the row says are left over after the repeat.
 data Repeat { run: Run, leaves: Count? }
 
-type Part = once(Run) | repeated(Repeat)
+type Part = once(Run) | repeated(Repeat) | markers
+
+// An abbreviation or a bracket. Markers are left out of its run.
+data Item { run: Run, is_only_markers: Bool }
 
 fn read_row(text: Str, table: Abbreviations) -> Row {
   var words = Words.new(text), before = Run.new(), after = Run.new()
-  var repeat: Repeat? = none
+  var repeat: Repeat? = none, is_first = true
   loop {
-    match read_part(edit words, table, is_first: words.rest.size == text.size) {
+    part = read_part(edit words, table, is_first)
+    if part is not :markers { is_first = false }
+    match take part {
+      :markers => {}
       :once(run) => if repeat is none { before.add(run) } else { after.add(run) }
       :repeated(_) if repeat is not none => fail Unreadable { message: "it has two repeats" }
       :repeated(found) => repeat = found
@@ -87,17 +93,35 @@ fn read_part(edit words: Words, table: Abbreviations, is_first: Bool) -> Part {
 
   // "Purl", with no number, is all the way across, and so is a row that only says "p".
   start = words.rest
-  run = read_item(edit words, table)
+  Item { run, is_only_markers } = read_item(edit words, table)
   written = start[..start.size - words.rest.size].trim().trim_suffix(".")
-  is_across =
-    written is "knit" | "purl" or (is_first and is_row_done(words) and written is "k" | "p")
+  is_across = written is "knit" | "purl"
+    or (is_first and written is "k" | "p" and has_no_more_stitches(words, table))
   leaves = read_extent(edit words)
-  if leaves is not none or is_across { :repeated(Repeat { run, leaves }) } else { :once(run) }
+  if leaves is not none or is_across { return :repeated(Repeat { run, leaves }) }
+  if is_only_markers { :markers } else { :once(run) }
+}
+
+fn has_no_more_stitches(take words: Words, table: Abbreviations) -> Bool {
+  while words.eat_separator() {
+    _ = eat_end_with(edit words, table)
+    if not eat_markers(edit words, table) { return false }
+  }
+
+  is_row_done(words)
+}
+
+// Takes the next item, if it has only markers.
+fn eat_markers(edit words: Words, table: Abbreviations) -> Bool {
+  var ahead = copy words
+  item = read_item(edit ahead, table) catch _ { return false }
+  if item.is_only_markers { words = ahead }
+  item.is_only_markers
 }
 
 // Reads from just after a star, to a second star or "rep from *" or both.
 fn read_starred(edit words: Words, table: Abbreviations) -> Run {
-  var run = read_item(edit words, table)
+  var run = read_item(edit words, table).run
   loop {
     if eat_repeat_from(edit words) { return run }
     has_separator = words.eat_separator()
@@ -107,7 +131,7 @@ fn read_starred(edit words: Words, table: Abbreviations) -> Run {
     }
 
     if not has_separator { fail words.expected("a comma or \"rep from *\"") }
-    run.add(read_item(edit words, table))
+    run.add(read_item(edit words, table).run)
   }
 }
 
@@ -122,7 +146,13 @@ fn eat_repeat_from(edit words: Words) -> Bool {
 
 // In "across, end k2", the repeat stops short for whatever the row ends with.
 fn is_across_then_end(take words: Words, table: Abbreviations) -> Bool {
-  words.eat("across") and words.eat_separator() and eat_end_with(edit words, table)
+  if not words.eat("across") { return false }
+  while words.eat_separator() {
+    if eat_end_with(edit words, table) { return true }
+    if not eat_markers(edit words, table) { break }
+  }
+
+  false
 }
 
 // Reads how far a repeat goes, and returns how many stitches that leaves.
@@ -135,14 +165,14 @@ fn read_extent(edit words: Words) -> Count? {
   count
 }
 
-// Reads a stitch or a bracket, and how many times it's worked.
-fn read_item(edit words: Words, table: Abbreviations) -> Run {
+// Reads an abbreviation or a bracket, and how many times it's worked.
+fn read_item(edit words: Words, table: Abbreviations) -> Item {
   max_depth 32
 
   // The table comes first, since an abbreviation may start with a bracket, as "(k1, yo, k1)" does.
-  var run = Run.new()
-  if eat_stitches(edit words, table) is some(stitches) {
-    run = stitches
+  var item = Item { run: Run.new(), is_only_markers: true }
+  if eat_abbreviation(edit words, table) is some(found) {
+    item = found
   } else {
     closing = if words.eat("(") {
       ")"
@@ -153,13 +183,16 @@ fn read_item(edit words: Words, table: Abbreviations) -> Run {
     }
 
     loop {
-      run.add(read_item(edit words, table))
+      inner = read_item(edit words, table)
+      item.run.add(inner.run)
+      if not inner.is_only_markers { item.is_only_markers = false }
       if words.eat(closing) { break }
       if not words.eat_separator() { fail words.expected("a comma or \"{closing}\"") }
     }
   }
 
-  if read_times(edit words) is some(count) { run.times(count) } else { run }
+  if read_times(edit words) is some(count) { item.run = item.run.times(count) }
+  item
 }
 
 fn read_times(edit words: Words) -> Count? {
@@ -175,12 +208,14 @@ fn read_times(edit words: Words) -> Count? {
 }
 
 // Takes the longest abbreviation that comes next, so that "k2tog" isn't "k2", and then any count.
-fn eat_stitches(edit words: Words, table: Abbreviations) -> Run? {
+fn eat_abbreviation(edit words: Words, table: Abbreviations) -> Item? {
   var ahead = copy words
   for size in reverse 1..=max(table.longest_name, "knit".size) {
     name = words.rest.slice(0, size) else continue
-    stitch = table.get(name) else table.get(short_form(name)) else continue
-    takes_count = is_countable(stitch.value) and not name[size - 1].is_digit()
+    stitch = table.get(name) else table.get(short_form(name))
+    if stitch is none and not table.is_marker(name) { continue }
+    takes_count =
+      stitch is some(found) and is_countable(found.value) and not name[size - 1].is_digit()
     if not takes_count and words.rest.get(size) is some('0'..='9') { continue }
     if not ahead.eat(name) { continue }
 
@@ -191,7 +226,8 @@ fn eat_stitches(edit words: Words, table: Abbreviations) -> Run? {
 
     if words.next_word().size > words.rest.size - ahead.rest.size { break }  // As in "k7tog".
     words = ahead
-    return Run.of(stitch).times(count else 1)
+    run = if stitch is some(found) { Run.of(found).times(count else 1) } else { Run.new() }
+    return Item { run, is_only_markers: stitch is none }
   }
 
   none

@@ -75,6 +75,18 @@ test "a starred repeat that goes across can end with more stitches, if it says s
     == "its repeat leaves 0 stitches, but what follows uses 2"
 }
 
+test "markers are left out, and don't change how the rest of a row is read" {
+  marker = each("pm", "[pm]", "(pm, pm) twice")
+  expect spelled("{marker}, k1, *(p1, {marker}) x2, {marker}*, {marker}, k1") == "k | p p | k"
+  expect spelled(each("{marker}, p", "p, {marker}.", "p, end with {marker}")) == "| p |"
+  expect spelled("k, {marker}, p") == "k p |  |"
+  expect spelled("*k2* across, {marker}, end p1") == "| k k | p"
+}
+
+expect spelled(each("pm", "pm, (pm) twice.")) == "it uses no stitches"
+expect spelled(each("k2, *pm*", "k2, pm to end")) == "its repeat has to both use and make stitches"
+expect spelled("k1, pm2") == "\"pm2\" isn't in the table of abbreviations"
+expect spelled(each("k0, p", "p, k0")) == "p |  |"
 expect spelled("yo 1 time, k2tog 1 time") == "yo k2tog |  |"
 expect spelled("") == "expected a stitch at the end"
 expect spelled("k2 tog") == "expected a comma before \"tog\""

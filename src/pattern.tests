@@ -44,6 +44,10 @@ test "across, end k2 works two more stitches" {
   expect outcome(["Row 1: *k2, p2; rep from * across, k2.", row_2]).starts_with("row 1, line 1:")
 }
 
+test "a repeat that has only markers is flagged" {
+  expect outcome(["Row 1: k2, *pm; rep from * to last 2 sts, k2."]).starts_with("row 1, line 1:")
+}
+
 test "the rows have to be repeatable, unless the pattern says that they aren't repeated" {
   rows: List<Str> = ["Row 1: {lost_yarn_over}", "Row 2: purl"]
   expect outcome(rows)

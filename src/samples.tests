@@ -4,8 +4,9 @@ import ./pattern { Line, Pattern }
 
 const table_text: Str = embed "../dictionary/abbreviations.csv"
 
+// The sample's table, and a marker.
 pub fn sample_table() -> Abbreviations {
-  Abbreviations.read(table_text) catch e { panic("{e.message}") }
+  Abbreviations.read("{table_text}pm,0,0,,,,place marker") catch e { panic("{e.message}") }
 }
 
 pub fn pattern_of(name: Str, text: Str) -> Pattern {

@@ -228,6 +228,16 @@ test "w shows the written pattern in place of the chart" {
   expect shows("/feather\r\rw", "Note: The cast-on edge") and not shows("/feather\r\rww", "Note:")
 }
 
+test "markers show in the written rows, but not in the chart or its key" {
+  text = "Row 1: k2, pm, *yo, k2tog; rep from * to last 2 sts, pm, k2.\nRow 2: Purl."
+  marked = Dictionary.of([samples.pattern_of("Mesh", text)])
+  unmarked = Dictionary.of([samples.pattern_of("Mesh", text.replace("pm, ", ""))])
+  page = lines_on(110, marked, "94\r")
+  expect page[1] == "Fits your 94 stitches."
+  expect page.map(line => line.replace("pm, ", "")) == lines_on(110, unmarked, "94\r")
+  expect lines_on(110, marked, each("94\r", "94\rw")).has(Text(text.lines()[0]))
+}
+
 const all_keys = [
   "9",
   "4",
