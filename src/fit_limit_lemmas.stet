@@ -33,17 +33,21 @@ spec fn wider_is_over(before: Progress, shape: Shape, narrower: Int, wider: Int)
 
 proof fn outgrows_before_row(before: Progress, shape: Shape) {
   require is_side_by_side(before)
-  claim if series.only_meet_above_limit(before.on_needle, shape.uses()) { outgrows(before, shape) }
+  claim if series.meet_above_limit(before.on_needle, shape.uses()) { outgrows(before, shape) }
 
-  if not series.only_meet_above_limit(before.on_needle, shape.uses()) { return }
+  if not series.meet_above_limit(before.on_needle, shape.uses()) { return }
   prove every narrower: Count {
     every wider: Count { wider_is_over(before, shape, narrower, wider) }
   } by {
+    follow_width(before, shape, narrower)
     follow_width(before, shape, wider)
   }
 
-  prove every count in 0..=2 * max_stitches {
-    if is_in(before.on_needle, count) and is_in(shape.uses(), count) { outgrows(before, shape) }
+  prove every count: Int {
+    if max_stitches < count <= max_stitches + before.on_needle.step * shape.uses().step
+        and series.is_in_both(before.on_needle, shape.uses(), count) {
+      outgrows(before, shape)
+    }
   } by {
     position = position_in(before.on_needle, count)
     work_at_position(before, shape, position)

@@ -1,5 +1,7 @@
 // Evenly spaced stitch counts, such as the widths that a pattern fits.
 
+part series_lemmas
+
 // Far more than a needle holds. It's here so that no sum of stitches can overflow.
 pub const max_stitches = 9_999
 
@@ -102,14 +104,24 @@ pub spec fn is_part_of(part: Series, whole: Series) -> Bool {
     and if whole.step == 0 { part.step == 0 } else { part.step % whole.step == 0 }
 }
 
-pub spec fn only_meet_above_limit(a: Series, b: Series) -> Bool {
-  (every count: Count { not (is_in(a, count) and is_in(b, count)) })
-    and any count in 0..=2 * max_stitches { is_in(a, count) and is_in(b, count) }
+// They share a count that's above the limit, and at most one that isn't.
+pub spec fn meet_above_limit(a: Series, b: Series) -> Bool {
+  (every fewer: Count {
+    every more: Count {
+      not (fewer < more and is_in_both(a, b, fewer) and is_in_both(a, b, more))
+    }
+  })
+    and any count: Int {
+      max_stitches < count <= max_stitches + a.step * b.step and is_in_both(a, b, count)
+    }
+}
+
+pub spec fn is_in_both(a: Series, b: Series, count: Int) -> Bool {
+  is_in(a, count) and is_in(b, count)
 }
 
 // The counts that are in both series, or none if no count is.
 pub fn Series.shared_with(self, other: Series) -> Series? {
-  require @nests_with(other)
   claim if succeeds {
     every count: Int {
       (is_in(self, count) and is_in(other, count))
@@ -121,22 +133,47 @@ pub fn Series.shared_with(self, other: Series) -> Series? {
     is_part_of(shared, self) and is_part_of(shared, other)
   }
 
-  claim if fails { only_meet_above_limit(self, other) }
+  claim if fails { meet_above_limit(self, other) }
 
   is_coarser = @step == 0 or (other.step > 0 and @step >= other.step)
   (coarse, fine) = if is_coarser { (self, other) } else { (other, self) }
 
-  // Once both have begun, either all of the coarse one's counts are in the fine one, or none are.
   skipped = if coarse.step > 0 {
     max(fine.first - coarse.first, 0).ceil_div(coarse.step)
   } else {
     0
   }
 
-  first = coarse.first + skipped * coarse.step
-  if not fine.has(first) { return none }
-  prove first <= 2 * max_stitches and is_in(self, first) and is_in(other, first)
-  Series { first: Count.of(first) else fail TooWide {}, step: coarse.step }
+  // Once both have begun, the fine one has one in every `period` of the coarse one's counts, or
+  // none.
+  start = coarse.first + skipped * coarse.step
+  period = if coarse.step > 0 { fine.step / fine.step.gcd(coarse.step) } else { 1 }
+  proof period_from_gcd(coarse.step, fine.step, period)
+  prove is_search(coarse, fine, start, period)
+  for steps in 0..period {
+    invariant every earlier in 0..steps { not meets_after(coarse, fine, start, earlier) }
+
+    first = start + steps * coarse.step
+    if not fine.has(first) { continue }
+    step = period * coarse.step
+    prove every count: Int {
+      is_in_both(coarse, fine, count) == is_from(first, step, count)
+    } by {
+      shared_if_found(coarse, fine, start, period, steps, count)
+    }
+
+    proof over_limit_if_found(coarse, fine, start, period, steps)
+    return Series {
+      first: Count.of(first) else fail TooWide {},
+      step: Count.of(step) else fail TooWide {},
+    }
+  }
+
+  prove every count: Int { not is_in_both(coarse, fine, count) } by {
+    found_in_first_period(coarse, fine, start, period, count)
+  }
+
+  none
 }
 
 // Where the counts of `part` come in this series, numbered from 0.

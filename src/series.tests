@@ -22,6 +22,25 @@ test "a panel has one width" {
   expect panel.below(94) == 12 and panel.above(94) is none and panel.above(3) == 12
 }
 
+type Small = Int where 0 <= it <= 20
+
+test "two series share just the counts that are in both, whatever their steps" (
+  a: (Small, Small),
+  b: (Small, Small),
+) {
+  (one, other) = (Series { first: a.0, step: a.1 }, Series { first: b.0, step: b.1 })
+  shared = one.shared_with(other)
+  for count in 0..1_000 {
+    expect (shared is some(both) and both.has(count)) == (one.has(count) and other.has(count))
+  }
+}
+
+test "steps can meet as seldom as every 9,999 stitches" {
+  wide = Series { first: 1, step: 101 }
+  expect wide.shared_with(Series { first: 1, step: 99 }) == Series { first: 1, step: 9_999 }
+  expect wide.shared_with(Series { first: 1, step: 100 }) fails TooWide {}
+}
+
 expect lace.describe() == "multiple of 10 + 1"
 expect panel.describe() == "exactly 12"
 expect Series { first: 4, step: 4 }.describe() == "multiple of 4"
