@@ -2,9 +2,10 @@
 //
 // Rows needn't work their repeats the same number of times. A plain purl row repeats one stitch,
 // and an offset row often has one repeat fewer and wider edges.
+import ./multiple { Multiple, is_stated }
 import ./series { Count, Series, TooWide, count_at, is_in, max_stitches, position_in }
 
-part fit_lemmas, fit_limit_lemmas
+part fit_lemmas, fit_limit_lemmas, fit_multiple_lemmas
 
 pub data Tally { uses: Count, makes: Count }
 
@@ -62,6 +63,23 @@ spec fn is_out_of_step(shapes: [Shape], row: Int) -> Bool {
   }
 }
 
+// The first `rows` rows don't come out even on some stated width, and it isn't just too narrow.
+spec fn misses_stated_width(shapes: [Shape], rows: Int, stated: Multiple) -> Bool {
+  any width: LargeCount {
+    is_stated(stated, width) and made_after(shapes, rows, width) is none and any narrower: Count {
+      narrower < width and made_after(shapes, rows, narrower) is not none
+    }
+  }
+}
+
+// If the row ever comes out even, it's only by luck.
+spec fn is_likely_slip(shapes: [Shape], row: Int, stated: Multiple?) -> Bool {
+  match stated {
+    some(given) => misses_stated_width(shapes, row + 1, given)
+    none => is_out_of_step(shapes, row)
+  }
+}
+
 // At some width the rows can be worked once but can't start over, and no two widths do better.
 spec fn is_unclosed(shapes: [Shape], setup_rows: Int) -> Bool {
   (any width: LargeCount {
@@ -113,6 +131,7 @@ pub fn Shape.makes(self) -> Series {
 pub type Reason =
   | uneven(made: Series)                  // The row can't use any of it.
   | out_of_step(made: Series)             // Its repeat doesn't line up with the one below.
+  | off_multiple(Multiple)                // It misses a width that the pattern states.
   | unclosed(made: Series, used: Series)  // It can't follow the last row, when the rows start over.
   | too_wide
 
@@ -126,7 +145,6 @@ data Progress { widths: Series, after_setup: Series, on_needle: Series }
 
 // Drops the widths that this row can't be worked on. Returns none if that's all of them.
 fn Progress.after(self, shape: Shape) -> Progress? {
-  require @on_needle.nests_with(shape.uses())
   proved require is_side_by_side(self)
   claim if succeeds and result is some(next) { is_side_by_side(next) }
   claim if succeeds {
@@ -163,14 +181,21 @@ fn Progress.after(self, shape: Shape) -> Progress? {
 }
 
 // The first `setup_rows` rows are worked once, and the others over and over.
-pub fn widths_of(shapes: [Shape], setup_rows: Size) -> Series {
+pub fn widths_of(shapes: [Shape], setup_rows: Size, stated: Multiple? = none) -> Series {
   require setup_rows <= shapes.size
   claim if succeeds {
     every width: Count { is_in(result, width) == fits(shapes, setup_rows, width) }
   }
 
   claim if succeeds {
-    every row in 0..shapes.size { not is_out_of_step(shapes, row) }
+    every row in 0..shapes.size { not is_likely_slip(shapes, row, stated) }
+  }
+
+  // She can cast on any width that the pattern states, so long as it's wide enough.
+  claim if succeeds and stated is some(given) {
+    every width: Count {
+      if is_stated(given, width) and width >= result.first { fits(shapes, setup_rows, width) }
+    }
   }
 
   // No row before the flagged one is to blame.
@@ -179,7 +204,7 @@ pub fn widths_of(shapes: [Shape], setup_rows: Size) -> Series {
   }
 
   claim if fails BadRow(bad) {
-    every row in 0..bad.row { not is_out_of_step(shapes, row) }
+    every row in 0..bad.row { not is_likely_slip(shapes, row, stated) }
   }
 
   // The flagged row is bad, for the reason that's given.
@@ -187,7 +212,9 @@ pub fn widths_of(shapes: [Shape], setup_rows: Size) -> Series {
     match bad.reason {
       :uneven(made) => can_leave(shapes, bad.row, made)
         and every width: LargeCount { made_after(shapes, bad.row + 1, width) is none }
-      :out_of_step(made) => can_leave(shapes, bad.row, made) and is_out_of_step(shapes, bad.row)
+      :out_of_step(made) =>
+        stated is none and can_leave(shapes, bad.row, made) and is_out_of_step(shapes, bad.row)
+      :off_multiple(given) => stated == given and misses_stated_width(shapes, bad.row + 1, given)
       :unclosed(made, _) => bad.row == setup_rows
         and can_leave(shapes, shapes.size, made)
         and is_unclosed(shapes, setup_rows)
@@ -206,7 +233,10 @@ pub fn widths_of(shapes: [Shape], setup_rows: Size) -> Series {
 
     made = progress.on_needle
     proof leaves_on_needle(shapes, row, progress)
-    if not made.nests_with(shape.uses()) { fail BadRow { row, reason: :out_of_step(made) } }
+    if stated is none and not made.nests_with(shape.uses()) {
+      fail BadRow { row, reason: :out_of_step(made) }
+    }
+
     next = progress.after(shape) catch TooWide(_) {
       proof too_wide_if_outgrown(shapes, min(row, setup_rows), row, progress)
       fail BadRow { row, reason: :too_wide }
@@ -214,6 +244,12 @@ pub fn widths_of(shapes: [Shape], setup_rows: Size) -> Series {
 
     progress = copy next else fail BadRow { row, reason: :uneven(made) }
     if row < setup_rows { progress.after_setup = progress.on_needle }
+    if stated is some(given) {
+      proof misses_unless_borne_out(shapes, row + 1, progress, given)
+      if not given.is_borne_out_by(progress.widths) {
+        fail BadRow { row, reason: :off_multiple(given) }
+      }
+    }
   }
 
   if progress.on_needle != progress.after_setup {
@@ -224,18 +260,20 @@ pub fn widths_of(shapes: [Shape], setup_rows: Size) -> Series {
   progress.widths
 }
 
-// She isn't kept from a pattern whose repeats are in step, and which she could knit at two widths.
+// She isn't kept from a pattern whose repeats are in step or bear out its stated multiple, and
+// which she could knit at two widths.
 pub proof fn good_rows_are_not_flagged(
   shapes: [Shape],
   setup_rows: Size,
+  stated: Multiple?,
   narrower: Count,
   wider: Count,
 ) {
   require setup_rows <= shapes.size, narrower < wider
   require fits(shapes, setup_rows, narrower), fits(shapes, setup_rows, wider)
   require not overfills(shapes, shapes.size, wider)
-  require every row in 0..shapes.size { not is_out_of_step(shapes, row) }
-  claim widths_of(shapes, setup_rows) succeeds
+  require every row in 0..shapes.size { not is_likely_slip(shapes, row, stated) }
+  claim widths_of(shapes, setup_rows, stated) succeeds
 
   prove every rows in 0..=shapes.size {
     made_after(shapes, rows, narrower) is not none and made_after(shapes, rows, wider) is not none

@@ -102,11 +102,17 @@ test "the widths are those that can be knitted, stitch by stitch" (rows: [SmallR
   }
 }
 
-fn outcome_of(shapes: [Shape], setup_rows: Size, widest: Size) -> Outcome {
-  widths = widths_of(shapes, setup_rows) catch bad {
+fn outcome_of(
+  shapes: [Shape],
+  setup_rows: Size,
+  widest: Size,
+  stated: Multiple? = none,
+) -> Outcome {
+  widths = widths_of(shapes, setup_rows, stated) catch bad {
     return :flagged(bad.row, match bad.reason {
       :uneven(_) => :uneven
       :out_of_step(_) => :out_of_step
+      :off_multiple(_) => :off_multiple
       :unclosed(_, _) => :unclosed
       :too_wide => :too_wide
     })
@@ -151,6 +157,34 @@ test "so has every pair of rows with small numbers" {
     for second in shapes {
       expect outcome_of([first, second], setup_rows, 40)
         == knitting_model.outcome([first, second], setup_rows, 40)
+    }
+  }
+}
+
+test "so have rows with a stated multiple" (
+  rows: [(SmallRow, Growth)],
+  setup: u8,
+  repeat: u8,
+  edges: Few,
+) {
+  shapes = rows.first_items(5).map(((small, growth)) => shape_of(small, growth))
+  setup_rows = setup % (shapes.size + 1)
+  stated = Multiple { repeat: [12, 24, 36, 6, 4, 3, 2, 1][repeat % 8], edges }
+  expect outcome_of(shapes, setup_rows, 4_000, stated)
+    == knitting_model.outcome(shapes, setup_rows, 4_000, stated)
+}
+
+test "so has every pair of small repeats with a stated multiple" {
+  var shapes = List<Shape>()
+  for edges in 0..=5 {
+    for repeat in 0..=6 { shapes.push(level(edges, repeat)) }
+  }
+
+  stated = Multiple { repeat: each(2, 6, 12, 30), edges: each(0, 1, 5, 8) }
+  for first in shapes {
+    for second in shapes {
+      expect outcome_of([first, second], 0, 120, stated)
+        == knitting_model.outcome([first, second], 0, 120, stated)
     }
   }
 }

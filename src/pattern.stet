@@ -298,6 +298,9 @@ fn Rows.explain(self, bad: BadRow) -> Text {
   match bad.reason {
     :uneven(made) | :out_of_step(made) =>
       "it uses {amount(@rows[bad.row].shape.uses())}, but row {bad.row} makes {amount(made)}"
+    :off_multiple(stated) =>
+      "the pattern states a {stated.describe()}, but this row doesn't come out even on all of "
+        + "those widths. It uses {amount(@rows[bad.row].shape.uses())}"
     :unclosed(made, used) => {
       // If the two agree on the smallest width, they differ on the next.
       extra = if made.first == used.first { 1 } else { 0 }
