@@ -20,7 +20,7 @@
 - A repeat that says "to last 3 sts", "to end" or "across" has to be followed by just that many stitches, or its row is flagged. But after a starred repeat, "across" is ignored if "end", "end with" or "ending with" comes before the next stitch.
 - The first repeated row follows on from the last row. Rows that can start over at just one of their widths are flagged.
 - Unless the pattern states its multiple, a row's repeat has to divide the repeat that the rows below it leave, or be a multiple of it. So 7 on 6 is flagged, and so is 4 on 6, unless there's a 12 below both.
-- If it states its multiple, the first row that doesn't come out even on all of the stated widths is flagged instead, and the message names that multiple. Widths that are only too narrow for the edges and one repeat don't count. The stated widths have no end, so a row with no repeat never bears them out. A multiple of 0, or a second one, flags the pattern.
+- If it states its multiple, the first row that doesn't come out even on all of the stated widths is flagged instead, and the message names that multiple. Widths that are only too narrow for the edges and one repeat don't count. The stated widths have no end, so a row with no repeat never bears them out. A multiple of 0, one that can't be read or a second one flags the pattern at that line, unless a row has more wrong with it than being out of step.
 - An abbreviation that uses and makes nothing is a marker. It shows in the written rows, but not in the chart, the key or the list of stitches under the written rows, and any technique or symbol that the table gives it is ignored. A row or a repeat that has only markers is flagged.
 - A line that isn't understood, or a row that's missing or given twice, flags its pattern. A `.txt` file that can't be read is listed as a flagged pattern. A bad table stops the program, with the line's number.
 - A label with a slip, such as `Rwo 4:` or `Row 4 (dec):`, is flagged at that row, even if it's indented under a note. A row that lacks only its colon is flagged at that row wherever it stands, even if another line gives that row too.

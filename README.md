@@ -43,6 +43,7 @@ The table needs the columns `abbreviation`, `uses` and `makes`. It may also have
 - Brackets are worked a set number of times, as in `(yo, k1) 6 times`, `[k1, p1] twice` or `(k1, p1) x3`.
 - Rows can share a line, as in `Rows 1, 3 and 5-7:`, or refer back, as in `Row 6: As row 2`.
 - All of the rows are repeated, unless a line says `Repeat rows 3-10` or `Do not repeat`.
+- A row is flagged if its repeat is out of step with the rows below, as a lace of 9 is on a rib of 2, since that's usually a slip. To say that it's meant, state the pattern's multiple on a line of its own, before or after the rows: `Multiple of 18`, `Multiple of 18 + 4` or `Multiple of 18 sts plus 4 stitches.` Every row then has to come out even on all of 22, 40, 58 and so on, apart from any that are only too narrow. The pattern still fits wherever its rows come out even, stated or not. Indented under a note, that line is more of the note.
 - A line that's indented further carries on the one above, unless it starts with a row's label and has its colon, as in `Row 3:`. Under a row, `Note:` and `Pattern:` start afresh too. Under a note, `Repeat rows 3-10` and `Do not repeat` do.
 - Under a note, a row that lacks only its colon, as in `Row 2 *k2, p2*`, flags the pattern at that row. The line has to start with a row's label, and all the rest of that one line has to read as a row's instructions. So a row with no colon is still lost in the note if it also has a slip in its label or its stitches, or wraps partway through. So is a row with no number.
 - A line that starts with `#` is ignored.

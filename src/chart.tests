@@ -110,11 +110,12 @@ fn write(moves: [Move]) -> Text {
   moves.first_items(3).map(move => ", {move.written}").join("")
 }
 
-test "so has the chart of any rows that add up" (rows: [([Move], [Move], [Move])]) {
+test "so has the chart of any rows that add up" (rows: [([Move], [Move], [Move])], edges: u8?) {
+  stated = if edges is some(count) { "Multiple of 2520 + {count % 4}\n" } else { "" }
   var lines: List<Text> = ["Do not repeat"]
   for (before, repeat, after) in rows.first_items(8) {
     lines.push("Row {lines.size}: p0{write(before)}, *p1{write(repeat)}*{write(after)}")
-    :sound(found, _) = pattern_of("Test", lines.join("\n")).verdict else {
+    :sound(found, _) = pattern_of("Test", stated + lines.join("\n")).verdict else {
       _ = lines.pop()
       continue
     }

@@ -1,6 +1,7 @@
 // The rows of a pattern that has passed the check, and the widths that they fit.
 import ./abbreviations { Side }
 import ./fit { BadRow, fits }
+import ./multiple { Multiple }
 import ./row { Row }
 import ./series { Count, Series, is_in }
 
@@ -15,14 +16,18 @@ pub type Design {
     is_in(@widths, width) == fits(@rows.map(row => row.shape), @setup_rows, width)
   }
 
-pub fn Design.new(take rows: List<Frozen<Row>>, setup_rows: Size, first_side: Side) -> Design
-    fails BadRow {
+pub fn Design.new(
+  take rows: List<Frozen<Row>>,
+  setup_rows: Size,
+  first_side: Side,
+  stated: Multiple?,
+) -> Design fails BadRow {
   require 0 < rows.size and setup_rows <= rows.size
   claim if succeeds {
     result.rows == rows and result.setup_rows == setup_rows and result.first_side == first_side
   }
 
-  widths = fit.widths_of(rows.map(row => row.shape), setup_rows)
+  widths = fit.widths_of(rows.map(row => row.shape), setup_rows, stated)
   Design { rows, setup_rows, first_side, widths }
 }
 

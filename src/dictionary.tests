@@ -89,6 +89,12 @@ test "nor is the line that says which rows repeat" {
     == ["Ribs: row 4, line 0"]
 }
 
+test "a multiple that's indented under a note is more of the note" {
+  expect read_text(["Row 1: *k3*", "Note: Ann's was a", "  multiple of 4."])
+    == ["Ribs: multiple of 3"]
+  expect read_text(["Row 1: *k3*", "Note: Ann's.", "Multiple of 4."]) == ["Ribs: row 1, line 1"]
+}
+
 test "a note that wraps doesn't cut its pattern in two" {
   expect read_text([
     "Row 1: knit",

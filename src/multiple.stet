@@ -1,5 +1,7 @@
 // The multiple that a pattern states, as in "Multiple of 18 sts plus 4".
+import ./abbreviations { normalize }
 import ./series { Count, Series }
+import ./words { Unreadable, Words }
 
 pub data Multiple { repeat: Count, edges: Count } where repeat > 0
 
@@ -14,4 +16,23 @@ pub fn Multiple.is_borne_out_by(self, widths: Series) -> Bool {
 
 pub fn Multiple.describe(self) -> Text {
   if @edges == 0 { "multiple of {@repeat}" } else { "multiple of {@repeat} + {@edges}" }
+}
+
+// Returns none if the line isn't about a multiple at all.
+pub fn read(written: Str) -> Multiple? {
+  text = normalize(written)
+  var words = Words.new(text.trim_suffix("."))
+  if not words.eat("multiple of") { return none }
+
+  repeat = read_stitches(edit words)
+  edges = if words.eat_any(["+", "plus"]) { read_stitches(edit words) } else { 0 }
+  if not words.is_done() { fail words.expected("a full stop") }
+  if repeat == 0 { fail Unreadable { message: "its multiple can't be 0" } }
+  Multiple { repeat, edges }
+}
+
+fn read_stitches(edit words: Words) -> Count {
+  count = words.eat_number() else fail words.expected("a number")
+  _ = words.eat_any(["stitches", "sts"])
+  count
 }

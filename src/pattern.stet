@@ -5,8 +5,9 @@ import ./design { Design }
 import ./fit { BadRow }
 import ./instruction
 import ./label { Ending, Label }
+import ./multiple { Multiple, is_stated }
 import ./row { Row, needs }
-import ./series { Count, Series, max_stitches }
+import ./series { Count, Series, is_in, max_stitches }
 import ./words { Unreadable, Words }
 
 // `number` is the line's place in its file.
@@ -73,7 +74,12 @@ data Stray { line: Line, message: Text, meant_for: Count? }
 fn Stray.flag(self, row: Int?) -> Flag { Flag { row, line: @line, message: @message } }
 
 // A pattern's lines, each read by itself.
-data Draft { entries: List<Entry> = [], ending: (Size, Ending)? = none, strays: List<Stray> = [] }
+data Draft {
+  entries: List<Entry> = [],
+  stated: Multiple? = none,
+  ending: (Size, Ending)? = none,
+  strays: List<Stray> = [],
+}
 
 fn Draft.read(lines: [Line], table: Abbreviations) -> Draft {
   var draft = Draft {}
@@ -94,6 +100,15 @@ fn Draft.add(edit self, at: Size, text: Str, table: Abbreviations) fails Unreada
     }
 
     @ending = (at, ending)
+    return
+  }
+
+  if multiple.read(text) is some(stated) {
+    if @stated is not none {
+      fail Unreadable { message: "it's already stated its multiple" }
+    }
+
+    @stated = stated
     return
   }
 
@@ -154,7 +169,13 @@ fn Draft.verdict(self, lines: [Line]) -> Verdict fails Flag {
     }
   }
 
-  var rows = Rows { first_side: @first_side() }
+  claim if succeeds and result is :sound(design, _) and @stated is some(given) {
+    every width: Count {
+      if is_stated(given, width) and width >= design.widths.first { is_in(design.widths, width) }
+    }
+  }
+
+  var rows = Rows { first_side: @first_side(), stated: @stated, misstated: @misstated() }
   var unread = @strays.first().map(stray => stray.flag(none))
   for number in 1..@row_count() + 1 {
     invariant every row in rows.rows {
@@ -183,6 +204,15 @@ fn Draft.verdict(self, lines: [Line]) -> Verdict fails Flag {
 
   design = rows.design(@setup_rows(rows, lines), lines)
   :sound(design, rows.row_lines)
+}
+
+// The flag for a line that was meant to state the multiple, but couldn't be read.
+fn Draft.misstated(self) -> Flag? {
+  for stray in @strays {
+    _ = multiple.read(stray.line.text) catch _ { return stray.flag(none) }
+  }
+
+  none
 }
 
 fn Draft.row_count(self) -> Int {
@@ -231,7 +261,13 @@ fn Entry.fills(self, number: Int) -> Bool {
 }
 
 // The rows so far, in the order that they're worked.
-data Rows { first_side: Side, rows: List<Frozen<Row>> = [], row_lines: List<Size> = [] }
+data Rows {
+  first_side: Side,
+  stated: Multiple?,
+  misstated: Flag?,
+  rows: List<Frozen<Row>> = [],
+  row_lines: List<Size> = [],
+}
 
 fn Rows.add(edit self, draft: Draft, number: Int, lines: [Line]) fails Flag {
   entry = draft.entry_for(number, lines)
@@ -285,11 +321,13 @@ fn Draft.entry_for(self, number: Int, lines: [Line]) -> Entry fails Flag {
 }
 
 fn Rows.design(self, setup_rows: Size, lines: [Line]) -> Design fails Flag {
-  Design.new(@rows, setup_rows, @first_side) catch bad {
+  Design.new(@rows, setup_rows, @first_side, @stated) catch bad {
+    // The row may be fine, once the line that states the multiple has been mended.
+    if bad.reason is :out_of_step(_) and @misstated is some(flag) { fail flag }
     fail Flag {
       row: bad.row + 1,
       line: lines[@row_lines[bad.row]],
-      message: @explain(bad) + @hint(bad),
+      message: @explain(bad) + @name_multiple(bad) + @hint(bad),
     }
   }
 }
@@ -309,6 +347,16 @@ fn Rows.explain(self, bad: BadRow) -> Text {
       "where it uses {needed}, row {@rows.size} makes {left}, so the rows can't be repeated"
     }
     :too_wide => "it needs more than {max_stitches} stitches"
+  }
+}
+
+// A row that can't be worked, or not within the limit, doesn't bear out the multiple either.
+fn Rows.name_multiple(self, bad: BadRow) -> Text {
+  stated = @stated else return ""
+  if bad.reason is :uneven(_) | :too_wide {
+    ". The pattern states a {stated.describe()}"
+  } else {
+    ""
   }
 }
 

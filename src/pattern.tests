@@ -111,3 +111,61 @@ test "a pattern needs the techniques of all of its stitches" {
   expect pattern_of("Test", "Row 1: sl1, *yo, k2tog*, mb\nRow 2: purl").techniques
     == ["bobbles", "decreases", "slipped stitches", "yarn overs"]
 }
+
+const rib_and_lace: List<Str> = [
+  "Rows 1 and 2: *k1, p1*",
+  "Row 3: k2, *yo, k3, sk2p, k3, yo; rep from * to last 2 sts, k2.",
+  "Row 4: Purl.",
+  "Repeat rows 3-4.",
+]
+
+test "repeats can be out of step if the pattern states its multiple, before or after its rows" {
+  stated: List<Str> = ["Multiple of 18 + 4"]
+  expect outcome(each(stated + rib_and_lace, rib_and_lace + stated)) == "4 rows, multiple of 18 + 4"
+  expect outcome(rib_and_lace)
+    == "row 3, line 2: it uses a multiple of 9 + 4, but row 2 makes a multiple of 2"
+}
+
+test "the widths come from the rows, and not from the stated multiple" {
+  expect outcome([
+    "Multiple of 24 sts", "Row 1: *k2, p2*", "Row 2: *k3, p3*", "Row 3: *k6, p6*", "Row 4: Purl.",
+  ]) == "4 rows, multiple of 12"
+  expect outcome([
+    "Multiple of 8",
+    "Row 1: k4, *yo, k2tog, k6; rep from * to last 4 sts, k4.",
+    "Row 2: Purl.",
+  ]) == "2 rows, multiple of 8 + 8"
+  expect outcome(["Multiple of 9999 + 9999", "Row 1: Knit."]) == "1 rows, any number"
+}
+
+fn on_six_plus_one(row_1: Str, row_3: Str) -> Text {
+  outcome(["Multiple of 6 sts plus 1.", "Row 1: {row_1}", "Row 3: {row_3}", "Rows 2 and 4: Purl."])
+}
+
+test "the first row that doesn't bear out the stated multiple is flagged, and that's named" {
+  message = "the pattern states a multiple of 6 + 1, but this row doesn't come out even on all of"
+  expect on_six_plus_one("k1, *k3, p3*", each("k1, *k4, p3*", "k1, *k6, p6*", "k7"))
+    .starts_with("row 3, line 3: {message}")
+  expect on_six_plus_one(each("k1, *k4, p3*", "k2, *k3, p3*"), "k1, *k3, p3*")
+    .starts_with("row 1, line 2: {message}")
+  expect on_six_plus_one(lost_yarn_over, lace)
+    == "row 3, line 3: {message} those widths. It uses a multiple of 6 + 1{changed_in_row_1}"
+}
+
+test "the other flags stay when a multiple is stated" {
+  named = ". The pattern states a multiple of 6 + 1"
+  expect on_six_plus_one(lace, "k2, *k6*")
+    == "row 3, line 3: it uses a multiple of 6 + 2, but row 2 makes a multiple of 6 + 1{named}"
+  expect on_six_plus_one(lace, "k1, *k1667*")
+    == "row 3, line 3: it needs more than 9999 stitches{named}"
+  expect on_six_plus_one(lace, lost_yarn_over).starts_with("row 1, line 2: where it uses 7")
+  expect on_six_plus_one(lace, "nupp").starts_with("row 3, line 3: \"nupp\"")
+  expect on_six_plus_one("*k4*", "nupp").starts_with("row 1, line 2: the pattern states")
+}
+
+test "a bad multiple or a second one is flagged, and not a row that's merely out of step" {
+  expect outcome(rib_and_lace + ["Multiple of 0"]) == "row 0, line 5: its multiple can't be 0"
+  expect outcome(rib_and_lace + ["Multiple of 18 + four"]).starts_with("row 0, line 5: expected")
+  expect outcome(rib_and_lace + ["Multiple of 18 + 4", "Multiple of 18 + 4"])
+    == "row 0, line 6: it's already stated its multiple"
+}

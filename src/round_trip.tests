@@ -5,13 +5,20 @@ import ./dictionary
 import ./drawn_rows { DrawnRow, draw_plain_row, draw_row, drawn_table, names_in, one_of }
 import ./fit { Shape, Tally }
 import ./knitting_model
+import ./multiple { Multiple }
 import ./pattern { Pattern }
 
 // A mistake in writing a row down. Miscounts are in the rows themselves.
 type Slip = unknown_stitch | left_out | given_twice | bad_label | no_colon
 
 // Rows count from 0 here. If none is repeated, they're all setup rows.
-data Drawn { rows: List<DrawnRow>, setup_rows: Size, first_side: Side, slip: (Size, Slip)? }
+data Drawn {
+  rows: List<DrawnRow>,
+  setup_rows: Size,
+  first_side: Side,
+  stated: Multiple?,
+  slip: (Size, Slip)?,
+}
 
 fn draw(edit rng: Rng) -> Drawn {
   (edges, repeat) = (rng.below(6), 2 * (1 + rng.below(5)))
@@ -33,6 +40,11 @@ fn draw(edit rng: Rng) -> Drawn {
   Drawn {
     setup_rows: [0, rng.below(rows.size), rows.size][rng.below(3)],
     first_side: Side.all[rng.below(2)],
+    stated: if rng.below(3) == 0 {
+      Multiple { repeat: repeat * [1, 2, repeat + 1][rng.below(3)], edges }
+    } else {
+      none
+    },
     slip: if rng.below(4) == 0 {
       (rng.below(rows.size), Slip.all[rng.below(Slip.all.size)])
     } else {
@@ -82,6 +94,11 @@ fn Drawn.write(self, edit rng: Rng) -> List<Written> {
       ]),
     },
   ]
+
+  if @stated is some(given) {
+    plus = one_of(edit rng, ["+", "sts plus"])
+    lines.push(Written { text: "Multiple of {given.repeat} {plus} {given.edges}" })
+  }
 
   var unwritten = List.filled_by(@rows.size, row => Int(row))
   if @slip is some((row, slip)) {
@@ -193,11 +210,12 @@ fn write_file(edit rng: Rng, lines: [Written]) -> (Text, Map<Int, Int>) {
       continue
     }
 
-    // A bad label with no colon can't be told from more of a note, so it isn't indented under one.
+    // A bad label with no colon would be more of a note, as would the multiple, so neither is
+    // indented under one.
     is_under_note = position > 0 and lines[position - 1].text.starts_with("Note")
     can_nest = line.text.starts_with("Note")
       or (is_under_note and (line.text.has(':') or line.rows.is_empty()))
-    is_nested = can_nest and rng.below(2) == 0
+    is_nested = can_nest and not line.text.starts_with("Multiple") and rng.below(2) == 0
     indent = if is_nested { "{margin} " } else { margin }
     file.push(indent)
 
@@ -227,8 +245,8 @@ fn expect_round_trip(seed: u64) -> Text {
   shapes = drawn.rows.map(row => row.shape())
   widest = 2_000
   outcome = match drawn.slip {
-    some((row, _)) => knitting_model.outcome(shapes[..row], row, widest)
-    none => knitting_model.outcome(shapes, drawn.setup_rows, widest)
+    some((row, _)) => knitting_model.outcome(shapes[..row], row, widest, drawn.stated)
+    none => knitting_model.outcome(shapes, drawn.setup_rows, widest, drawn.stated)
   }
 
   (bad_row, fault) = match (outcome, drawn.slip) {
@@ -268,7 +286,7 @@ test "many drawn patterns are sound, and the others have every kind of fault" {
   outcomes = List.filled_by(300, seed => expect_round_trip(u64(seed)))
   expect outcomes.count(outcome => outcome == "sound") >= 100
   expect Set.of(outcomes).keys().sorted() == [
-    "bad_label", "given_twice", "left_out", "no_colon", "out_of_step", "sound", "unclosed",
-    "uneven", "unknown_stitch",
+    "bad_label", "given_twice", "left_out", "no_colon", "off_multiple", "out_of_step", "sound",
+    "unclosed", "uneven", "unknown_stitch",
   ]
 }

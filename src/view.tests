@@ -238,6 +238,21 @@ test "markers show in the written rows, but not in the chart or its key" {
   expect lines_on(110, marked, each("94\r", "94\rw")).has(Text(text.lines()[0]))
 }
 
+test "a rib under a lace is listed, offered and charted on the widths where they meet" {
+  lines = [
+    "Multiple of 18 + 4",
+    "Rows 1 and 2: *k1, p1*",
+    "Row 3: k2, *yo, k3, sk2p, k3, yo; rep from * to last 2 sts, k2.",
+    "Row 4: Purl.",
+    "Repeat rows 3-4.",
+  ]
+  mixed = Dictionary.of([samples.pattern_of("Mixed", lines.join("\n"))])
+  expect lines_on(110, mixed, "94")[5].starts_with("Mixed multiple of 18 + 4 fits")
+  page = lines_on(110, mixed, "94\r")
+  expect page.has("··{"O···λ···O".repeat(10)}·· 3") and page.has("{"-·".repeat(47)} ← 1")
+  expect lines_on(110, mixed, "85a\r")[1].contains("Closest: 76 (9 fewer) or 94 (9 more).")
+}
+
 const all_keys = [
   "9",
   "4",
