@@ -6,13 +6,7 @@ proof fn misses_unless_borne_out(shapes: [Shape], rows: Int, progress: Progress,
   claim misses_stated_width(shapes, rows, stated) == not stated.is_borne_out_by(progress.widths)
 
   widths = progress.widths
-  if stated.is_borne_out_by(widths) {
-    prove every width: LargeCount {
-      if width >= widths.first and is_stated(stated, width) { is_in(widths, width) }
-    }
-
-    return
-  }
+  if stated.is_borne_out_by(widths) { return }
 
   // One of the next two stated widths is missed.
   next = stated.edges + (max(widths.first - stated.edges, 0) / stated.repeat + 1) * stated.repeat
@@ -20,6 +14,4 @@ proof fn misses_unless_borne_out(shapes: [Shape], rows: Int, progress: Progress,
   prove widths.first < missed <= max_large_count
     and is_stated(stated, missed)
     and not is_in(widths, missed)
-  prove made_after(shapes, rows, widths.first) is not none
-    and made_after(shapes, rows, missed) is none
 }

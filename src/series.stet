@@ -149,10 +149,7 @@ pub fn Series.shared_with(self, other: Series) -> Series? {
   start = coarse.first + skipped * coarse.step
   period = if coarse.step > 0 { fine.step / fine.step.gcd(coarse.step) } else { 1 }
   proof period_from_gcd(coarse.step, fine.step, period)
-  prove is_search(coarse, fine, start, period)
   for steps in 0..period {
-    invariant every earlier in 0..steps { not meets_after(coarse, fine, start, earlier) }
-
     first = start + steps * coarse.step
     if not fine.has(first) { continue }
     step = period * coarse.step

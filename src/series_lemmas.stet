@@ -51,8 +51,6 @@ proof fn whole_periods(step: Count, other: Count, steps: Int) {
 proof fn cancel_factor(part: Int, whole: Int, factor: Int) {
   require whole >= 0, factor > 0, divides(part * factor, whole * factor)
   claim divides(part, whole)
-
-  prove whole == whole * factor / (part * factor) * part
 }
 
 // This follows Euclid's algorithm.
@@ -62,7 +60,6 @@ proof fn divides_gcd(part: Int, times: Int, a: Count, b: Count) {
   decreases b
 
   if b == 0 { return }
-  prove a.gcd(b) == b.gcd(a % b)
   divides_gcd(part, times, b, a % b)
 }
 
@@ -79,6 +76,8 @@ proof fn found_in_first_period(coarse: Series, fine: Series, start: Int, period:
   if coarse.step == 0 or not is_in_both(coarse, fine, count) { return }
   prove steps >= 0 and count == start + steps * coarse.step
   prove divides(period, steps - steps % period)
+
+  // So going back by those whole periods stays in the fine series.
   prove divides(fine.step, (steps - steps % period) * coarse.step)
 }
 
@@ -107,7 +106,6 @@ proof fn shared_if_found(
   } else if is_from(first, period * coarse.step, count) {
     prove further >= 0 and count == first + further * coarse.step
     prove divides(period, further)
-    prove divides(fine.step, further * coarse.step)
   }
 }
 
