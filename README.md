@@ -49,12 +49,14 @@ The table needs the columns `abbreviation`, `uses` and `makes`. It may also have
 - A line that starts with `#` is ignored.
 
 ## What's proved, and what's only tested
-The proofs begin once a pattern's rows have been read into stitches and put in order, and it's known which of them repeat. They end before anything is put on the screen. They cover every count up to 9,999.
+The proofs begin once a pattern's rows have been read into stitches and put in order, and it's known which of them repeat and what multiple it states, if any. They end before anything is put on the screen. They cover every count up to 9,999.
 
-- **Widths.** A pattern that isn't flagged fits a count exactly when each row's edges and whole repeats use just what the previous row made, and the last row leaves what the first repeated row needs. That's also just when the search counts it as a fit. The widths that are offered do fit, and no closer one does.
-- **Miscounts.** When the check of the counts names a row, the rows before it are in step and can all be worked at some width, and one of these is true:
+- **Widths.** A pattern that isn't flagged fits a count exactly when each row's edges and whole repeats use just what the previous row made, and the last row leaves what the first repeated row needs. That's also just when the search counts it as a fit. The widths that are offered do fit, and no closer one does. All of that holds whether or not it states its multiple.
+- **Stated multiples.** A pattern that states its multiple, and isn't flagged, fits every stated width from its own narrowest width up.
+- **Miscounts.** When the check of the counts names a row, the rows before it can all be worked at some width, and are in step or, if a multiple is stated, bear it out. And one of these is true:
   - The row can't be worked at any width.
-  - It's out of step: its repeat neither divides the repeat that the rows below leave, nor is a multiple of it. Rows that pass the check are never out of step.
+  - No multiple is stated, and it's out of step: its repeat neither divides the repeat that the rows below leave, nor is a multiple of it. With no multiple, rows that pass the check are never out of step.
+  - The rows as far as that one don't bear out the stated multiple: they can't be worked on some stated width, though they can on a narrower width. Rows that pass the check always bear it out.
   - It's the first repeated row, and the rows can be worked once at a width where they can't start over. They start over at one width at most.
   - The rows as far as that one need more than 9,999 stitches, on their narrowest width or the next.
 - **Counts in a row.** Stitches that are worked several times, as in `k3` or `(yo, k1) 6 times`, are written out exactly that often, and that's only refused if they'd use or make more than 9,999. The same limit is all that refuses a row's edges and one repeat as too wide. Reading the number is only tested.
@@ -62,6 +64,6 @@ The proofs begin once a pattern's rows have been read into stitches and put in o
 - **The list.** It has just the patterns that have each word of the name, need no technique that's unticked, and fit or are within 4 stitches. With no count, or after `a`, width is left out of that. No pattern is there twice. With a count, the closest come first and the flagged ones last. Ignoring case and accents, and putting ties in order of name, are only tested.
 - **The chart.** An opened pattern is charted on your own count if it fits, or else on the closest width that does. Its rows are the pattern's, in order and on alternate sides. The first uses that many stitches, and each of the others uses what the one below made. A row has the squares of each of its stitches once, in the order that they're worked. Which symbol a square has, and where the "no stitch" squares and the brackets go, are only tested.
 
-Also only tested: reading the table and the files, turning a bad row into a flag with its number, line and message, and the screens and keys. Patterns are drawn at random, written out in the forms above and read back. They have to give the same rows and techniques, and the widths or the first bad row that a model finds by knitting each width. Abbreviations are drawn too, and each has to be read as itself and, if it has no symbol, look like no other.
+Also only tested: reading the table and the files, including stated multiples and markers, turning a bad row into a flag with its number, line and message, and the screens and keys. Patterns are drawn at random, written out in the forms above with markers among their stitches, and read back. They have to give the same rows and techniques, and the widths or the first bad row that a model finds by knitting each width. Abbreviations are drawn too, and each has to be read as itself and, if it has no symbol, look like no other. So are names, widths and screen sizes for the list, and panels for the chart's edges.
 
 Checked at run time: any index or sum that the compiler can't prove safe, and that a chart is only asked for on a width that fits. The proofs don't say that the program never panics.
