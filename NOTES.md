@@ -1,7 +1,7 @@
 # Notes
 
 ## Open questions
-- **Should "end k2" be allowed after other repeats?** It's settled for a starred repeat that says "across". `rep from * to end, end k2`, `(k2, p2) across, end k2` and `purl across, end k2` are still flagged.
+- **Should a technique that only an adjusting row needs be one that I can untick?** The techniques to tick are still those that some pattern needs. So if none has an increase, an adjusting row's `m1` gets no warning, even after `--knows`.
 
 ## What must always hold
 1. If it says that a pattern fits my stitches, every row comes out even: its edges and whole repeats use exactly what's on the needle.
@@ -12,12 +12,15 @@
 6. The chart shows each stitch of each row once, in the order that I work them.
 7. A pattern whose rows don't bear out its stated multiple is flagged at its first bad row.
 8. Markers among a row's stitches change neither its pattern's widths nor its chart.
+9. With borders or an adjusting row, the first row uses exactly my count, and each later row uses exactly what the one before made.
+10. Between the borders, or above the adjusting row, is the pattern itself, stitch for stitch, on a width that it fits.
+11. An adjusting row's plain stretches never differ by more than one stitch.
 
 ## Other rules
 - A row with a repeat works it at least once, so edges alone are never a fit.
 - No written number or stitch count can be more than 9,999, nor any row on a pattern's narrowest width, so that the arithmetic can't overflow. On a wider one, increases may take a row past that. Brackets go up to 31 deep. A pattern that's over either limit is flagged.
 - A row with no repeat makes the pattern a panel, which fits exactly one width.
-- A repeat that says "to last 3 sts", "to end" or "across" has to be followed by just that many stitches, or its row is flagged. But after a starred repeat, "across" is ignored if "end", "end with" or "ending with" comes before the next stitch.
+- A repeat that says "to last 3 sts", "to end" or "across" has to be followed by just that many stitches, or its row is flagged. But after any repeat, starred or not, "across" is ignored if "end", "end with" or "ending with" comes before the next stitch.
 - The first repeated row follows on from the last row. Rows that can start over at just one of their widths are flagged.
 - Unless the pattern states its multiple, a row's repeat has to divide the repeat that the rows below it leave, or be a multiple of it. So 7 on 6 is flagged, and so is 4 on 6, unless there's a 12 below both.
 - If it states its multiple, the first row that doesn't come out even on all of the stated widths is flagged instead, and the message names that multiple. Widths that are only too narrow for the edges and one repeat don't count. The stated widths have no end, so a row with no repeat never bears them out. A multiple of 0, one that can't be read or a second one flags the pattern at that line, unless a row has more wrong with it than being out of step.
@@ -36,4 +39,13 @@
 - A pattern that doesn't fit is charted on its closest width, or the smaller of two that tie. With no count, it's charted on the width that's closest to 36.
 - A chart shows the fabric from the right side, with a square for each stitch that's made, and one for a stitch that makes none. Rows that are narrower than the widest get "no stitch" squares, in each repeat and then at the edges as README.md says, and the numbers below count those too. An odd number of repeated rows is drawn twice, once for each side.
 - A stitch with no symbol gets the first free character of its name, with the shortest names choosing first, or else a spare letter. After some 400 stitches those run out, and the rest share `?`.
+- `b` and `e` are offered when I've given a count and the pattern isn't flagged, even if it fits. Turning one on turns the other off, and `u` or leaving the pattern turns both off. The pattern stays on the width that it had reached.
+- If the charted width is my count, nothing is added and no stitch is needed, but the choice stays on. It stays on after a refusal too, when the page says why and charts the pattern alone.
+- Borders take the pattern down to the widest width that isn't over my count, if it was over. If there's none, they're refused with its narrowest width, and the chart stays where it was. While they're on, `+` never goes past my count.
+- The spare stitches are split between the borders, with an odd one on the chart's right. Garter is `k` on every row, and stockinette is `k` on the right side and `p` on the wrong side. Every row has them, outside any "no stitch" squares, and they count in the ruler and in "uses" and "makes".
+- An adjusting row is row 0, worked once and on the other side from row 1. It's `k` with `m1` or `k2tog` on the right side, and `p` with `m1p` or `p2tog` on the wrong side. A table with no `m1p` gets `m1`.
+- It has only increases or only decreases, with plain stretches between them and at both ends, the longer ones first. It's refused if a stretch would be empty. Two or more equal steps are bracketed, as in `(p22, p2tog) 2 times, p22`.
+- An adjusting row that needs an unticked technique is shown with a warning that names it. Borders get no such warning.
+- A stitch that borders or an adjusting row need is refused by name if the table lacks it, or gives it unusual numbers, as it does a marker. An `m1p` with unusual numbers is refused, and isn't replaced by `m1`.
+- Row 0 gets "no stitch" squares as a plain row would, but has no say in whether a panel lines up on the right. When it comes or goes, the picked row stays picked, except that the bottom of the chart stays the bottom.
 - Every technique starts out ticked, and nothing is remembered between runs. `--knows` refuses a technique that no pattern needs.
