@@ -129,6 +129,7 @@ fn DrawnRow.write_repeat(self, edit rng: Rng) -> Text {
   if @repeat.is_empty() { return "" }
 
   extent = match tally_of(@after).uses {
+    _ if not @after.is_empty() and rng.below(4) == 0 => "across, end"
     0 => one_of(edit rng, ["to end", "to the end", "to end of row", "across"])
     1 => one_of(edit rng, ["to last st", "to the last stitch"])
     left => one_of(edit rng, ["to last {left} sts", "to the last {left} stitches"])
@@ -141,7 +142,6 @@ fn DrawnRow.write_repeat(self, edit rng: Rng) -> Text {
 
   inner = write_items(edit rng, @repeat)
   starred = one_of(edit rng, ["*{inner}; rep from *", "* {inner}, repeat from *", "*{inner}*"])
-  if not @after.is_empty() and rng.below(4) == 0 { return "{starred} across, end" }
   one_of(edit rng, [starred, "{starred} {extent}", "({inner}) {extent}"])
 }
 

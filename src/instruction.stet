@@ -86,15 +86,16 @@ fn check_repeat(repeat: Repeat, after: Run) {
 fn read_part(edit words: Words, table: Abbreviations, is_first: Bool) -> Part {
   if words.eat("*") {
     run = read_starred(edit words, table)
-    has_ending = is_across_then_end(words, table)
-    leaves = read_extent(edit words)
-    return :repeated(Repeat { run, leaves: if has_ending { none } else { leaves } })
+    if eat_across_before_end(edit words, table) { return :repeated(Repeat { run, leaves: none }) }
+    return :repeated(Repeat { run, leaves: read_extent(edit words) })
   }
 
-  // "Purl", with no number, is all the way across, and so is a row that only says "p".
   start = words.rest
   Item { run, is_only_markers } = read_item(edit words, table)
   written = start[..start.size - words.rest.size].trim().trim_suffix(".")
+  if eat_across_before_end(edit words, table) { return :repeated(Repeat { run, leaves: none }) }
+
+  // "Purl", with no number, is all the way across, and so is a row that only says "p".
   is_across = written is "knit" | "purl"
     or (is_first and written is "k" | "p" and has_no_more_stitches(words, table))
   leaves = read_extent(edit words)
@@ -145,11 +146,12 @@ fn eat_repeat_from(edit words: Words) -> Bool {
 }
 
 // In "across, end k2", the repeat stops short for whatever the row ends with.
-fn is_across_then_end(take words: Words, table: Abbreviations) -> Bool {
-  if not words.eat("across") { return false }
-  while words.eat_separator() {
-    if eat_end_with(edit words, table) { return true }
-    if not eat_markers(edit words, table) { break }
+fn eat_across_before_end(edit words: Words, table: Abbreviations) -> Bool {
+  var ahead = copy words
+  if not ahead.eat("across") { return false }
+  while ahead.eat_separator() {
+    if eat_end_with(edit ahead, table) { return words.eat("across") }
+    if not eat_markers(edit ahead, table) { break }
   }
 
   false

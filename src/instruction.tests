@@ -75,6 +75,14 @@ test "a starred repeat that goes across can end with more stitches, if it says s
     == "its repeat leaves 0 stitches, but what follows uses 2"
 }
 
+test "so can a repeat that has no star" {
+  expect spelled("(k2, p2) across, {each("end", "end with", "pm, ending with")} k2.")
+    == "| k k p p | k k"
+  expect spelled("{each("Purl", "p", "p1")} across, end k2.") == "| p | k k"
+  expect spelled("{each("(k2, p2)", "purl")} {each("across, k2", "to end, end k2")}")
+    == "its repeat leaves 0 stitches, but what follows uses 2"
+}
+
 test "markers are left out, and don't change how the rest of a row is read" {
   marker = each("pm", "[pm]", "(pm, pm) twice")
   expect spelled("{marker}, k1, *(p1, {marker}) x2, {marker}*, {marker}, k1") == "k | p p | k"

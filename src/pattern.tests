@@ -44,6 +44,12 @@ test "across, end k2 works two more stitches" {
   expect outcome(["Row 1: *k2, p2; rep from * across, k2.", row_2]).starts_with("row 1, line 1:")
 }
 
+test "it does after any repeat, but to end, end k2 is flagged" {
+  expect outcome(["Row 1: (k2, p2) across, end k2."]) == "1 rows, multiple of 4 + 2"
+  expect outcome(["Row 1: Purl across, end k2."]) == "1 rows, 3 or more"
+  expect outcome(["Row 1: *k2, p2; rep from * to end, end k2."]).starts_with("row 1, line 1:")
+}
+
 test "a repeat that has only markers is flagged" {
   expect outcome(["Row 1: k2, *pm; rep from * to last 2 sts, k2."]).starts_with("row 1, line 1:")
 }
