@@ -14,3 +14,8 @@ pub fn pattern_of(name: Str, text: Str) -> Pattern {
   for at, line in text.lines() { lines.push(Line { number: at + 1, text: line }) }
   Pattern.check(name, "test.txt", lines, sample_table())
 }
+
+// Each line has an abbreviation, and what it uses and makes.
+pub fn table_of(lines: Str) -> Abbreviations {
+  Abbreviations.read("abbreviation,uses,makes\n{lines}") catch e { panic("{e.message}") }
+}
