@@ -3,6 +3,7 @@
 // Columns count from 0 at the right-hand edge, where a right-side row begins. Squares are only
 // worked out for the part that's asked for, so a wide chart costs no more than a narrow one.
 import ./abbreviations { Side, Stitch, squares_for }
+import ./borders { Borders }
 import ./design { Design, Working, adds_up }
 import ./pattern { side_of }
 import ./row { Row, Run, copies_of }
@@ -41,17 +42,22 @@ spec fn by_square(stitches: [Frozen<Stitch>]) -> [Frozen<Stitch>] {
 // The columns that the pattern's repeats take up, `size` for each, from column `start`.
 pub data Repeats { start: Size, size: Size, count: Size }
 
-// `rows` starts from the bottom.
+// `rows` starts from the bottom. The borders count in `columns`, but not in a row's `working`.
 pub type Chart {
   pub readonly rows: List<ChartRow>,
   pub readonly columns: Size,
+  pub readonly borders: Borders? = none,
   spacing: Repeats,
   lead: Size,
   is_edging: Bool,
 }
   claim every row in @rows {
-    row.period <= @spacing.size and row.span(@spacing) <= @columns
+    row.period <= @spacing.size and row.span(@spacing) + width_of(@borders) <= @columns
   }
+
+fn width_of(borders: Borders?) -> Size {
+  if borders is some(both) { both.right + both.left } else { 0 }
+}
 
 // The rows are the design's, in order and on alternate sides. The first uses `width` stitches,
 // and each of the others uses what the one below it made.
@@ -91,6 +97,18 @@ pub fn Chart.new(design: Design, width: Count) -> Chart {
   is_edging = design.widths.step == 0 and rows.any(row => row.squares % 2 != columns % 2)
   Chart { rows, columns, spacing, lead, is_edging }
 }
+
+pub fn Chart.add_borders(edit self, borders: Borders) {
+  require @borders is none
+  claim @borders == borders and @rows == old @rows
+
+  @columns += borders.right + borders.left
+  @borders = borders
+}
+
+// What a row uses and makes from edge to edge. A border's stitches each use one and make one.
+pub fn Chart.uses(self, row: ChartRow) -> Size { row.working.uses + width_of(@borders) }
+pub fn Chart.makes(self, row: ChartRow) -> Size { row.working.makes + width_of(@borders) }
 
 fn rows_of(design: Design, width: Count) -> List<ChartRow> {
   claim is_worked_on(result, design, width)
@@ -155,7 +173,16 @@ fn ChartRow.span(self, spacing: Repeats) -> Size {
 
 // A row that's narrower even with its gaps is centered, except in an edging.
 fn Chart.indent(self, row: ChartRow) -> Size {
-  if @is_edging { 0 } else { (@columns - row.span(@spacing)) / 2 }
+  spare = @columns - width_of(@borders) - row.span(@spacing)
+  (@borders?.right else 0) + if @is_edging { 0 } else { spare / 2 }
+}
+
+// The row's square in this column, if that's in a border.
+fn Chart.border_square(self, row: ChartRow, column: Size) -> Square? {
+  borders = try @borders
+  if column >= borders.right and not @columns - borders.left <= column < @columns { return none }
+  stitch = borders.stitch(row.side)
+  Square { symbol: stitch.symbol(row.side)[0], stitch }
 }
 
 // Which of the row's squares is in this column, counting from the right.
@@ -172,7 +199,7 @@ fn Chart.square_in(self, row: ChartRow, column: Size) -> Size? {
   along - (past_edge / @spacing.size + 1) * gap
 }
 
-// Each of a row's squares has one column in the chart, and they're in order.
+// Each of a row's squares has one column in the chart, between any borders, and they're in order.
 pub proof fn each_square_is_placed_once(
   chart: Chart,
   row: ChartRow,
@@ -182,7 +209,8 @@ pub proof fn each_square_is_placed_once(
 ) {
   require chart.rows.has(row)
   claim if chart.square_in(row, right) is some(found) {
-    right < chart.columns and found < row.squares
+    (chart.borders?.right else 0) <= right < chart.columns - (chart.borders?.left else 0)
+      and found < row.squares
   }
 
   claim if right < left
@@ -205,7 +233,7 @@ pub fn Chart.squares(self, row: ChartRow, first: Size, count: Size) -> List<Squa
   claim every offset, square in result {
     match @square_in(row, first + offset) {
       some(at) => square is some(drawn) and from_the_right.get(at) == drawn.stitch
-      none => square is none
+      none => square?.stitch == border_stitch(self, row.side, first + offset)
     }
   }
 
@@ -213,7 +241,8 @@ pub fn Chart.squares(self, row: ChartRow, first: Size, count: Size) -> List<Squa
   repeat = spell_out(row.row.repeat, row.side)
   after = spell_out(row.row.after, row.side)
   repeated = row.working.repeats * repeat.size
-  List.filled_by(count, offset => @square_in(row, first + offset).map(from_right => {
+  List.filled_by(count, offset => {
+    from_right = @square_in(row, first + offset) else return @border_square(row, first + offset)
     worked = if row.side is :right_side { from_right } else { row.squares - 1 - from_right }
     past_edge = worked - before.size
     if past_edge < 0 {
@@ -224,7 +253,14 @@ pub fn Chart.squares(self, row: ChartRow, first: Size, count: Size) -> List<Squa
     } else {
       after[past_edge - repeated]
     }
-  }))
+  })
+}
+
+// Every row's outermost columns are its borders.
+spec fn border_stitch(chart: Chart, side: Side, column: Int) -> Frozen<Stitch>? {
+  borders = try chart.borders
+  from_left = chart.columns - 1 - column
+  if column < borders.right or 0 <= from_left < borders.left { borders.stitch(side) } else { none }
 }
 
 // The run's squares in the order that they're worked.
@@ -259,7 +295,9 @@ pub fn Chart.key(self) -> Map<Text, List<KeyEntry>> {
   for side in Side.all {
     for row in @rows {
       if row.side != side { continue }
-      for stitch in row.row.kinds() {
+      var kinds = row.row.kinds()
+      if @borders is some(borders) { kinds.push(borders.stitch(side)) }
+      for stitch in kinds {
         edit entries = key.get_or_insert(stitch.symbol(side).map(char => "{char}").join(""), [])
         if not entries.any(entry => entry.side == side and entry.stitch.name == stitch.name) {
           entries.push(KeyEntry { stitch, side })
@@ -272,4 +310,6 @@ pub fn Chart.key(self) -> Map<Text, List<KeyEntry>> {
 }
 
 // Whether some squares stand for no stitch.
-pub fn Chart.has_gaps(self) -> Bool { @rows.any(row => row.squares < @columns) }
+pub fn Chart.has_gaps(self) -> Bool {
+  @rows.any(row => row.squares + width_of(@borders) < @columns)
+}

@@ -1,5 +1,6 @@
 import ./dictionary { Dictionary }
-import ./samples { pattern_of }
+import ./borders { BorderStyle }
+import ./samples { pattern_of, sample_table }
 
 fn design_of(lines: [Str]) -> Design {
   :sound(found, _) = pattern_of("Test", lines.join("\n")).verdict else panic("it's flagged")
@@ -7,8 +8,9 @@ fn design_of(lines: [Str]) -> Design {
 }
 
 // The chart as it's printed, with the last row first.
-fn picture(lines: [Str], width: Count) -> List<Text> {
-  chart = Chart.new(design_of(lines), width)
+fn picture(lines: [Str], width: Count) -> List<Text> { printed(Chart.new(design_of(lines), width)) }
+
+fn printed(chart: Chart) -> List<Text> {
   chart.rows.reversed().map(
     row => chart.squares(row, 0, chart.columns)
       .reversed()
@@ -66,7 +68,27 @@ test "a panel that grows at both edges stays centered" {
   expect picture(lines, 5) == ["##⋌···⋌##", "·O·····O·", "#·······#", "#·O···O·#"]
 }
 
+fn bordered(take chart: Chart, style: BorderStyle, spare: Count) -> Chart {
+  chart.add_borders(Borders.new(style, spare, sample_table()) catch _ { panic("it has k and p") })
+  chart
+}
+
+test "borders go outside the no stitch squares, on every row" {
+  lines = ["Row 1: yo, p1, yo", "Row 2: p3tog", "Do not repeat"]
+  chart = bordered(Chart.new(design_of(lines), 1), :garter, 3)
+  expect printed(chart) == ["-#⋌#--", "·O-O··"]
+  expect chart.rows.map(row => (chart.uses(row), chart.makes(row))) == [(4, 6), (6, 4)]
+}
+
+test "borders are in the key, move the repeats along, and aren't gaps" {
+  chart = bordered(Chart.new(design_of(["Row 1: *yo, ssk*"]), 4), :stockinette, 3)
+  expect chart.key().get("·")?.map(entry => entry.stitch.name) == ["k", "p"]
+  expect chart.repeats() == Repeats { start: 2, size: 2, count: 2 }
+  expect not chart.has_gaps()
+}
+
 // Knits each row from the needle, a stitch at a time, and compares the stitches with the chart's.
+// Then it checks that borders change nothing between them.
 fn expect_true_chart(found: Design, width: Count) {
   chart = Chart.new(found, width)
   var on_needle: Int = width
@@ -86,6 +108,12 @@ fn expect_true_chart(found: Design, width: Count) {
     if row.side is :wrong_side { drawn.reverse() }
     expect drawn == worked.flat_map(stitch => List.filled(max(stitch.tally.makes, 1), stitch.name))
     expect chart.squares(row, 1, chart.columns - 1) == squares[1..]
+  }
+
+  garter = chart.rows.reversed().map(row => if row.side is :right_side { "·" } else { "-" })
+  alone = printed(chart)
+  for down, line in printed(bordered(chart, :garter, 3)) {
+    expect line == garter[down] + alone[down] + garter[down].repeat(2)
   }
 }
 
