@@ -13,8 +13,11 @@ const ruler_rows = 2
 const technique_colors: [Color; 5] = [:magenta, :green, :cyan, :yellow, :red]
 
 const no_stitch = "░"
+const divider = "┃"
 
-// The part of the chart that's on the screen. Each square is `zoom` characters wide.
+// The part of the chart that's on the screen. Each square is `zoom` characters wide, and so is each
+// divider, which comes between a border and the pattern. `dividers` has the column to the left of
+// each.
 data Window {
   margin: Size,
   zoom: Size,
@@ -22,26 +25,43 @@ data Window {
   columns: Size,
   first_row: Size,
   rows: Size,
+  dividers: List<Size>,
 }
 
 fn Window.new(layout: Layout, screen_columns: Size, screen_rows: Size) -> Window {
   chart = layout.chart
   margin = "{chart.rows.size}".size + 3  // There's room for a row's number and an arrow.
+  dividers = dividers_in(chart.value)
   room = max(screen_columns - 2 * margin, 0)
-  columns = min(chart.columns, room)
+  columns = min(chart.columns, max(room - dividers.size, 0))
   rows = min(chart.rows.size, max(screen_rows - ruler_rows, 1))
   Window {
     margin,
-    zoom: if 2 * chart.columns <= room { 2 } else { 1 },
+    zoom: if 2 * (chart.columns + dividers.size) <= room { 2 } else { 1 },
     first_column: min(layout.scroll, chart.columns - columns),
     columns,
     first_row: (layout.row - rows / 2).clamp(0, chart.rows.size - rows),
     rows,
+    dividers,
   }
 }
 
+fn dividers_in(chart: Chart) -> List<Size> {
+  borders = chart.borders else return []
+  var dividers = List<Size>()
+  if borders.right > 0 { dividers.push(borders.right) }
+  if borders.left > 0 { dividers.push(chart.columns - borders.left) }
+  dividers
+}
+
 // Where a column of the chart starts on the screen.
-fn Window.x(self, column: Int) -> Int { @margin + (@first_column + @columns - 1 - column) * @zoom }
+fn Window.x(self, column: Int) -> Int {
+  to_its_left = @first_column + @columns - 1 - column + @dividers.count(at => at > column)
+  @margin + to_its_left * @zoom
+}
+
+// Where the chart ends on the screen. There's room for each divider, even if it's out of sight.
+fn Window.end_x(self) -> Int { @margin + (@columns + @dividers.size) * @zoom }
 
 pub fn show(edit layout: Layout, techniques: [Text]) {
   ui.with_size((columns, rows) => {
@@ -90,6 +110,7 @@ fn draw(edit frame: Frame, layout: Layout, window: Window, techniques: [Text]) {
       )
     }
 
+    draw_dividers(edit frame, window, y, is_selected: at == layout.row)
     draw_number(edit frame, window, y, row, is_selected: at == layout.row)
   }
 
@@ -103,13 +124,21 @@ fn style_of(stitch: Stitch, techniques: [Text]) -> Style {
   Style { color: technique_colors[at % technique_colors.size], bold: true }
 }
 
+fn draw_dividers(edit frame: Frame, window: Window, y: Int, is_selected: Bool) {
+  for column in window.dividers {
+    if not window.first_column <= column <= window.first_column + window.columns { continue }
+    frame.put(window.x(column) + window.zoom, y, unicode.pad_end(divider, window.zoom), Style {
+      reverse: is_selected,
+    })
+  }
+}
+
 // A row's number is at the end where it begins, as on a printed chart.
 fn draw_number(edit frame: Frame, window: Window, y: Int, row: ChartRow, is_selected: Bool) {
   style = if is_selected { Style { ..strong, reverse: true } } else { quiet }
   number = "{row.at + 1}"
   if row.side is :right_side {
-    end = window.margin + window.columns * window.zoom
-    frame.put(end + 1, y, "{if is_selected { "←" } else { " " }} {number}", style)
+    frame.put(window.end_x() + 1, y, "{if is_selected { "←" } else { " " }} {number}", style)
   } else {
     frame.put(
       window.margin - 3 - number.size,
@@ -151,9 +180,7 @@ fn draw_ruler(edit frame: Frame, chart: Chart, window: Window) {
   }
 
   if end < chart.columns { frame.put(window.margin - 2, y, "«", strong) }
-  if window.first_column > 0 {
-    frame.put(window.margin + window.columns + 3, y, "»", strong)
-  }
+  if window.first_column > 0 { frame.put(window.end_x() + 3, y, "»", strong) }
 }
 
 // The entries have no-break spaces inside them, so that the key only wraps between two.
@@ -170,6 +197,7 @@ pub fn show_key(chart: Chart, techniques: [Text]) {
     runs.push(styled(" {names.join(", ")}".replace(" ", "\u{a0}") + "   ", quiet))
   }
 
+  if chart.borders is not none { runs.push(styled("{divider}\u{a0}border   ", quiet)) }
   if chart.has_gaps() { runs.push(styled("{no_stitch}\u{a0}no\u{a0}stitch", quiet)) }
   ui.styled_text(runs)
 }

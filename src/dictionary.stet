@@ -11,12 +11,16 @@ const sample_files = embed "../dictionary/"
 const sample_table: Str = embed "../dictionary/abbreviations.csv"
 
 // Both lists are in alphabetical order.
-pub type Dictionary { pub readonly patterns: List<Pattern>, pub readonly techniques: List<Text> }
+pub type Dictionary {
+  pub readonly patterns: List<Pattern>,
+  pub readonly techniques: List<Text>,
+  pub readonly table: Abbreviations,
+}
   claim every found in @patterns {
     every technique in found.techniques { @techniques.has(technique) }
   }
 
-pub fn Dictionary.of(take patterns: List<Pattern>) -> Dictionary {
+pub fn Dictionary.of(take patterns: List<Pattern>, take table: Abbreviations) -> Dictionary {
   patterns.sort_by(found => found.key[..])
   var techniques = Set<Text>()
   for at, found in patterns {
@@ -27,7 +31,7 @@ pub fn Dictionary.of(take patterns: List<Pattern>) -> Dictionary {
     techniques.extend(found.techniques)
   }
 
-  Dictionary { patterns, techniques: techniques.keys().sorted() }
+  Dictionary { patterns, techniques: techniques.keys().sorted(), table }
 }
 
 pub fn Dictionary.sample() -> Dictionary {
@@ -37,7 +41,7 @@ pub fn Dictionary.sample() -> Dictionary {
     if is_pattern_file(name) { patterns.append(read_file(name, bytes, table)) }
   }
 
-  Dictionary.of(patterns)
+  Dictionary.of(patterns, table)
 }
 
 // A pattern file that can't be read is flagged, so that the others can still be used.
@@ -54,7 +58,7 @@ pub fn Dictionary.load(folder: Path) -> Dictionary fails io.Error | BadTable {
     patterns.append(read_file(name, bytes, table))
   }
 
-  Dictionary.of(patterns)
+  Dictionary.of(patterns, table)
 }
 
 fn is_pattern_file(name: Str) -> Bool {

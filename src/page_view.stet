@@ -1,11 +1,12 @@
 // The second screen: one pattern, with the widths that it's offered at.
 import extra/term_ui as ui
 import extra/tui { Run, Style }
+import ./abbreviations { Abbreviations, Side }
 import ./app { App }
 import ./chart { Chart, ChartRow }
 import ./chart_view
 import ./design { Design }
-import ./page { Layout, Page }
+import ./page { Choice, Layout, Page, Remedy }
 import ./pattern { Flag, Line, Pattern }
 import ./series { Count, Series, describe_change }
 import ./styles { bad, close, good, plain, quiet, strong, styled }
@@ -19,21 +20,29 @@ pub fn show(edit app: App, take page: Page) {
     :sound(design, row_lines) => {
       edit layout = page.layout else panic("a sound pattern is opened with a layout")
       ui.styled_text(offer(design.widths, app.query.stitches, layout.width))
+      how_it_is_worked(layout)
       ui.separator()
       if page.shows_text {
-        written_lines(found.lines.map(line => line.text) + glossary(layout.chart.value), none)
+        chart = layout.chart.value
+        written_lines(
+          added_lines(chart) + found.lines.map(line => line.text) + glossary(chart),
+          none,
+        )
       } else {
         chart_view.show(edit layout, patterns.techniques)
         chart_view.show_key(layout.chart.value, patterns.techniques)
         row = layout.chart.rows[layout.row]
-        row_details(row, found.lines[row_lines[row.at]])
+        row_details(layout.chart.value, row, found.lines[row_lines[row.at]])
       }
 
       if ui.is_pressed(:char('w'), help: if page.shows_text { "chart" } else { "written" }) {
         page.shows_text = not page.shows_text
       }
 
-      width_keys(edit app, design, edit layout)
+      width_keys(edit app, design, edit layout, patterns.table)
+      if app.query.stitches is some(count) {
+        remedy_keys(count, design, edit layout, patterns.table)
+      }
     }
   }
 
@@ -69,27 +78,55 @@ fn offer(widths: Series, stitches: Count?, charted: Count) -> List<Run> {
   runs
 }
 
-fn width_keys(edit app: App, design: Design, edit layout: Layout) {
-  if design.widths.below(layout.width) is some(width)
-      and ui.is_pressed(:char('-'), help: "{width}") {
-    layout.change_width(design, width)
-  }
-
-  // On most keyboards, = is + without Shift.
-  if design.widths.above(layout.width) is some(width)
-      and (ui.is_pressed(:char('+'), help: "{width}") or ui.is_pressed(:char('='))) {
-    layout.change_width(design, width)
-  }
-
-  if app.query.stitches != layout.width and ui.is_pressed(:char('u'), help: "use {layout.width}") {
-    app.query.stitches = layout.width
+fn how_it_is_worked(layout: Layout) {
+  if layout.refusal is some(refusal) { ui.text("No borders: {refusal.describe()}.", style: bad) }
+  if layout.chart.borders is some(borders) {
+    left = if borders.left == 0 { "none" } else { "{borders.left}" }
+    sizes = "{borders.right} on the right and {left} on the left"
+    ui.text("Worked on {layout.width}, with {borders.style.name} borders of {sizes}.", style: good)
   }
 }
 
-fn row_details(row: ChartRow, written: Line) {
+fn width_keys(edit app: App, design: Design, edit layout: Layout, table: Abbreviations) {
+  if design.widths.below(layout.width) is some(width)
+      and ui.is_pressed(:char('-'), help: "{width}") {
+    layout.change(design, width, layout.choice, table)
+  }
+
+  // On most keyboards, = is + without Shift.
+  if layout.wider(design) is some(width)
+      and (ui.is_pressed(:char('+'), help: "{width}") or ui.is_pressed(:char('='))) {
+    layout.change(design, width, layout.choice, table)
+  }
+
+  if (app.query.stitches != layout.width or layout.choice is not none)
+      and ui.is_pressed(:char('u'), help: "use {layout.width}") {
+    app.query.stitches = layout.width
+    if layout.choice is not none { layout.change(design, layout.width, none, table) }
+  }
+}
+
+// Each key's help says what it leads to.
+fn remedy_keys(stitches: Count, design: Design, edit layout: Layout, table: Abbreviations) {
+  (next, help) = after_b(layout.choice?.remedy)
+  if ui.is_pressed(:char('b'), help: help) {
+    layout.change(design, layout.width, next.map(remedy => Choice { remedy, stitches }), table)
+  }
+}
+
+table after_b(now: Remedy?) -> (Remedy?, Str) {
+  some(:borders(:garter))      => (:borders(:stockinette), "stockinette")
+  some(:borders(:stockinette)) => (none, "no borders")
+  else                         => (:borders(:garter), "borders")
+}
+
+fn row_details(chart: Chart, row: ChartRow, written: Line) {
   ui.separator()
   ui.styled_text(
-    [styled("Row {row.at + 1} ({row.side.label})  ", strong), styled(arithmetic(row), plain)],
+    [
+      styled("Row {row.at + 1} ({row.side.label})  ", strong),
+      styled(arithmetic(chart, row), plain),
+    ],
     wraps: false,
   )
 
@@ -98,8 +135,10 @@ fn row_details(row: ChartRow, written: Line) {
 }
 
 // Shows how the row uses up the stitches on the needle.
-fn arithmetic(row: ChartRow) -> Text {
+fn arithmetic(chart: Chart, row: ChartRow) -> Text {
   var terms = List<Text>()
+  (start, end) = chart.borders?.ends(row.side) else (0, 0)
+  if start > 0 { terms.push("{start}") }
   (before, repeat, after) = (row.row.before.tally, row.row.repeat.tally, row.row.after.tally)
   if before.uses > 0 { terms.push("{before.uses}") }
   if repeat.uses > 0 {
@@ -107,9 +146,10 @@ fn arithmetic(row: ChartRow) -> Text {
   }
 
   if after.uses > 0 { terms.push("{after.uses}") }
+  if end > 0 { terms.push("{end}") }
 
-  sum = if repeat.uses > 0 { "{terms.join(" + ")} = " } else { "" }
-  "uses {sum}{row.working.uses}, makes {row.working.makes}"
+  sum = if repeat.uses > 0 or terms.size > 1 { "{terms.join(" + ")} = " } else { "" }
+  "uses {sum}{chart.uses(row)}, makes {chart.makes(row)}"
 }
 
 fn flagged(found: Pattern, flag: Flag) {
@@ -121,6 +161,12 @@ fn flagged(found: Pattern, flag: Flag) {
     found.lines.map(written => written.text),
     found.lines.find_where(written => written == flag.line),
   )
+}
+
+// What the written rows begin with.
+fn added_lines(chart: Chart) -> List<Text> {
+  borders = chart.borders else return []
+  Side.all.map(side => borders.written(side))
 }
 
 fn glossary(chart: Chart) -> List<Text> {

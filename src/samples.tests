@@ -1,5 +1,6 @@
 // What the tests of several modules share.
 import ./abbreviations { Abbreviations }
+import ./dictionary { Dictionary }
 import ./pattern { Line, Pattern }
 
 const table_text: Str = embed "../dictionary/abbreviations.csv"
@@ -13,6 +14,10 @@ pub fn pattern_of(name: Str, text: Str) -> Pattern {
   var lines = List<Line>()
   for at, line in text.lines() { lines.push(Line { number: at + 1, text: line }) }
   Pattern.check(name, "test.txt", lines, sample_table())
+}
+
+pub fn dictionary_of(take patterns: List<Pattern>) -> Dictionary {
+  Dictionary.of(patterns, sample_table())
 }
 
 // Each line has an abbreviation, and what it uses and makes.

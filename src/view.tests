@@ -55,7 +55,8 @@ test "a narrow list keeps the names, and how each pattern stands" {
 }
 
 test "a pattern's widths aren't cut short, in the list or on its page" {
-  wide = Dictionary.of([samples.pattern_of("Wide", "Row 1: k101, *k50, p50*\nRow 2: Purl.")])
+  wide =
+    samples.dictionary_of([samples.pattern_of("Wide", "Row 1: k101, *k50, p50*\nRow 2: Purl.")])
   expect lines_on(130, wide, "").has("Wide multiple of 100 + 101")
   expect not lines_on(29, wide, "\r")[0].contains("multiple")
 }
@@ -71,7 +72,7 @@ fn Listed.widths(self) -> Text { "multiple of {@repeat} + {@edges}" }
 fn Listed.on_one(self) -> Text { "{@repeat + @edges} ({@repeat + @edges - 1} more)" }
 
 fn dictionary_of(drawn: [Listed]) -> Dictionary {
-  Dictionary.of(
+  samples.dictionary_of(
     drawn.map(one => samples.pattern_of(one.name(), "Row 1: sl{one.edges}, *k{one.repeat}*"))
   )
 }
@@ -178,7 +179,7 @@ test "a flagged pattern opens at its first bad row, with the reason" {
 }
 
 test "a pattern whose trouble isn't with a row is flagged too" {
-  var app = App.new(Dictionary.of([samples.pattern_of("Empty", "Note: To come.")]), none)
+  var app = App.new(samples.dictionary_of([samples.pattern_of("Empty", "Note: To come.")]), none)
   var session = ui.Session.new((80, 24))
   expect ui.highlighted_text(render(edit session, edit app)).contains("flagged")
   session.send_keys("\r")
@@ -191,7 +192,7 @@ test "a bad row far down a long pattern is scrolled to" {
     text.add("Row {number}: k{if number == 60 { 5 } else { 4 }}\n")
   }
 
-  var app = App.new(Dictionary.of([samples.pattern_of("Long", text)]), none)
+  var app = App.new(samples.dictionary_of([samples.pattern_of("Long", text)]), none)
   var session = ui.Session.new((80, 24))
   session.send_keys("\r")
   _ = render(edit session, edit app)
@@ -230,8 +231,8 @@ test "w shows the written pattern in place of the chart" {
 
 test "markers show in the written rows, but not in the chart or its key" {
   text = "Row 1: k2, pm, *yo, k2tog; rep from * to last 2 sts, pm, k2.\nRow 2: Purl."
-  marked = Dictionary.of([samples.pattern_of("Mesh", text)])
-  unmarked = Dictionary.of([samples.pattern_of("Mesh", text.replace("pm, ", ""))])
+  marked = samples.dictionary_of([samples.pattern_of("Mesh", text)])
+  unmarked = samples.dictionary_of([samples.pattern_of("Mesh", text.replace("pm, ", ""))])
   page = lines_on(110, marked, "94\r")
   expect page[1] == "Fits your 94 stitches."
   expect page.map(line => line.replace("pm, ", "")) == lines_on(110, unmarked, "94\r")
@@ -246,11 +247,112 @@ test "a rib under a lace is listed, offered and charted on the widths where they
     "Row 4: Purl.",
     "Repeat rows 3-4.",
   ]
-  mixed = Dictionary.of([samples.pattern_of("Mixed", lines.join("\n"))])
+  mixed = samples.dictionary_of([samples.pattern_of("Mixed", lines.join("\n"))])
   expect lines_on(110, mixed, "94")[5].starts_with("Mixed multiple of 18 + 4 fits")
   page = lines_on(110, mixed, "94\r")
   expect page.has("··{"O···λ···O".repeat(10)}·· 3") and page.has("{"-·".repeat(47)} ← 1")
   expect lines_on(110, mixed, "85a\r")[1].contains("Closest: 76 (9 fewer) or 94 (9 more).")
+}
+
+// The sample on a screen that has room for a chart of 160 stitches, at one character each.
+fn wide(keys: Str) -> List<Text> { lines_on(180, Dictionary.sample(), keys) }
+
+fn says(lines: [Text], start: Str) -> Bool { lines.any(line => line.starts_with(start)) }
+
+// The sample's patterns, with a table that has lost these abbreviations.
+fn sample_without(names: [Str]) -> Dictionary {
+  lines = ["k,1,1", "p,1,1", "m1,0,1", "m1p,0,1", "k2tog,2,1", "p2tog,2,1"]
+  kept = lines.filter(line => not names.has(line.cut(',').0))
+  Dictionary.of(Dictionary.sample().patterns, samples.table_of(kept.join("\n")))
+}
+
+const horseshoe = "94/horse\r\r"
+
+test "b works a near miss between garter borders, and it still doesn't fit" {
+  page = wide("{horseshoe}b")
+  expect page[1].starts_with("Doesn't fit 94.")
+  expect page[2] == "Worked on 91, with garter borders of 2 on the right and 1 on the left."
+  expect page.has("2 -┃{"·".repeat(91)}┃--")
+  expect page.has("Row 1 (RS) uses 2 + 1 + 9 repeats of 10 + 1 = 94, makes 94")
+  expect says(page, "94 90 80")
+  expect wide("{horseshoe}bw")[4..7] == [
+    "RS rows start with k2 and end with k1.",
+    "WS rows start with k1 and end with k2.",
+    "Row 1 (RS): k1, *yo, k3, sk2p, k3, yo, k1; rep from * to end.",
+  ]
+}
+
+test "with borders, - and + step through the widths, but never past the count" {
+  expect wide("{horseshoe}b-")[2]
+    == "Worked on 81, with garter borders of 7 on the right and 6 on the left."
+  expect wide("{horseshoe}b-{each("++", "==")}") == wide("{horseshoe}b")
+  expect wide("{horseshoe}+++b") == wide("{horseshoe}b")
+}
+
+test "a second b gives stockinette, and a third gives none" {
+  expect wide("{horseshoe}b-++b").has("2 ·┃{"·".repeat(91)}┃··")
+  expect wide("{horseshoe}b-++bb") == wide(horseshoe)
+}
+
+test "borders take the pattern down to the count, and add nothing on the count itself" {
+  expect wide("94/quat\r\rb")[2]
+    == "Worked on 88, with garter borders of 3 on the right and 3 on the left."
+  expect wide("94a/plait\r\rb")[2]
+    == "Worked on 13, with garter borders of 41 on the right and 40 on the left."
+  expect wide("94a/plait\r\rb").has("Row 1 (RS) uses 41 + 13 + 40 = 94, makes 94")
+  expect wide("94/feather\r\r{each("b", "+b")}")[..29] == wide("94/feather\r\r")[..29]
+  expect wide("94/feather\r\rb-")[2]
+    == "Worked on 76, with garter borders of 9 on the right and 9 on the left."
+}
+
+test "borders are refused if the pattern is always wider than the count" {
+  page = wide("12/plait\r\rb")
+  expect page[2] == "No borders: the pattern's narrowest width is 13."
+  expect page.has("Row 1 (RS) uses 13, makes 13")
+  expect wide("9/horse\r\r+b+-")[1..3] == [
+    "Doesn't fit 9. Closest: 11 (2 more). Charted on 11.",
+    "No borders: the pattern's narrowest width is 11.",
+  ]
+}
+
+test "borders are refused without their stitch, and the choice stays on" {
+  expect lines_on(180, sample_without(["p"]), "{horseshoe}bb{each("", "-")}")[2]
+    == "No borders: p isn't in the table of abbreviations."
+  expect not says(lines_on(180, sample_without(["k"]), "94/feather\r\rb"), "No borders")
+}
+
+test "a row's numbers count its borders, in the order that they're worked" {
+  expect wide("94/blue\r\rb")[2]
+    == "Worked on 92, with garter borders of 1 on the right and 1 on the left."
+  expect wide("94/blue\r\rb{up.repeat(4)}").any(line => line.ends_with("= 94, makes 154"))
+  expect wide("94/blue\r\rb{up.repeat(6)}").any(line => line.ends_with("= 154, makes 94"))
+
+  rope = wide("95/rope\r\rb")
+  expect rope[2] == "Worked on 94, with garter borders of 1 on the right and none on the left."
+  expect rope.has("Row 1 (WS) uses 2 + 23 repeats of 4 + 1 = 95, makes 141")
+  expect rope.has("1 → --{"·M·M--".repeat(23)}┃-")
+}
+
+test "dividers take no stitch's place, in a narrow chart or a scrolled one" {
+  expect frame_after("12/razor\r\rb").text().lines()[4..8].map(line => line.trim_end()) == [
+    " 2   - ┃ · · · · · · · · · ┃ - -",
+    "     · ┃ · O · · λ · · O · ┃ · ·  ← 1",
+    "         └─────────────┘",
+    "     12    10                  1",
+  ]
+  expect shows("{horseshoe}b", "2 {"·".repeat(66)}┃--")
+  expect shows("{horseshoe}b{home}", "2 -┃{"·".repeat(67)}")
+}
+
+test "u, or leaving the pattern, turns borders off" {
+  expect wide("{horseshoe}bu") == wide("91/horse\r\r")
+  expect wide("{horseshoe}b\x1b\r") == wide(horseshoe)
+  expect wide("94/feather\r\rbu-") == wide("94/feather\r\r-")
+}
+
+test "b does nothing with no count, or in a flagged pattern" {
+  opened = each("/horse\r\r", "94a/fir\r\r")
+  expect wide("{opened}b") == wide(opened)
 }
 
 const all_keys = [
@@ -265,6 +367,7 @@ const all_keys = [
   "t",
   " ",
   "u",
+  "b",
   "w",
   "+",
   "-",
