@@ -12,6 +12,7 @@ p5tog,5,1,double decreases,5,,purl 5 together
 sk2p,3,1,double decreases,λ,,"slip 1, knit 2 together, pass the slipped stitch over"
 s2kp,3,1,double decreases,Λ,,"slip 2 together, knit 1, pass both over"
 m1,0,1,increases,M,,lift the bar between stitches and knit it through the back
+m1p,0,1,increases,P,,lift the bar between stitches and purl it through the back
 kfb,1,2,increases,Y,,knit into the front and back
 kpk,1,3,increases,(V),,"knit, purl and knit into one stitch"
 kyokyok,1,5,increases,(=V=),,"knit, yarn over, knit, yarn over and knit into one stitch"

@@ -6,6 +6,10 @@ import ./series { Count }
 pub table Usual | uses: Count | makes: Count {
   k             | 1           | 1
   p             | 1           | 1
+  m1            | 0           | 1
+  m1p           | 0           | 1
+  k2tog         | 2           | 1
+  p2tog         | 2           | 1
 }
 
 // It may be there with any numbers, even a marker's.
