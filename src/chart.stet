@@ -3,6 +3,7 @@
 // Columns count from 0 at the right-hand edge, where a right-side row begins. Squares are only
 // worked out for the part that's asked for, so a wide chart costs no more than a narrow one.
 import ./abbreviations { Side, Stitch, squares_for }
+import ./adjusting_row { AdjustingRow }
 import ./borders { Borders }
 import ./design { Design, Working, adds_up }
 import ./pattern { side_of }
@@ -13,10 +14,10 @@ part chart_lemmas
 
 pub data Square { symbol: Char, stitch: Frozen<Stitch> }
 
-// `at` is the row's position in the design. `period` is how many of its squares go with one repeat
-// of the whole pattern.
+// `number` counts the design's rows from 1, and is 0 for an adjusting row. `period` is how many of
+// its squares go with one repeat of the whole pattern.
 pub type ChartRow {
-  pub readonly at: Size,
+  pub readonly number: Size,
   pub readonly row: Frozen<Row>,
   pub readonly side: Side,
   pub readonly working: Working,
@@ -47,6 +48,7 @@ pub type Chart {
   pub readonly rows: List<ChartRow>,
   pub readonly columns: Size,
   pub readonly borders: Borders? = none,
+  pub readonly adjusting_row: AdjustingRow? = none,  // It's also the first of the rows.
   spacing: Repeats,
   lead: Size,
   is_edging: Bool,
@@ -63,8 +65,9 @@ fn width_of(borders: Borders?) -> Size {
 // and each of the others uses what the one below it made.
 pub spec fn is_worked_on(rows: [ChartRow], design: Design, width: Int) -> Bool {
   rows.size >= design.rows.size and every up, row in rows {
-    row.at == (if up < design.rows.size { up } else { up - design.rows.size + design.setup_rows })
-      and design.rows.get(row.at) == row.row
+    row.number - 1
+        == (if up < design.rows.size { up } else { up - design.rows.size + design.setup_rows })
+      and design.rows.get(row.number - 1) == row.row
       and (row.side == design.first_side) == (up % 2 == 0)
       and adds_up(row.row.value, row.working)
       and row.working.uses == if up == 0 { width } else { rows[up - 1].working.makes }
@@ -99,11 +102,31 @@ pub fn Chart.new(design: Design, width: Count) -> Chart {
 }
 
 pub fn Chart.add_borders(edit self, borders: Borders) {
-  require @borders is none
+  require @borders is none and @adjusting_row is none
   claim @borders == borders and @rows == old @rows
 
   @columns += borders.right + borders.left
   @borders = borders
+}
+
+// Puts it under the other rows, and spaces it out like a plain row. `step` is the design's repeat.
+pub fn Chart.add_adjusting_row(edit self, adjusting: AdjustingRow, step: Count) {
+  require @borders is none and @adjusting_row is none
+
+  stitches = adjusting.row.before
+  bottom = ChartRow {
+    number: 0,
+    row: adjusting.row,
+    side: adjusting.side,
+    working: Working { repeats: 0, uses: stitches.tally.uses, makes: stitches.tally.makes },
+    squares: squares_in(stitches),
+    period: min(step, @spacing.size),
+  }
+
+  @columns = max(@columns, bottom.span(@spacing))
+  @rows.insert(0, bottom)
+  @lead += 1
+  @adjusting_row = adjusting
 }
 
 // What a row uses and makes from edge to edge. A border's stitches each use one and make one.
@@ -117,7 +140,7 @@ fn rows_of(design: Design, width: Count) -> List<ChartRow> {
   workings = design.work(width)
   for at, working in workings {
     invariant rows.size == at and every up, row in rows {
-      row.at == up
+      row.number == up + 1
         and row.row == design.rows[up]
         and row.working == workings[up]
         and row.side == side_of(up + 1, design.first_side)
@@ -127,7 +150,7 @@ fn rows_of(design: Design, width: Count) -> List<ChartRow> {
     per_step = if row.shape.repeat is some(tally) { step / tally.uses } else { 0 }
     step = per_step * row.repeat.tally.makes
     rows.push(ChartRow {
-      at,
+      number: at + 1,
       row,
       side: side_of(at + 1, design.first_side),
       working,

@@ -87,13 +87,42 @@ test "borders are in the key, move the repeats along, and aren't gaps" {
   expect not chart.has_gaps()
 }
 
+fn adjusted(lines: [Str], count: Count, width: Count) -> Chart {
+  found = design_of(lines)
+  var chart = Chart.new(found, width)
+  adjusting = AdjustingRow.new(count, width, found.first_side.other, sample_table()) catch _ {
+    panic("there's room for it")
+  }
+
+  chart.add_adjusting_row(adjusting, found.widths.step)
+  chart
+}
+
+test "an adjusting row is charted once, as row 0, and the others keep their numbers and sides" {
+  chart = adjusted(["Row 1: k1, *p1, k1*"], 6, 5)
+  expect printed(chart) == ["-·-·-", "·-·-·", "··/··"]
+  expect chart.rows.map(row => (row.number, row.side.label)) == [(0, "WS"), (1, "RS"), (1, "WS")]
+}
+
+test "it's spaced out under the repeats that it feeds" {
+  chart = adjusted(["Row 1: p1, *yo, k1, yo, p1*", "Row 2: k1, *p3tog, k1*"], 4, 5)
+  expect printed(chart) == ["-⋌##-⋌##-", "-O·O-O·O-", "··##P·##·"]
+  expect chart.repeats() == Repeats { start: 1, size: 4, count: 2 }
+}
+
+test "it can be the widest row, and doesn't make a panel into an edging" {
+  chart = adjusted(["Row 1: k2tog, k3", "Row 2: p2tog, p2tog", "Do not repeat"], 4, 5)
+  expect printed(chart) == ["##//#", "#···/", "··P··"]
+  expect printed(adjusted(["Row 1: *k2tog*", "Do not repeat"], 7, 8)) == ["##////##", "····P···"]
+}
+
 // Knits each row from the needle, a stitch at a time, and compares the stitches with the chart's.
 // Then it checks that borders change nothing between them.
 fn expect_true_chart(found: Design, width: Count) {
   chart = Chart.new(found, width)
   var on_needle: Int = width
   for row in chart.rows {
-    written = found.rows[row.at]
+    written = found.rows[row.number - 1]
     var worked = copy written.before.stitches
     while (worked + written.after.stitches).sum(stitch => Int(stitch.tally.uses)) < on_needle {
       worked.extend(written.repeat.stitches)

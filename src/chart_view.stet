@@ -136,7 +136,7 @@ fn draw_dividers(edit frame: Frame, window: Window, y: Int, is_selected: Bool) {
 // A row's number is at the end where it begins, as on a printed chart.
 fn draw_number(edit frame: Frame, window: Window, y: Int, row: ChartRow, is_selected: Bool) {
   style = if is_selected { Style { ..strong, reverse: true } } else { quiet }
-  number = "{row.at + 1}"
+  number = "{row.number}"
   if row.side is :right_side {
     frame.put(window.end_x() + 1, y, "{if is_selected { "←" } else { " " }} {number}", style)
   } else {

@@ -32,7 +32,7 @@ pub fn show(edit app: App, take page: Page) {
         chart_view.show(edit layout, patterns.techniques)
         chart_view.show_key(layout.chart.value, patterns.techniques)
         row = layout.chart.rows[layout.row]
-        row_details(layout.chart.value, row, found.lines[row_lines[row.at]])
+        row_details(layout.chart.value, row, found.lines[row_lines[row.number - 1]])
       }
 
       if ui.is_pressed(:char('w'), help: if page.shows_text { "chart" } else { "written" }) {
@@ -124,7 +124,7 @@ fn row_details(chart: Chart, row: ChartRow, written: Line) {
   ui.separator()
   ui.styled_text(
     [
-      styled("Row {row.at + 1} ({row.side.label})  ", strong),
+      styled("Row {row.number} ({row.side.label})  ", strong),
       styled(arithmetic(chart, row), plain),
     ],
     wraps: false,
