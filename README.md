@@ -23,6 +23,7 @@ Type `94`, then `/feather` and Enter, and then Enter again to open it:
 | `a` | show far-off and flagged patterns too | `u` | use that width as your count |
 | ↑ ↓ Enter | open a pattern | `w` | the written rows |
 | `q` | quit | `b` | garter borders, stockinette borders or none |
+| | | `e` | an adjusting row, on or off |
 | | | Esc | back to the list |
 
 A chart's narrower rows are centered. But if a pattern fits just one width, and any two of its rows differ by an odd number of squares, all of its rows line up on the right-hand edge. Counts can't tell which edge is straight, so an edging that's straight on the left is lined up on the right too, and one that only changes by even numbers is still centered.

@@ -87,6 +87,10 @@ pub fn AdjustingRow.written(self) -> Text {
   parts.join(", ")
 }
 
+pub fn AdjustingRow.techniques(self) -> List<Text> {
+  Set.of(@plain.techniques + @change.techniques).keys()
+}
+
 // As in "3 decreases".
 pub fn describe_changes(count: Count, width: Count) -> Text {
   if width > count {

@@ -120,7 +120,9 @@ fn draw(edit frame: Frame, layout: Layout, window: Window, techniques: [Text]) {
 
 fn style_of(stitch: Stitch, techniques: [Text]) -> Style {
   name = stitch.techniques.first() else return plain
-  at = techniques.find(name) else panic("the dictionary lists all of its patterns' techniques")
+
+  // A border or an adjusting row may need a technique that no pattern does.
+  at = techniques.find(name) else techniques.size
   Style { color: technique_colors[at % technique_colors.size], bold: true }
 }
 

@@ -1,5 +1,6 @@
 // A pattern that's been opened, and where the knitter is in it.
 import ./abbreviations { Abbreviations }
+import ./adjusting_row { AdjustingRow }
 import ./borders { BorderStyle, Borders }
 import ./chart { Chart, is_worked_on }
 import ./design { Design }
@@ -12,7 +13,7 @@ const swatch_width = 36
 // `at` is the pattern's position in the dictionary. A flagged pattern has no layout.
 pub data Page { at: Size, layout: Layout?, shows_text: Bool = false }
 
-pub type Remedy = | borders(BorderStyle)
+pub type Remedy = borders(BorderStyle) | adjusting_row
 
 // How she's chosen to work the pattern on the stitches that she has.
 pub data Choice { remedy: Remedy, stitches: Count }
@@ -63,11 +64,19 @@ pub fn Layout.change(
     chosen.add_to(edit chart, design, width, table) catch reason { refusal = reason }
   }
 
-  self = Layout { width, chart: Frozen.of(chart), choice, refusal, row: @row }
+  // A row 0 that comes or goes moves the other rows, but she stays at the bottom if she's there.
+  row = if @row == 0 { 0 } else { @row + chart.rows.size - @chart.rows.size }
+  self = Layout { width, chart: Frozen.of(chart), choice, refusal, row }
 }
 
 // Borders can only add to a pattern's width.
-fn width_limit(choice: Choice?) -> Count { choice?.stitches else max_stitches }
+fn width_limit(choice: Choice?) -> Count {
+  if choice is some(chosen) and chosen.remedy is :borders(_) {
+    chosen.stitches
+  } else {
+    max_stitches
+  }
+}
 
 // The next width up that she can step to.
 pub fn Layout.wider(self, design: Design) -> Count? {
@@ -80,6 +89,10 @@ fn Choice.add_to(self, edit chart: Chart, design: Design, width: Count, table: A
     :borders(style) => {
       spare = Count.of(@stitches - width) else fail Refusal.too_wide(design.widths.first)
       chart.add_borders(Borders.new(style, spare, table))
+    }
+    :adjusting_row => {
+      adjusting = AdjustingRow.new(@stitches, width, design.first_side.other, table)
+      chart.add_adjusting_row(adjusting, design.widths.step)
     }
   }
 }

@@ -2,12 +2,13 @@
 import extra/term_ui as ui
 import extra/tui { Run, Style }
 import ./abbreviations { Abbreviations, Side }
+import ./adjusting_row { AdjustingRow, describe_changes }
 import ./app { App }
 import ./chart { Chart, ChartRow }
 import ./chart_view
 import ./design { Design }
 import ./page { Choice, Layout, Page, Remedy }
-import ./pattern { Flag, Line, Pattern }
+import ./pattern { Flag, Pattern }
 import ./series { Count, Series, describe_change }
 import ./styles { bad, close, good, plain, quiet, strong, styled }
 
@@ -20,7 +21,7 @@ pub fn show(edit app: App, take page: Page) {
     :sound(design, row_lines) => {
       edit layout = page.layout else panic("a sound pattern is opened with a layout")
       ui.styled_text(offer(design.widths, app.query.stitches, layout.width))
-      how_it_is_worked(layout)
+      how_it_is_worked(app, layout)
       ui.separator()
       if page.shows_text {
         chart = layout.chart.value
@@ -32,7 +33,13 @@ pub fn show(edit app: App, take page: Page) {
         chart_view.show(edit layout, patterns.techniques)
         chart_view.show_key(layout.chart.value, patterns.techniques)
         row = layout.chart.rows[layout.row]
-        row_details(layout.chart.value, row, found.lines[row_lines[row.number - 1]])
+        written = if layout.chart.adjusting_row is some(adjusting) and row.number == 0 {
+          line_for(adjusting)
+        } else {
+          found.lines[row_lines[row.number - 1]].text
+        }
+
+        row_details(layout.chart.value, row, written)
       }
 
       if ui.is_pressed(:char('w'), help: if page.shows_text { "chart" } else { "written" }) {
@@ -78,12 +85,29 @@ fn offer(widths: Series, stitches: Count?, charted: Count) -> List<Run> {
   runs
 }
 
-fn how_it_is_worked(layout: Layout) {
-  if layout.refusal is some(refusal) { ui.text("No borders: {refusal.describe()}.", style: bad) }
+fn how_it_is_worked(app: App, layout: Layout) {
+  choice = layout.choice else return
+  if layout.refusal is some(refusal) {
+    refused = if choice.remedy is :adjusting_row { "adjusting row" } else { "borders" }
+    ui.text("No {refused}: {refusal.describe()}.", style: bad)
+  }
+
   if layout.chart.borders is some(borders) {
     left = if borders.left == 0 { "none" } else { "{borders.left}" }
     sizes = "{borders.right} on the right and {left} on the left"
     ui.text("Worked on {layout.width}, with {borders.style.name} borders of {sizes}.", style: good)
+  }
+
+  if layout.chart.adjusting_row is some(adjusting) {
+    changes = describe_changes(choice.stitches, layout.width)
+    ui.text("Worked on {layout.width}, after {changes} in row 0.", style: good)
+    unknown = adjusting.techniques().filter(technique => not app.knows(technique))
+    if not unknown.is_empty() {
+      ui.text(
+        "Warning: row 0 needs {unknown.join(" and ")}, which you haven't ticked.",
+        style: close,
+      )
+    }
   }
 }
 
@@ -108,9 +132,11 @@ fn width_keys(edit app: App, design: Design, edit layout: Layout, table: Abbrevi
 
 // Each key's help says what it leads to.
 fn remedy_keys(stitches: Count, design: Design, edit layout: Layout, table: Abbreviations) {
-  (next, help) = after_b(layout.choice?.remedy)
-  if ui.is_pressed(:char('b'), help: help) {
-    layout.change(design, layout.width, next.map(remedy => Choice { remedy, stitches }), table)
+  now = layout.choice?.remedy
+  for (key, (next, help)) in [('b', after_b(now)), ('e', after_e(now))] {
+    if ui.is_pressed(:char(key), help: help) {
+      layout.change(design, layout.width, next.map(remedy => Choice { remedy, stitches }), table)
+    }
   }
 }
 
@@ -120,7 +146,12 @@ table after_b(now: Remedy?) -> (Remedy?, Str) {
   else                         => (:borders(:garter), "borders")
 }
 
-fn row_details(chart: Chart, row: ChartRow, written: Line) {
+table after_e(now: Remedy?) -> (Remedy?, Str) {
+  some(:adjusting_row) => (none, "don't adjust")
+  else                 => (:adjusting_row, "adjust")
+}
+
+fn row_details(chart: Chart, row: ChartRow, written: Str) {
   ui.separator()
   ui.styled_text(
     [
@@ -131,7 +162,7 @@ fn row_details(chart: Chart, row: ChartRow, written: Line) {
   )
 
   // The height is fixed, so that the chart doesn't jump as she moves from row to row.
-  ui.column(height: :fixed(2), () => ui.text(written.text))
+  ui.column(height: :fixed(2), () => ui.text(written))
 }
 
 // Shows how the row uses up the stitches on the needle.
@@ -165,8 +196,13 @@ fn flagged(found: Pattern, flag: Flag) {
 
 // What the written rows begin with.
 fn added_lines(chart: Chart) -> List<Text> {
+  if chart.adjusting_row is some(adjusting) { return [line_for(adjusting)] }
   borders = chart.borders else return []
   Side.all.map(side => borders.written(side))
+}
+
+fn line_for(adjusting: AdjustingRow) -> Text {
+  "Row 0 ({adjusting.side.label}): {adjusting.written()}."
 }
 
 fn glossary(chart: Chart) -> List<Text> {

@@ -350,9 +350,84 @@ test "u, or leaving the pattern, turns borders off" {
   expect wide("94/feather\r\rbu-") == wide("94/feather\r\r-")
 }
 
-test "b does nothing with no count, or in a flagged pattern" {
+test "b and e do nothing with no count, or in a flagged pattern" {
   opened = each("/horse\r\r", "94a/fir\r\r")
-  expect wide("{opened}b") == wide(opened)
+  expect wide("{opened}{each("b", "e")}") == wide(opened)
+}
+
+test "e adds a row 0 that takes the count to the charted width" {
+  page = wide("{horseshoe}e")
+  expect page[1].starts_with("Doesn't fit 94.")
+  expect page[2] == "Worked on 91, after 3 decreases in row 0."
+  expect page.has("0 → {"{"·".repeat(22)}/".repeat(3)}{"·".repeat(22)}")
+  expect page.has("Row 0 (WS) uses 94, makes 91")
+  expect page.has("Row 0 (WS): (p22, p2tog) 3 times, p22.")
+  expect wide("{horseshoe}ew")[4] == "Row 0 (WS): (p22, p2tog) 3 times, p22."
+
+  wider = wide("{horseshoe}e+")
+  expect wider[2] == "Worked on 101, after 7 increases in row 0."
+  expect wider.has("Row 0 (WS) uses 94, makes 101")
+  expect wider.has("Row 0 (WS): (p12, m1p) 6 times, p11, m1p, p11.")
+  expect says(wide("{horseshoe}e+w"), "m1p: lift the bar")
+}
+
+test "borders and an adjusting row turn each other off, and u or leaving turns both off" {
+  expect wide("{horseshoe}e+b") == wide("{horseshoe}b")
+  expect wide("{horseshoe}bbe") == wide("{horseshoe}e")
+  expect wide("{horseshoe}{each("e+bu", "eu")}") == wide("91/horse\r\r")
+  expect wide("{horseshoe}{each("ee", "bee", "e\x1b\r")}") == wide(horseshoe)
+}
+
+test "the picked row stays picked as row 0 comes and goes" {
+  expect says(wide("{horseshoe}{up}{up}{each("e", "ee", "e+", "eb")}"), "Row 3 (RS) uses")
+  expect says(wide("{horseshoe}e{up}{each("", "e")}"), "Row 1 (RS): k1, *yo")
+  expect says(wide("{horseshoe}e{up.repeat(9)}{each("", "e")}"), "Row 8 (WS) uses")
+  expect says(wide("{horseshoe}{up}e{down}{down}"), "Row 0 (WS) uses")
+}
+
+test "an adjusting row that needs an unticked technique is shown, with a warning" {
+  increased = "Row 0 (RS): k32, m1, k31, m1, k31."
+  known = wide("94/quat\r\re")
+  expect known.has(increased) and known.has("Row 0 (RS) uses 94, makes 96")
+  expect not says(known, "Warning")
+
+  keys = "t{down.repeat(4)} \r94/quat\r\re"
+  expect wide(keys).has(increased)
+  expect wide(keys)[3] == "Warning: row 0 needs increases, which you haven't ticked."
+
+  narrower = wide("{keys}-")
+  expect narrower.has("Row 0 (RS): (k12, k2tog) 5 times, k11, k2tog, k11.")
+  expect narrower.has("Row 0 (RS) uses 94, makes 88") and not says(narrower, "Warning")
+}
+
+test "it can need a technique that no pattern does" {
+  rib = samples.dictionary_of([samples.pattern_of("Rib", "Row 1: *k2, p2*")])
+  expect lines_on(80, rib, "7\re").has("Row 0 (WS): p4, m1p, p3.")
+}
+
+test "an adjusting row is refused if it has no room, and isn't added on the count itself" {
+  expect wide("7a/plait\r\re").has("Row 0 (WS): (p1, m1p) 6 times, p1.")
+  expect wide("19a/plait\r\re").has("Row 0 (WS): (p1, p2tog) 6 times, p1.")
+  expect wide("13/plait\r\re")[..29] == wide("13/plait\r\r")[..29]
+
+  (count, changes) = each((6, "increases"), (20, "decreases"))
+  page = wide("{count}a/plait\r\re")
+  expect page[2] == "No adjusting row: there's no room for 7 {changes} in {count} stitches."
+  expect page[3..15] == wide("{count}a/plait\r\r")[2..14]
+}
+
+test "a row that's drawn twice still has one row 0" {
+  page = wide("94/seed\r\re")
+  expect page.has("Row 0 (WS): p46, p2tog, p46.")
+  expect page[4].starts_with("1 ") and page[5].ends_with(" 1") and page[6].starts_with("0 → ")
+  expect page[7].starts_with("└┘")
+}
+
+test "after a refusal for a missing stitch, another width can be tried" {
+  lacking = sample_without(["p2tog", "m1p"])
+  expect lines_on(180, lacking, "{horseshoe}e")[2]
+    == "No adjusting row: p2tog isn't in the table of abbreviations."
+  expect lines_on(180, lacking, "{horseshoe}e+").has("Row 0 (WS): (p12, m1) 6 times, p11, m1, p11.")
 }
 
 const all_keys = [
@@ -368,6 +443,7 @@ const all_keys = [
   " ",
   "u",
   "b",
+  "e",
   "w",
   "+",
   "-",
