@@ -1,7 +1,11 @@
 // A Session runs the view with no terminal.
 import unicode
 import extra/tui { Frame }
+import ./abbreviations { Stitch }
+import ./chart { Chart }
+import ./design { Design }
 import ./dictionary { Dictionary }
+import ./page { Layout }
 import ./samples
 
 const up = "\x1b[A"
@@ -362,7 +366,7 @@ test "e adds a row 0 that takes the count to the charted width" {
   expect page.has("0 → {"{"·".repeat(22)}/".repeat(3)}{"·".repeat(22)}")
   expect page.has("Row 0 (WS) uses 94, makes 91")
   expect page.has("Row 0 (WS): (p22, p2tog) 3 times, p22.")
-  expect wide("{horseshoe}ew")[4] == "Row 0 (WS): (p22, p2tog) 3 times, p22."
+  expect wide("{horseshoe}{each("ew", "we")}")[4] == "Row 0 (WS): (p22, p2tog) 3 times, p22."
 
   wider = wide("{horseshoe}e+")
   expect wider[2] == "Worked on 101, after 7 increases in row 0."
@@ -470,6 +474,69 @@ test "whatever is pressed, on any screen, a chart is of a width that fits" (step
     _ = render(edit session, edit app)
     if app.mode is :reading(page) and page.layout is some(layout) {
       expect app.dictionary.patterns[page.at].widths() is some(widths) and widths.has(layout.width)
+    }
+  }
+}
+
+// Each row's stitches as they're charted, from right to left.
+fn charted_stitches(chart: Chart) -> List<List<Frozen<Stitch>>> {
+  chart.rows.map(row => {
+    squares = chart.squares(row, 0, chart.columns).filter_map(square => square?.stitch)
+    var stitches = List<Frozen<Stitch>>(), at = 0
+    while squares.get(at) is some(stitch) {
+      stitches.push(stitch)
+      at += max(stitch.tally.makes, 1)
+    }
+
+    stitches
+  })
+}
+
+// Knits the chart's squares from her needle, and compares them with the pattern by itself.
+fn expect_worked_on(count: Int, layout: Layout, design: Design) {
+  chart = layout.chart.value
+  var rows = charted_stitches(chart), on_needle = count
+  for at, stitches in rows {
+    expect stitches.sum(stitch => Int(stitch.tally.uses)) == on_needle
+    expect chart.uses(chart.rows[at]) == on_needle
+    on_needle = stitches.sum(stitch => Int(stitch.tally.makes))
+    expect chart.makes(chart.rows[at]) == on_needle
+  }
+
+  if layout.choice?.remedy == :adjusting_row {
+    if count != layout.width { _ = rows.remove(0) }
+  } else {
+    left_border = (count - layout.width) / 2
+    right_border = count - layout.width - left_border
+    rows = rows.map(stitches => copy stitches[right_border..stitches.size - left_border])
+  }
+
+  expect rows == charted_stitches(Chart.new(design, layout.width))
+}
+
+const page_keys = ["b", "b", "e", "e", "+", "-", "-", "u", "w", up, down, left, home]
+
+test "whatever is pressed in a pattern, borders or row 0 work it on exactly the count" (
+  count: u8,
+  choice: u8,
+  steps: [Step],
+) {
+  var app = App.new(Dictionary.sample(), 1 + count % 120), session = ui.Session.new((80, 24))
+  app.open(choice % app.dictionary.patterns.size)
+  for step in steps.first_items(20) {
+    match step {
+      :press(key) => session.send_keys(page_keys[key % page_keys.size], uses_alt: false)
+      :resize(columns, rows) => session.resize((columns % 130, rows % 40))
+    }
+
+    _ = render(edit session, edit app)
+    :reading(page) = app.mode else panic("none of the keys leaves the pattern")
+    :sound(design, _) = app.dictionary.patterns[page.at].verdict else continue
+    layout = page.layout else panic("a sound pattern has a layout")
+    if layout.choice is not none and layout.refusal is none {
+      expect_worked_on(app.query.stitches else panic("she gave a count"), layout, design)
+    } else {
+      expect layout.chart.value == Chart.new(design, layout.width)
     }
   }
 }

@@ -49,9 +49,11 @@ fn play(is_large: Bool, steps: [(Str, Str)]) {
   if not exec.wait_for_end(child) is :exited(0) { panic("it didn't end cleanly") }
 }
 
-// 20,000 small patterns, and one with the most rows and stitches that there can be.
+// 20,000 small patterns, one with the most rows and stitches that there can be, and one that goes
+// past that many stitches.
 fn write_large_dictionary() {
   var text = "Pattern: Blanket\nRows 1-9998: (k1, p1) 4999 times, k1\nRow 9999: as row 1\n"
+  text.add("Pattern: Ruffle\nRow 1: *k1, yo*, k5000\nRow 2: purl\nDo not repeat\n")
   for number in 0..20_000 {
     text.add("Pattern: Lace {number}\nRow 2 and all WS rows: purl\n")
     for row in 1..16 by 2 {
@@ -60,7 +62,10 @@ fn write_large_dictionary() {
   }
 
   io.make_folders("large")
-  io.save("large/abbreviations.csv", "abbreviation,uses,makes\nk,1,1\np,1,1\nyo,0,1\nk2tog,2,1\n")
+  io.save(
+    "large/abbreviations.csv",
+    "abbreviation,uses,makes\nk,1,1\np,1,1\nyo,0,1\nk2tog,2,1\nm1,0,1\n",
+  )
   io.save("large/patterns.txt", text)
 }
 
@@ -69,13 +74,21 @@ fn main() {
     ("", "23 patterns"),
     ("94", "On 94"),
     ("/feather\r\r", "Fits your 94 stitches."),
+    ("b-", "garter borders of 9 on the right and 9 on the left"),
+    ("e", "after 18 decreases in row 0"),
   ])
 
   write_large_dictionary()
   play(is_large: true, [
-    ("", "20,001 patterns"),
+    ("", "20,002 patterns"),
     ("9999", "On 9999"),
     ("\r", "uses 9999, makes 9999"),
     ("\x1b[H\x1b[A", "Row 2 (WS)"),
+    ("\x1b", "On 9999"),
+    ("/ruffle\r\r-b", "uses 1 + 4,998 repeats of 1 + 5000 = 9999, makes 14997"),
+    ("b", "stockinette borders of 1 on the right"),
+    ("\x1b", "On 9999"),
+    ("\x1b", "Blanket"),
+    ("5000a/blanket\r\re", "(p1, m1) 4999 times, p1"),
   ])
 }
