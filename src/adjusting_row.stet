@@ -1,15 +1,29 @@
 // One row that takes the knitter's count evenly to a pattern's width.
 import ./abbreviations { Abbreviations, Side, Stitch }
 import ./refusal { Refusal }
-import ./row { Row, Run }
+import ./row { Row, Run, copies_of }
 import ./series { Count, TooWide }
-import ./usual { Usual }
+import ./usual { Usual, is_usable }
 
 // A plain stretch comes before each of the `changes`, and after the last. The first `longer` of
 // them have one more stitch than the others, which have `shorter`.
 data Spread { changes: Count, shorter: Count, longer: Count }
 
+// Every stretch can have a stitch. A decrease takes two that would have been plain.
+spec fn has_room(count: Int, width: Int) -> Bool {
+  if width > count { count >= width - count + 1 } else { count >= 3 * (count - width) + 1 }
+}
+
 fn Spread.new(count: Count, width: Count) -> Spread fails Refusal {
+  claim succeeds == has_room(count, width)
+  claim if succeeds {
+    result.changes == (width - count).abs()
+      and result.shorter >= 1
+      and result.longer <= result.changes
+      and result.shorter * (result.changes + 1) + result.longer
+        == if width > count { count } else { count - 2 * result.changes }
+  }
+
   changes = (width - count).abs()
   plain = if width > count { count } else { count - 2 * changes }
   if plain <= changes { fail Refusal.too_far(count, width) }
@@ -30,9 +44,44 @@ fn Spread.steps(self) -> (Step, Step) {
 pub type AdjustingRow {
   pub readonly side: Side,
   pub readonly row: Frozen<Row>,
+  pub readonly plain: Frozen<Stitch>,
+  pub readonly change: Frozen<Stitch>,
+  spread: Spread,
+}
+  claim @row.repeat.stitches.is_empty() and @row.after.stitches.is_empty()
+  claim @spread.shorter >= 1 and @row.before.stitches == spread_out(@spread, @plain, @change)
+
+// No two stretches differ by more than one stitch, and the longer ones come first.
+spec fn spread_out(
+  spread: Spread,
   plain: Frozen<Stitch>,
   change: Frozen<Stitch>,
-  spread: Spread,
+) -> [Frozen<Stitch>] {
+  copies_of(copies_of([plain], spread.shorter + 1) + [change], spread.longer)
+    + copies_of(copies_of([plain], spread.shorter) + [change], spread.changes - spread.longer)
+    + copies_of([plain], spread.shorter)
+}
+
+spec fn plain_for(side: Side) -> Usual {
+  if side is :right_side { :k } else { :p }
+}
+
+spec fn change_for(count: Int, width: Int, side: Side, table: Abbreviations) -> Usual {
+  if width < count {
+    return if side is :right_side { :k2tog } else { :p2tog }
+  }
+
+  if side is :wrong_side and (table.get("m1p") is not none or table.is_marker("m1p")) {
+    :m1p
+  } else {
+    :m1
+  }
+}
+
+pub spec fn can_adjust(count: Int, width: Int, side: Side, table: Abbreviations) -> Bool {
+  has_room(count, width)
+    and is_usable(plain_for(side), table)
+    and is_usable(change_for(count, width, side, table), table)
 }
 
 pub fn AdjustingRow.new(
@@ -42,6 +91,14 @@ pub fn AdjustingRow.new(
   table: Abbreviations,
 ) -> AdjustingRow fails Refusal {
   require count != width
+  claim succeeds == can_adjust(count, width, side, table)
+  claim if succeeds {
+    result.side == side
+      and result.row.before.tally.uses == count
+      and result.row.before.tally.makes == width
+      and table.get(plain_for(side).name) == result.plain
+      and table.get(change_for(count, width, side, table).name) == result.change
+  }
 
   spread = Spread.new(count, width)
   (usual_plain, usual_change) = stitches_for(side, width > count, Usual.m1p.is_listed_in(table))
@@ -60,6 +117,16 @@ table stitches_for(side: Side, increases: Bool, has_m1p: Bool) -> (Usual, Usual)
 }
 
 fn Spread.row(self, plain: Frozen<Stitch>, change: Frozen<Stitch>) -> Row fails TooWide {
+  require @longer <= @changes
+  spec plains = @shorter * (@changes + 1) + @longer
+  claim if succeeds {
+    result.before.stitches == spread_out(self, plain, change)
+      and result.repeat.stitches.is_empty()
+      and result.after.stitches.is_empty()
+      and result.before.tally.uses == plains * plain.tally.uses + @changes * change.tally.uses
+      and result.before.tally.makes == plains * plain.tally.makes + @changes * change.tally.makes
+  }
+
   (longer, shorter) = @steps()
   var all = longer.run(plain, change)
   all.add(shorter.run(plain, change))
@@ -68,6 +135,12 @@ fn Spread.row(self, plain: Frozen<Stitch>, change: Frozen<Stitch>) -> Row fails 
 }
 
 fn Step.run(self, plain: Frozen<Stitch>, change: Frozen<Stitch>) -> Run fails TooWide {
+  claim if succeeds {
+    result.stitches == copies_of(copies_of([plain], @stretch) + [change], @times)
+      and result.tally.uses == @times * (@stretch * plain.tally.uses + change.tally.uses)
+      and result.tally.makes == @times * (@stretch * plain.tally.makes + change.tally.makes)
+  }
+
   var once = Run.of(plain).times(@stretch)
   once.add(Run.of(change))
   once.times(@times)

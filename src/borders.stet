@@ -23,9 +23,13 @@ pub type Borders {
     stitch.tally.uses == 1 and stitch.tally.makes == 1
   }
 
+pub spec fn has_stitches_for(style: BorderStyle, table: Abbreviations) -> Bool {
+  is_usable(:k, table) and (style is :garter or is_usable(:p, table))
+}
+
 pub fn Borders.new(style: BorderStyle, spare: Count, table: Abbreviations) -> Borders
     fails Refusal {
-  claim succeeds == (is_usable(:k, table) and is_usable(style.on_wrong_side, table))
+  claim succeeds == has_stitches_for(style, table)
   claim if succeeds {
     result.style == style
       and result.right + result.left == spare

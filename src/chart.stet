@@ -74,9 +74,36 @@ pub spec fn is_worked_on(rows: [ChartRow], design: Design, width: Int) -> Bool {
   }
 }
 
+pub spec fn is_pattern_alone(chart: Chart) -> Bool {
+  chart.borders is none and chart.adjusting_row is none
+}
+
+// The rows above any adjusting row.
+pub spec fn pattern_rows(chart: Chart) -> [ChartRow] {
+  if chart.adjusting_row is none or chart.rows.is_empty() {
+    chart.rows[..]
+  } else {
+    chart.rows[1..]
+  }
+}
+
+spec fn in_borders(chart: Chart) -> Int {
+  (chart.borders?.right else 0) + (chart.borders?.left else 0)
+}
+
+// With any borders, the first row uses `count` stitches, and each of the others uses what the one
+// below it made.
+pub spec fn is_knitted_from(chart: Chart, count: Int) -> Bool {
+  chart.rows.size > 0 and every up, row in chart.rows {
+    adds_up(row.row.value, row.working)
+      and row.working.uses + in_borders(chart)
+        == if up == 0 { count } else { chart.rows[up - 1].working.makes + in_borders(chart) }
+  }
+}
+
 pub fn Chart.new(design: Design, width: Count) -> Chart {
   require design.widths.has(width)
-  claim is_worked_on(result.rows, design, width)
+  claim is_worked_on(result.rows, design, width) and is_pattern_alone(result)
 
   rows = rows_of(design, width)
 
@@ -103,7 +130,7 @@ pub fn Chart.new(design: Design, width: Count) -> Chart {
 
 pub fn Chart.add_borders(edit self, borders: Borders) {
   require @borders is none and @adjusting_row is none
-  claim @borders == borders and @rows == old @rows
+  claim @borders == borders and @rows == old @rows and @adjusting_row is none
 
   @columns += borders.right + borders.left
   @borders = borders
@@ -112,6 +139,12 @@ pub fn Chart.add_borders(edit self, borders: Borders) {
 // Puts it under the other rows, and spaces it out like a plain row. `step` is the design's repeat.
 pub fn Chart.add_adjusting_row(edit self, adjusting: AdjustingRow, step: Count) {
   require @borders is none and @adjusting_row is none
+  claim @adjusting_row == adjusting and @borders is none
+  claim @rows.size == (old @rows).size + 1 and @rows[1..] == old @rows
+  claim @rows[0].number == 0
+    and @rows[0].row == adjusting.row
+    and @rows[0].side == adjusting.side
+    and adds_up(adjusting.row.value, @rows[0].working)
 
   stitches = adjusting.row.before
   bottom = ChartRow {
@@ -130,8 +163,17 @@ pub fn Chart.add_adjusting_row(edit self, adjusting: AdjustingRow, step: Count) 
 }
 
 // What a row uses and makes from edge to edge. A border's stitches each use one and make one.
-pub fn Chart.uses(self, row: ChartRow) -> Size { row.working.uses + width_of(@borders) }
-pub fn Chart.makes(self, row: ChartRow) -> Size { row.working.makes + width_of(@borders) }
+pub fn Chart.uses(self, row: ChartRow) -> Size {
+  claim result == row.working.uses + in_borders(self)
+
+  row.working.uses + width_of(@borders)
+}
+
+pub fn Chart.makes(self, row: ChartRow) -> Size {
+  claim result == row.working.makes + in_borders(self)
+
+  row.working.makes + width_of(@borders)
+}
 
 fn rows_of(design: Design, width: Count) -> List<ChartRow> {
   claim is_worked_on(result, design, width)

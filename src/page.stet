@@ -1,8 +1,8 @@
 // A pattern that's been opened, and where the knitter is in it.
 import ./abbreviations { Abbreviations }
-import ./adjusting_row { AdjustingRow }
-import ./borders { BorderStyle, Borders }
-import ./chart { Chart, is_worked_on }
+import ./adjusting_row { AdjustingRow, can_adjust }
+import ./borders { BorderStyle, Borders, has_stitches_for }
+import ./chart { Chart, is_knitted_from, is_pattern_alone, is_worked_on, pattern_rows }
 import ./design { Design }
 import ./refusal { Refusal }
 import ./series { Count, is_in, max_stitches }
@@ -27,12 +27,16 @@ pub type Layout {
   pub row: Size = 0,     // The selected one of the chart's rows.
   pub scroll: Size = 0,  // How many columns are out of sight on the right.
 }
-  claim @chart.rows.first() is some(bottom) and bottom.working.uses == @width
+  claim pattern_rows(@chart.value).first() is some(bottom) and bottom.working.uses == @width
+  claim if @choice is some(chosen) and @refusal is none {
+    is_knitted_from(@chart.value, chosen.stitches)
+  }
 
 // The design is charted on the knitter's own stitches, or else on the closest width that fits.
 pub spec fn is_laid_out(layout: Layout, design: Design, stitches: Count?) -> Bool {
   wanted = stitches else swatch_width
   is_worked_on(layout.chart.rows, design, layout.width)
+    and is_pattern_alone(layout.chart.value)
     and is_in(design.widths, layout.width)
     and (layout.width == wanted or not is_in(design.widths, wanted))
     and every other: Count {
@@ -47,6 +51,25 @@ pub fn Layout.new(design: Design, stitches: Count?) -> Layout {
   Layout { width, chart: Frozen.of(Chart.new(design, width)) }
 }
 
+spec fn is_possible(choice: Choice, design: Design, width: Int, table: Abbreviations) -> Bool {
+  match choice.remedy {
+    :borders(style) => width <= choice.stitches and has_stitches_for(style, table)
+    :adjusting_row => can_adjust(choice.stitches, width, design.first_side.other, table)
+  }
+}
+
+spec fn has_remedy(chart: Chart, remedy: Remedy, design: Design) -> Bool {
+  match remedy {
+    :borders(style) => chart.borders?.style == style and chart.adjusting_row is none
+    :adjusting_row => chart.borders is none
+      and chart.adjusting_row is some(adjusting)
+      and chart.rows.first() is some(bottom)
+      and bottom.row == adjusting.row
+      and bottom.number == 0
+      and bottom.side != design.first_side
+  }
+}
+
 // Charts the pattern afresh, on a width that it fits.
 pub fn Layout.change(
   edit self,
@@ -56,6 +79,33 @@ pub fn Layout.change(
   table: Abbreviations,
 ) {
   require design.widths.has(wanted)
+  claim @choice == choice
+  claim if choice is none { is_laid_out(self, design, wanted) }
+
+  // Whatever is added, it's the pattern itself, on a width that it fits.
+  claim is_worked_on(pattern_rows(@chart.value), design, @width) and is_in(design.widths, @width)
+
+  // Only borders change the width, and only as far as they have to.
+  claim if choice is some(chosen)
+      and chosen.remedy is :borders(_)
+      and design.widths.first <= chosen.stitches < wanted {
+    @width <= chosen.stitches and every other: Count {
+      if other <= chosen.stitches and is_in(design.widths, other) { other <= @width }
+    }
+  } else {
+    @width == wanted
+  }
+
+  // She gets what she chose, unless it isn't needed or can't be done.
+  claim if choice is some(chosen) and chosen.stitches != @width {
+    if is_possible(chosen, design, @width, table) {
+      @refusal is none and has_remedy(@chart.value, chosen.remedy, design)
+    } else {
+      @refusal is not none and is_pattern_alone(@chart.value)
+    }
+  } else {
+    @refusal is none and is_pattern_alone(@chart.value)
+  }
 
   limit = width_limit(choice)
   width = if wanted > limit { design.widths.below(limit + 1) else wanted } else { wanted }
