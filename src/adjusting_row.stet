@@ -2,12 +2,13 @@
 import ./abbreviations { Abbreviations, Side, Stitch }
 import ./refusal { Refusal }
 import ./row { Row, Run, copies_of }
-import ./series { Count, TooWide }
+import ./series { Count, TooWide, max_stitches }
 import ./usual { Usual, is_usable }
 
 // A plain stretch comes before each of the `changes`, and after the last. The first `longer` of
 // them have one more stitch than the others, which have `shorter`.
 data Spread { changes: Count, shorter: Count, longer: Count }
+  where longer <= changes and 2 * shorter <= max_stitches
 
 // Every stretch can have a stitch. A decrease takes two that would have been plain.
 spec fn has_room(count: Int, width: Int) -> Bool {
@@ -15,11 +16,11 @@ spec fn has_room(count: Int, width: Int) -> Bool {
 }
 
 fn Spread.new(count: Count, width: Count) -> Spread fails Refusal {
+  require count != width
   claim succeeds == has_room(count, width)
   claim if succeeds {
     result.changes == (width - count).abs()
       and result.shorter >= 1
-      and result.longer <= result.changes
       and result.shorter * (result.changes + 1) + result.longer
         == if width > count { count } else { count - 2 * result.changes }
   }
@@ -91,6 +92,7 @@ pub fn AdjustingRow.new(
   table: Abbreviations,
 ) -> AdjustingRow fails Refusal {
   require count != width
+  claim never panics
   claim succeeds == can_adjust(count, width, side, table)
   claim if succeeds {
     result.side == side
@@ -117,14 +119,22 @@ table stitches_for(side: Side, increases: Bool, has_m1p: Bool) -> (Usual, Usual)
 }
 
 fn Spread.row(self, plain: Frozen<Stitch>, change: Frozen<Stitch>) -> Row fails TooWide {
-  require @longer <= @changes
   spec plains = @shorter * (@changes + 1) + @longer
+  spec uses = plains * plain.tally.uses + @changes * change.tally.uses
+  spec makes = plains * plain.tally.makes + @changes * change.tally.makes
+  claim if plain.tally.uses == 1
+      and plain.tally.makes == 1
+      and change.tally.uses <= 2
+      and change.tally.makes == 1 {
+    succeeds == (uses <= max_stitches and makes <= max_stitches)
+  }
+
   claim if succeeds {
     result.before.stitches == spread_out(self, plain, change)
       and result.repeat.stitches.is_empty()
       and result.after.stitches.is_empty()
-      and result.before.tally.uses == plains * plain.tally.uses + @changes * change.tally.uses
-      and result.before.tally.makes == plains * plain.tally.makes + @changes * change.tally.makes
+      and result.before.tally.uses == uses
+      and result.before.tally.makes == makes
   }
 
   (longer, shorter) = @steps()
@@ -135,10 +145,13 @@ fn Spread.row(self, plain: Frozen<Stitch>, change: Frozen<Stitch>) -> Row fails 
 }
 
 fn Step.run(self, plain: Frozen<Stitch>, change: Frozen<Stitch>) -> Run fails TooWide {
+  spec uses = @stretch * plain.tally.uses + change.tally.uses
+  spec makes = @stretch * plain.tally.makes + change.tally.makes
+  claim succeeds == (max(@times, 1) * max(uses, makes) <= max_stitches)
   claim if succeeds {
     result.stitches == copies_of(copies_of([plain], @stretch) + [change], @times)
-      and result.tally.uses == @times * (@stretch * plain.tally.uses + change.tally.uses)
-      and result.tally.makes == @times * (@stretch * plain.tally.makes + change.tally.makes)
+      and result.tally.uses == @times * uses
+      and result.tally.makes == @times * makes
   }
 
   var once = Run.of(plain).times(@stretch)
