@@ -28,6 +28,14 @@ Type `94`, then `/feather` and Enter, and then Enter again to open it:
 
 A chart's narrower rows are centered. But if a pattern fits just one width, and any two of its rows differ by an odd number of squares, all of its rows line up on the right-hand edge. Counts can't tell which edge is straight, so an edging that's straight on the left is lined up on the right too, and one that only changes by even numbers is still centered.
 
+## Working a near miss
+With a count, an opened pattern that isn't flagged can be worked on just your stitches, in either of two ways. Turning one on turns the other off, and `u` or Esc turns both off. Neither changes the list, or what counts as a fit.
+
+- **Borders, `b`.** The stitches that the pattern doesn't use are split between its sides, in garter or stockinette, and marked off by `┃`. A pattern that's charted wider than your count drops to the widest width that isn't. Horseshoe Lace on 94 is worked on 91, with 2 on the right and 1 on the left.
+- **An adjusting row, `e`.** One row, charted as row 0, increases or decreases evenly to the charted width. For Horseshoe Lace on 94 it's `(p22, p2tog) 3 times, p22`. You're warned if it needs a technique that you've unticked.
+
+`-` and `+` try other widths, and `w` begins with what to work. The stitches come from the dictionary's table, which needs whichever of `k`, `p`, `m1`, `k2tog` and `p2tog` are used, with their usual numbers. `m1p` is used on the wrong side if it's there. If it can't be done, the page says why and charts the pattern alone.
+
 ## A dictionary
 It's a folder like [dictionary/](dictionary), with patterns in `.txt` files and a table in `abbreviations.csv`.
 
@@ -65,6 +73,10 @@ The proofs begin once a pattern's rows have been read into stitches and put in o
 - **Techniques.** A pattern that isn't flagged needs just the techniques of its stitches, so if it's listed, none of its stitches has a technique that's unticked. For a flagged pattern, only the rows that could be read count.
 - **The list.** It has just the patterns that have each word of the name, need no technique that's unticked, and fit or are within 4 stitches. With no count, or after `a`, width is left out of that. No pattern is there twice. With a count, the closest come first and the flagged ones last. Ignoring case and accents, and putting ties in order of name, are only tested.
 - **The chart.** An opened pattern is charted on your own count if it fits, or else on the closest width that does. Its rows are the pattern's, in order and on alternate sides. The first uses that many stitches, and each of the others uses what the one below made. A row has the squares of each of its stitches once, in the order that they're worked. Which symbol a square has, and where the "no stitch" squares and the brackets go, are only tested.
+- **Borders and adjusting rows.** With either, the first row uses exactly your count, and each of the others uses what the one below made. Between the borders or above row 0 are the pattern's own rows, on a width that it fits. You get the one that you chose, unless the width is your count, or it's refused. It's only refused if the table lacks a stitch or gives it unusual numbers, if every width is too wide for borders, or if a plain stretch would be empty. Then the pattern is charted alone.
+  - Borders only change a width that's over your count, and then to the widest that isn't. They're equal, or the right one has one more stitch. They're the outermost squares of every row, and are the table's `k`, or its `p` on stockinette's wrong side.
+  - An adjusting row is on the other side from row 1. It has one kind of increase or decrease, with plain stretches between them and at both ends. Those differ by one stitch at most, and the longer come first.
+  - Only tested: what the keys choose and where `+` stops, the written wording, the reason that's given for a refusal, the warning and the dividers. An adjusting row's wording has to read back as the stitches that are charted.
 
 Also only tested: reading the table and the files, including stated multiples and markers, turning a bad row into a flag with its number, line and message, and the screens and keys. Patterns are drawn at random, written out in the forms above with markers among their stitches, and read back. They have to give the same rows and techniques, and the widths or the first bad row that a model finds by knitting each width. Abbreviations are drawn too, and each has to be read as itself and, if it has no symbol, look like no other. So are names, widths and screen sizes for the list, and panels for the chart's edges.
 
