@@ -1,7 +1,8 @@
 # Notes
 
 ## Open questions
-- **Should a technique that only an adjusting row needs be one that I can untick?** The techniques to tick are still those that some pattern needs. So if none has an increase, an adjusting row's `m1` gets no warning, even after `--knows`.
+- **Should a remark that reads as stitches or a count be flagged?** The ticket tells a remark from stitches by the comma, so `k2 (yo, k2tog)` and `k2tog (twice)` each use 2 and have a remark. A comma that's lost before a row's last bracket used to be flagged. Now it only is if the rows no longer add up.
+- **Should a row with a remark and no colon be flagged when it's indented under a note?** `Row 2 purl (rest row)` is more of the note there, since a pattern that wasn't flagged before remarks has to be read as it was. Without its remark, that line is flagged.
 
 ## What must always hold
 1. If it says that a pattern fits my stitches, every row comes out even: its edges and whole repeats use exactly what's on the needle.
@@ -15,6 +16,8 @@
 9. With borders or an adjusting row, the first row uses exactly my count, and each later row uses exactly what the one before made.
 10. Between the borders, or above the adjusting row, is the pattern itself, stitch for stitch, on a width that it fits.
 11. An adjusting row's plain stretches never differ by more than one stitch.
+12. A remark changes neither its pattern's widths, nor its techniques, nor its chart.
+13. A pattern that's sound when nothing in it is taken for a remark is read that way.
 
 ## Other rules
 - A row with a repeat works it at least once, so edges alone are never a fit.
@@ -25,8 +28,10 @@
 - Unless the pattern states its multiple, a row's repeat has to divide the repeat that the rows below it leave, or be a multiple of it. So 7 on 6 is flagged, and so is 4 on 6, unless there's a 12 below both.
 - If it states its multiple, the first row that doesn't come out even on all of the stated widths is flagged instead, and the message names that multiple. Widths that are only too narrow for the edges and one repeat don't count. The stated widths have no end, so a row with no repeat never bears them out. A multiple of 0, one that can't be read or a second one flags the pattern at that line, unless a row has more wrong with it than being out of step.
 - An abbreviation that uses and makes nothing is a marker. It shows in the written rows, but not in the chart, the key or the list of stitches under the written rows, and any technique or symbol that the table gives it is ignored. A row or a repeat that has only markers is flagged.
+- A row's last bracket is a remark only where its stitches could end. So it isn't one if it's part of an abbreviation in the table, or follows "end with", even if that leaves the row flagged. An empty bracket isn't one either. A remark may have a full stop on both sides.
+- A remark that's just a side is flagged in any case, with a hyphen, or with a full stop inside its bracket. One that says more, such as `(RS facing)`, is a remark, and doesn't set the side.
 - A line that isn't understood, or a row that's missing or given twice, flags its pattern. A `.txt` file that can't be read is listed as a flagged pattern. A bad table stops the program, with the line's number.
-- A label with a slip, such as `Rwo 4:` or `Row 4 (dec):`, is flagged at that row, even if it's indented under a note. A row that lacks only its colon is flagged at that row wherever it stands, even if another line gives that row too.
+- A label with a slip, such as `Rwo 4:` or `Row 4 (dec):`, is flagged at that row, even if it's indented under a note. A row that lacks only its colon is flagged at that row wherever it stands, even if another line gives that row too, unless it has a remark and is indented under a note.
 - A line ends at LF, CR, CR LF or a word processor's line break.
 - A pattern with no `Pattern:` line is named after its file. Subfolders and files that start with a dot aren't read.
 - A row that says only `k` or `p`, apart from any markers, goes all the way across. One stitch by itself is `k1`.
@@ -48,4 +53,4 @@
 - An adjusting row that needs an unticked technique is shown with a warning that names it. Borders get no such warning.
 - A stitch that borders or an adjusting row need is refused by name if the table lacks it, or gives it unusual numbers, as it does a marker. An `m1p` with unusual numbers is refused, and isn't replaced by `m1`.
 - Row 0 gets "no stitch" squares as a plain row would, but has no say in whether a panel lines up on the right. When it comes or goes, the picked row stays picked, except that the bottom of the chart stays the bottom.
-- Every technique starts out ticked, and nothing is remembered between runs. `--knows` refuses a technique that no pattern needs.
+- The techniques that I can tick are those that some pattern needs, and an adjusting row adds none. Every one starts out ticked, and nothing is remembered between runs. `--knows` refuses a technique that no pattern needs.
