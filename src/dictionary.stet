@@ -118,5 +118,9 @@ fn heading_in(line: Str) -> Str? {
 fn carries_on(line: Str, is_in_note: Bool, table: Abbreviations) -> Bool {
   if line.has(':') and label.guess_row(line) is not none { return false }
   if not is_in_note { return heading_in(line) is none and not label.is_note(line) }
-  (label.read_ending(line) catch _ { none }) is none and row_without_colon(line, table) is none
+  if (label.read_ending(line) catch _ { none }) is not none { return false }
+
+  // Sound patterns may have notes that wrap onto "row 2 purl (loosely)", and they have to stay
+  // sound.
+  row_without_colon(line, table, allows_remark: false) is none
 }

@@ -1,12 +1,15 @@
 // Reads a row as knitters write it, such as "k1, *yo, k2tog; rep from * to last st, k1".
 import ./abbreviations { Abbreviations, Stitch, normalize }
+import ./remark
 import ./row { Row, Run }
 import ./series { Count, TooWide, max_stitches }
 import ./words { Unreadable, Words }
 
-pub fn read(written: Str, table: Abbreviations) -> Row fails Unreadable {
+pub fn read(written: Str, table: Abbreviations, allows_remark: Bool = true) -> Row
+    fails Unreadable {
   text = normalize(written)
-  read_row(text, table) catch e {
+  words = Words.new(text, if allows_remark { remark.at_end_of(text) } else { "" })
+  read_row(words, table) catch e {
     fail match e {
       Unreadable(problem) => problem
       TooWide(_) => Unreadable { message: "it has more than {max_stitches} stitches" }
@@ -23,8 +26,8 @@ type Part = once(Run) | repeated(Repeat) | markers
 // An abbreviation or a bracket. Markers are left out of its run.
 data Item { run: Run, is_only_markers: Bool }
 
-fn read_row(text: Str, table: Abbreviations) -> Row {
-  var words = Words.new(text), before = Run.new(), after = Run.new()
+fn read_row(take words: Words, table: Abbreviations) -> Row {
+  var before = Run.new(), after = Run.new()
   var repeat: Repeat? = none, is_first = true
   loop {
     part = read_part(edit words, table, is_first)
@@ -36,7 +39,7 @@ fn read_row(text: Str, table: Abbreviations) -> Row {
       :repeated(found) => repeat = found
     }
 
-    if is_row_done(words) { break }
+    if words.is_row_done() { break }
     if not words.eat_separator() { fail words.expected("a comma") }
     _ = eat_end_with(edit words, table)
   }
@@ -49,10 +52,6 @@ fn read_row(text: Str, table: Abbreviations) -> Row {
   if before.tally.uses == 0 { fail Unreadable { message: "it uses no stitches" } }
   Row.new(before, Run.new(), after)
 }
-
-// The full stop isn't trimmed off beforehand, since it may belong to an abbreviation such as
-// "inc.".
-fn is_row_done(words: Words) -> Bool { words.rest is "" | "." }
 
 // Takes the "end" off "end k1", unless the table has a stitch of that name.
 fn eat_end_with(edit words: Words, table: Abbreviations) -> Bool {
@@ -109,7 +108,7 @@ fn has_no_more_stitches(take words: Words, table: Abbreviations) -> Bool {
     if not eat_markers(edit words, table) { return false }
   }
 
-  is_row_done(words)
+  words.is_row_done()
 }
 
 // Takes the next item, if it has only markers.

@@ -1,5 +1,6 @@
 // Reads the parts of a pattern that say which rows are which, such as "Rows 1 and 3 (RS)".
 import ./abbreviations { Side, normalize }
+import ./remark
 import ./series { Count }
 import ./words { Unreadable, Words }
 
@@ -102,6 +103,12 @@ fn read_side(edit words: Words) -> Side? {
   none
 }
 
+// Whether a normalized text names a side, and says no more.
+pub fn is_side(text: Str) -> Bool {
+  var words = Words.new(text)
+  read_side(edit words) is not none and words.rest.trim_end() is "" | "."
+}
+
 pub fn is_note(line: Str) -> Bool { normalize(line.cut(':').0) is "note" | "notes" }
 
 // What a pattern says to do after its last row.
@@ -128,12 +135,12 @@ pub fn read_ending(written: Str) -> Ending? {
 }
 
 // Reads an instruction such as "as row 3", and returns the number.
-pub fn read_reference(written: Str) -> Count? {
+pub fn read_reference(written: Str, allows_remark: Bool = true) -> Count? {
   text = normalize(written)
-  var words = Words.new(text.trim_suffix("."))
+  var words = Words.new(text, if allows_remark { remark.at_end_of(text) } else { "" })
   if not words.eat_any(["as row", "same as row", "repeat row", "rep row"]) { return none }
 
   number = read_row_number(edit words)
-  if not words.is_done() { fail words.expected("a full stop") }
+  if not words.is_row_done() { fail words.expected("a full stop") }
   number
 }

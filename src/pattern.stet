@@ -112,7 +112,7 @@ fn Draft.add(edit self, at: Size, text: Str, table: Abbreviations) fails Unreada
     return
   }
 
-  if row_without_colon(text, table) is some((found, problem)) {
+  if row_without_colon(text, table, allows_remark: true) is some((found, problem)) {
     @entries.push(Entry { at, label: found, instruction: :unreadable(problem.message) })
     return
   }
@@ -124,17 +124,21 @@ fn Draft.add(edit self, at: Size, text: Str, table: Abbreviations) fails Unreada
 }
 
 // If only a colon keeps this line from being read as a row, returns its label and what to say.
-pub fn row_without_colon(text: Str, table: Abbreviations) -> (Label, Unreadable)? {
+pub fn row_without_colon(
+  text: Str,
+  table: Abbreviations,
+  allows_remark: Bool,
+) -> (Label, Unreadable)? {
   if text.has(':') { return none }
   (found, rest) = label.split_off(text) catch _ { return none }
-  if read_instruction(rest, table) is :unreadable(_) { return none }
+  if read_instruction(rest, table, allows_remark) is :unreadable(_) { return none }
   (found, Words.new(rest).expected("a colon"))
 }
 
-fn read_instruction(written: Str, table: Abbreviations) -> Instruction {
+fn read_instruction(written: Str, table: Abbreviations, allows_remark: Bool = true) -> Instruction {
   {
-    if label.read_reference(written) is some(number) { return :same_as(number) }
-    :stitches(Frozen.of(instruction.read(written, table)))
+    if label.read_reference(written, allows_remark) is some(number) { return :same_as(number) }
+    :stitches(Frozen.of(instruction.read(written, table, allows_remark)))
   } catch e {
     :unreadable(e.message)
   }

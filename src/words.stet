@@ -6,12 +6,16 @@ pub data Unreadable { message: Text }
 const digits = ascii_set("0123456789")
 const word_breaks = ascii_set(" ,;*()[]")
 
-// `rest` never starts with a space.
-pub type Words { pub readonly rest: Str }
+// `rest` never starts with a space. `remark` is the end of the line that a row may leave unread.
+pub type Words { pub readonly rest: Str, remark: Str }
 
-pub fn Words.new(text: Str) -> Words { Words { rest: text.trim_start() } }
+pub fn Words.new(text: Str, remark: Str = "") -> Words { Words { rest: text.trim_start(), remark } }
 
 pub fn Words.is_done(self) -> Bool { @rest.is_empty() }
+
+// The full stop and the remark aren't trimmed off beforehand, since they may belong to an
+// abbreviation such as "inc." or "m1 (left)".
+pub fn Words.is_row_done(self) -> Bool { @rest.trim_suffix(@remark).trim_end() is "" | "." }
 
 pub fn Words.next_word(self) -> Str {
   @rest[..@rest.find_in(word_breaks) else @rest.size].trim_suffix(".")

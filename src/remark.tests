@@ -1,0 +1,118 @@
+import ./dictionary
+import ./pattern { Pattern }
+import ./samples { sample_table, table_of }
+
+fn pattern_in(lines: [Str]) -> Pattern {
+  [found] = dictionary.read_file("test.txt", lines.join("\n"), sample_table())
+    else panic("there's one pattern")
+  found
+}
+
+fn describe(found: Pattern) -> Text {
+  match found.verdict {
+    :sound(design, _) => design.widths.describe()
+    :flagged(flag) => "row {flag.row else 0}: {flag.message}"
+  }
+}
+
+fn outcome(lines: [Str]) -> Text { describe(pattern_in(lines)) }
+
+test "a remark can come before or after a row's full stop" {
+  expect outcome(["Row 1: k2, yo, k3, yo, k2. (9 sts)", "Row 2: p2tog, p5, p2tog (7 sts)."])
+    == "exactly 7"
+  expect outcome(["Row 1: k2{each(" (2 sts)", ". (2 sts).", "\u{a0}( Très: *lâche*; ) .")}"])
+    == "exactly 2"
+}
+
+test "a plain row with a remark still goes all the way across" {
+  expect outcome([
+    "Row 1: k1, *yo, k2tog; rep from * to last st, k1 (keep it loose).",
+    "Row 2: {each("p (rest row).", "P. (rest row)", "p, pm (rest row)", "Purl (3 times)")}",
+  ]) == "multiple of 2 + 2"
+}
+
+test "a remark can wrap, can follow a row that refers back, and needs no technique" {
+  found = pattern_in([
+    "Row 1: k2, *p2, k2; rep from * to end (no cables yet, just rib).",
+    "Row 2: p2, *k2, p2; rep from * to end. (This is the side that",
+    "  faces in.)",
+    "Row 3: As row 1{each(" (change color here).", ". (c4f)")}",
+    "Row 4: As row 2.",
+  ])
+  expect describe(found) == "multiple of 4 + 2" and found.techniques.is_empty()
+  expect found.verdict is :sound(_, [0, 1, 2, 3])
+}
+
+test "a bracket after a comma, a semicolon or end with is still stitches" {
+  expect outcome(["Row 1: k2{each(",", ";", ", end with")} (yo, k2tog)."]) == "exactly 4"
+  expect outcome(["Row 1: k2, (yo, k2tog) twice (eyelets)."]) == "exactly 6"
+  expect outcome(["Row 1: k2{each(",", " ;", ", end with")} (loosely)."])
+    == "row 1: \"loosely\" isn't in the table of abbreviations"
+}
+
+test "a bracket that ends an abbreviation isn't a remark, even if that would mend the row" {
+  table = table_of("k,1,1\ndec,2,1\ndec (double),3,1")
+  (row, expected) = each(
+    ("dec (double)", "exactly 3"),
+    ("dec (double) (tight)", "exactly 3"),
+    ("dec (tight)", "exactly 2"),
+    ("k to last 2, dec (double)", "row 1: its repeat leaves 2 stitches, but what follows uses 3"),
+  )
+  found = dictionary.read_file("test.txt", "Row 1: {row}\nDo not repeat", table)
+  expect describe(found[0]) == expected
+}
+
+test "a remark doesn't hide a miscount" {
+  expect outcome(["Row 1: k2, yo, k3 (6 sts).", "Row 2: p2tog, p5 (decrease row)."])
+    .starts_with("row 2: it uses exactly 7, but row 1 makes exactly 6")
+  expect outcome(["Row 1: *k2; rep from * to last 2 sts (k1, p1)."])
+    == "row 1: its repeat leaves 2 stitches, but what follows uses 0"
+}
+
+test "a remark in any other place or form is still flagged" {
+  line = each(
+    "Row 1: k2 (loosely), p2.",
+    "Row 1: k2, p2 (loosely",
+    "Row 1: k2, p2 [loosely].",
+    "Row 1: (rest row)",
+    "Row 1: pm (rest row)",
+    "Row 1 (loosely): k2, p2.",
+    "Row 1: k2, p2(loosely).",
+    "Row 1: k2, p2.(loosely)",
+    "Row 1: k2, p2 (loosely) (4 sts).",
+    "Row 1: k2, p2 (loosely). (loosely).",
+    "Row 1: k2, p2 (loosely (or not)).",
+    "Row 1: k2, p2 (loosely [or not]).",
+    "Row 1: k2, p2 (loosely)).",
+    "Row 1: k2, p2 ( ).",
+    "Row 1: *k2, p2 (loosely).",
+  )
+  expect outcome([line]).starts_with("row 1: ")
+}
+
+test "so is one after a row that refers back, or on a line that isn't a row" {
+  expect outcome(["Row 1: k2", "Row 2: As row 1{each(", (loosely)", " (loosely), k1", " (WS)")}"])
+    .starts_with("row 2: expected a full stop")
+  expect outcome(["Row 1: *k2*", "{each("Repeat row 1", "Multiple of 2")} (or so)."])
+    .starts_with("row 0: expected a full stop")
+}
+
+test "a side isn't a remark, though a remark can mention one" {
+  side = each("WS", "RS", " rs ", "Right Side", "wrong-side", "Wrong side.", "wrong\n  side")
+  expect outcome(["Row 1: Purl{each(" ({side}).", ". ({side})")}"]).starts_with("row 1: ")
+  expect pattern_in(["Row 1: Purl (WS facing)."]).verdict is :sound(design, _)
+    and design.first_side is :right_side
+}
+
+test "a row with a remark and no colon is flagged at that row, even if it's given twice" {
+  expect outcome(["Row 1: Knit.", "Row 1 (k2, p2) to end (rib)"]) == "row 1: it's given twice"
+  expect outcome(["Row 1: Knit.", "Row 2 (k2, p2) to end (rib)"])
+    == "row 2: expected a colon before \"(k2, p2) to end (rib)\""
+}
+
+test "under a note it's more of the note, as it was before there were remarks" {
+  above: List<Str> = ["Row 1: Knit.", "Note: For a softer fabric, make"]
+  expect outcome(above + [each("  row 1 purl (loosely).", "  Row 2 as row 1 (loosely)")])
+    == "any number"
+  expect outcome(above + ["  Row 2 k2, end with (k1, p1)"]).starts_with("row 2: expected a colon")
+}
