@@ -1,7 +1,7 @@
 import random
-import ./drawn_rows { draw_row, drawn_table, names_in, one_of }
+import ./drawn_rows { draw_row, drawn_table, names_in, one_of, with_remark }
 import ./fit { Shape, Tally }
-import ./samples { sample_table }
+import ./samples { sample_table, table_of }
 
 fn names(run: Run) -> Text { run.stitches.map(stitch => stitch.name).join(" ") }
 
@@ -120,6 +120,15 @@ test "no mix of words makes it panic" (choices: [u8]) {
   _ = spelled(choices.map(choice => pieces[choice % pieces.size]).join(""))
 }
 
+test "a row that can be read with no remark is read that way" {
+  table =
+    table_of("k,1,1\np,1,1\npm,0,0\n\"{each("end", "(p)", "k (p)", "k. (p)", "k (p).")}\",1,2")
+  start = each("", "k", "k.", "k,", "k;", "k, end", "*k*", "k across, end with", "p, pm,", "(k)")
+  written = "{start} ({each("p", "pm", "k, p")}){each("", ".")}"
+  plain = read(written, table, allows_remark: false) catch _ { return }
+  expect read(written, table) == plain
+}
+
 type Several = Int where 0 <= it <= 40
 
 test "a row reads back the same, however it's written" (
@@ -138,6 +147,9 @@ test "a row reads back the same, however it's written" (
   written = drawn.write(edit rng)
   found = read(written, drawn_table())
   expect (written, names_in(found), found.shape) == (written, drawn.names(), shape)
+
+  remarked = with_remark(edit rng, written)
+  expect (remarked, read(remarked, drawn_table())) == (remarked, found)
 }
 
 // These also mean something else in a row.
@@ -167,5 +179,6 @@ test "whatever a stitch is called in the table, it's read as itself anywhere in 
     ("{name} to end", "| {name} |"),
   ] {
     expect (written, spelled_with(table, written + stop)) == (written, stitches)
+    expect (written, spelled_with(table, "{written}{stop} (loosely)")) == (written, stitches)
   }
 }

@@ -2,7 +2,9 @@
 import random { Rng }
 import ./abbreviations { Side }
 import ./dictionary
-import ./drawn_rows { DrawnRow, draw_plain_row, draw_row, drawn_table, names_in, one_of }
+import ./drawn_rows {
+  DrawnRow, draw_plain_row, draw_row, drawn_table, names_in, one_of, with_remark,
+}
 import ./fit { Shape, Tally }
 import ./knitting_model
 import ./multiple { Multiple }
@@ -110,7 +112,9 @@ fn Drawn.write(self, edit rng: Rng) -> List<Written> {
     // Unless the last row is named, "all WS rows" ends at the even row after the numbered ones.
     can_fill = ending.starts_with("Rep")
       or (@rows.size % 2 == 0 and not lines.any(line => line.text.contains("and all")))
-    line = @write_line(edit rng, unwritten, can_fill and @slip is not some((_, :left_out)))
+    has_remark = rng.below(3) == 0
+    line =
+      @write_line(edit rng, unwritten, can_fill and @slip is not some((_, :left_out)), has_remark)
     unwritten.retain(row => not line.rows.has(row))
     lines.push(line)
   }
@@ -149,22 +153,32 @@ fn Drawn.write_slip(self, edit rng: Rng, row: Size, slip: Slip) -> List<Written>
       [Written { text: "{label} {stitches}", rows: [row] }]
     }
     :no_colon => {
-      line = @write_line(edit rng, List.filled_by(@rows.size - row, at => row + at), can_fill: true)
-      [Written { text: line.text.replace(":", ""), rows: [row], hides: true }]
+      has_remark = rng.below(3) == 0  // Under a note, it would then be more of the note.
+      later = List.filled_by(@rows.size - row, at => row + at)
+      line = @write_line(edit rng, later, can_fill: true, has_remark: has_remark)
+      [Written { text: line.text.replace(":", ""), rows: [row], hides: not has_remark }]
     }
   }
 }
 
 // Writes the first of the unwritten rows, along with some of the others that are just like it.
-fn Drawn.write_line(self, edit rng: Rng, unwritten: [Int], can_fill: Bool) -> Written {
+fn Drawn.write_line(
+  self,
+  edit rng: Rng,
+  unwritten: [Int],
+  can_fill: Bool,
+  has_remark: Bool,
+) -> Written {
   first = unwritten[0]
   side = @side_label(first)
   earlier = @rows[..first].find(@rows[first])
-  stitches = if earlier is some(row) and rng.below(2) == 0 {
+  var stitches = if earlier is some(row) and rng.below(2) == 0 {
     one_of(edit rng, ["As row {row + 1}", "Repeat row {row + 1}."])
   } else {
     @rows[first].write(edit rng)
   }
+
+  if has_remark { stitches = with_remark(edit rng, stitches) }
 
   same_side = unwritten.filter(row => row % 2 == first % 2)
   if can_fill and same_side.all(row => @rows[row] == @rows[first]) and rng.below(2) == 0 {
@@ -223,7 +237,10 @@ fn write_file(edit rng: Rng, lines: [Written]) -> (Text, Map<Int, Int>) {
     var can_break = false
     for word in line.text.words() {
       odds = if word == "pattern:" { 2 } else { 10 }
-      if can_break and word != "Row" and rng.below(odds) == 0 { file.push("{indent}  ") }
+
+      // A line that has a colon after "row 1" starts afresh, even if the colon is a remark's.
+      starts_row = word == "Row" or (word == "row" and line.text.contains("tip:"))
+      if can_break and not starts_row and rng.below(odds) == 0 { file.push("{indent}  ") }
 
       file[file.size - 1].add("{word} ")
       if not line.text.starts_with("#") and (word.has(':') or not is_nested) { can_break = true }
