@@ -434,6 +434,51 @@ test "after a refusal for a missing stitch, another width can be tried" {
   expect lines_on(180, lacking, "{horseshoe}e+").has("Row 0 (WS): (p12, m1) 6 times, p11, m1, p11.")
 }
 
+fn page_of(columns: Size, rows: [Text], keys: Str) -> List<Text> {
+  found = dictionary.read_file("test.txt", rows.join("\n"), samples.sample_table())
+  lines_on(columns, samples.dictionary_of(found), keys)
+}
+
+test "a remark shows under the chart and in the written rows, and changes nothing else" {
+  rows: List<Text> = ["Row 1: k2, yo, k3, yo, k2. (9 sts)", "Row 2: p2tog, p5, p2tog (7 sts)."]
+  page = page_of(80, rows, "7\r")
+  expect page[1] == "Fits your 7 stitches." and page.has("· · O · · · O · · ← 1")
+  expect page.has("Row 1 (RS) uses 7, makes 9") and page.has(rows[0])
+  expect page_of(80, rows, "7\rw")[3..5] == rows
+
+  keys = each("7", "7\r", "7\r{up}", "7\rw")
+  expect without_counts(page_of(80, rows, keys)) == page_of(80, without_counts(rows), keys)
+}
+
+fn without_counts(lines: [Text]) -> List<Text> {
+  lines.map(line => line.replace(" (9 sts)", "").replace(" (7 sts)", ""))
+}
+
+test "a pattern with remarks can have borders or an adjusting row" {
+  rows: List<Text> = [
+    "Row 1: k1, *yo, k2tog; rep from * to last st, k1 (keep it loose).",
+    "Row 2: p (rest row).",
+  ]
+  expect page_of(80, rows, "94\r")[1] == "Fits your 94 stitches."
+  expect page_of(80, rows, "95\rb")[2]
+    == "Worked on 94, with garter borders of 1 on the right and none on the left."
+  expect page_of(80, rows, "95\re").has("Row 0 (WS): p47, p2tog, p46.")
+}
+
+test "a remark that wraps is shown whole, and a row that refers back shows its own" {
+  rows: List<Text> = [
+    "Row 1: k2, *p2, k2; rep from * to end (no cables yet, just rib).",
+    "Row 2: p2, *k2, p2; rep from * to end. (This is the side that\n  faces in.)",
+    "Row 3: As row 1 (change color here).",
+    "Row 4: As row 2.",
+  ]
+  shown = rows.map(row => row.replace("\n ", ""))
+  expect page_of(100, rows, "\rw")[3..7] == shown
+
+  picked = each(0..4)
+  expect page_of(100, rows, "\r{up.repeat(picked)}")[27] == shown[picked]
+}
+
 const all_keys = [
   "9",
   "4",
