@@ -43,6 +43,7 @@
 - The list's columns are sized for all the patterns that are listed. "On 94" and the name get room first, and the name is cut only if those two don't fit. Techniques gives way, and then Widths. A pattern's widths are shown whole or not at all, there and on its page. With a count, a flag that has no room under Widths is shown under "On 94".
 - A pattern that doesn't fit is charted on its closest width, or the smaller of two that tie. With no count, it's charted on the width that's closest to 36.
 - A chart shows the fabric from the right side, with a square for each stitch that's made, and one for a stitch that makes none. Rows that are narrower than the widest get "no stitch" squares, in each repeat and then at the edges as README.md says, and the numbers below count those too. An odd number of repeated rows is drawn twice, once for each side.
+- The picked row has two lines under the chart. One that has a remark takes as many more from the chart as it needs.
 - A stitch with no symbol gets the first free character of its name, with the shortest names choosing first, or else a spare letter. After some 400 stitches those run out, and the rest share `?`.
 - `b` and `e` are offered when I've given a count and the pattern isn't flagged, even if it fits. Turning one on turns the other off, and `u` or leaving the pattern turns both off. The pattern stays on the width that it had reached.
 - If the charted width is my count, nothing is added and no stitch is needed, but the choice stays on. It stays on after a refusal too, when the page says why and charts the pattern alone.

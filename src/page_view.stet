@@ -1,7 +1,7 @@
 // The second screen: one pattern, with the widths that it's offered at.
 import extra/term_ui as ui
 import extra/tui { Run, Style }
-import ./abbreviations { Abbreviations, Side }
+import ./abbreviations { Abbreviations, Side, normalize }
 import ./adjusting_row { AdjustingRow, describe_changes }
 import ./app { App }
 import ./chart { Chart, ChartRow }
@@ -9,6 +9,7 @@ import ./chart_view
 import ./design { Design }
 import ./page { Choice, Layout, Page, Remedy }
 import ./pattern { Flag, Pattern }
+import ./remark
 import ./series { Count, Series, describe_change }
 import ./styles { bad, close, good, plain, quiet, strong, styled }
 
@@ -161,8 +162,18 @@ fn row_details(chart: Chart, row: ChartRow, written: Str) {
     wraps: false,
   )
 
-  // The height is fixed, so that the chart doesn't jump as she moves from row to row.
-  ui.column(height: :fixed(2), () => ui.text(written))
+  written_row(written)
+}
+
+// The height is fixed, so that the chart doesn't jump as she moves from row to row. It only grows
+// for a row whose remark would be cut off.
+fn written_row(written: Str) {
+  usual_lines = 2
+  has_remark = not remark.at_end_of(normalize(written)).is_empty()
+  ui.with_size(height: :fit, (columns, _) => {
+    grows = has_remark and tui.wrap([styled(written, plain)], columns).size > usual_lines
+    ui.column(height: if grows { :fit } else { :fixed(usual_lines) }, () => ui.text(written))
+  })
 }
 
 // Shows how the row uses up the stitches on the needle.

@@ -479,6 +479,15 @@ test "a remark that wraps is shown whole, and a row that refers back shows its o
   expect page_of(100, rows, "\r{up.repeat(picked)}")[27] == shown[picked]
 }
 
+test "under the chart, a long row gets more than two lines only to show its remark" {
+  row = "Row 1: {"k1, yo, k2tog, ".repeat(12)}k1"
+  remarked = "{row} (Keep the yarn overs loose.)"
+  columns = each(30, 47, 80)
+  page = page_of(columns, [remarked], "\r")
+  expect page.join(" ").contains(remarked) and page.any(line => line.ends_with("← 1"))
+  expect not page_of(columns, [row], "\r").join(" ").contains(row)
+}
+
 const all_keys = [
   "9",
   "4",

@@ -50,12 +50,14 @@ fn play(is_large: Bool, steps: [(Str, Str)]) {
 }
 
 // 20,000 small patterns, one with the most rows and stitches that there can be, and one that goes
-// past that many stitches.
+// past that many stitches. Each has a remark, and one of those is a megabyte long.
 fn write_large_dictionary() {
-  var text = "Pattern: Blanket\nRows 1-9998: (k1, p1) 4999 times, k1\nRow 9999: as row 1\n"
-  text.add("Pattern: Ruffle\nRow 1: *k1, yo*, k5000\nRow 2: purl\nDo not repeat\n")
+  var text = "Pattern: Blanket\nRows 1-9998: (k1, p1) 4999 times, k1\nRow 9999: as row 1 (last)\n"
+  text.add(
+    "Pattern: Ruffle\nRow 1: *k1, yo*, k5000\nRow 2: purl ({"so ".repeat(333_333)}loose)\nDo not repeat\n"
+  )
   for number in 0..20_000 {
-    text.add("Pattern: Lace {number}\nRow 2 and all WS rows: purl\n")
+    text.add("Pattern: Lace {number}\nRow 2 and all WS rows: purl (rest row)\n")
     for row in 1..16 by 2 {
       text.add("Row {row}: k1, *yo, k2tog, k{number % 50}; rep from * to end\n")
     }
@@ -87,6 +89,8 @@ fn main() {
     ("\x1b", "On 9999"),
     ("/ruffle\r\r-b", "uses 1 + 4,998 repeats of 1 + 5000 = 9999, makes 14997"),
     ("b", "stockinette borders of 1 on the right"),
+    ("\x1b[A", "Row 2: purl (so so"),
+    ("\x1b[B", "Row 1: *k1, yo*"),
     ("\x1b", "On 9999"),
     ("\x1b", "Blanket"),
     ("5000a/blanket\r\re", "(p1, m1) 4999 times, p1"),
