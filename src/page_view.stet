@@ -170,7 +170,7 @@ fn row_details(chart: Chart, row: ChartRow, written: Str) {
 fn written_row(written: Str) {
   usual_lines = 2
   has_remark = not remark.at_end_of(normalize(written)).is_empty()
-  ui.with_size(height: :fit, (columns, _) => {
+  ui.with_size(height: if has_remark { :fit } else { :fixed(usual_lines) }, (columns, _) => {
     grows = has_remark and tui.wrap([styled(written, plain)], columns).size > usual_lines
     ui.column(height: if grows { :fit } else { :fixed(usual_lines) }, () => ui.text(written))
   })

@@ -488,6 +488,12 @@ test "under the chart, a long row gets more than two lines only to show its rema
   expect not page_of(columns, [row], "\r").join(" ").contains(row)
 }
 
+test "a row with no remark keeps its two lines on a very short screen" {
+  var app = App.new(Dictionary.sample(), none), session = ui.Session.new((80, 9))
+  session.send_keys("94/feather\r\r{up}{up}", uses_alt: false)
+  expect render(edit session, edit app).text().contains("last 2 sts, k2.")
+}
+
 const all_keys = [
   "9",
   "4",
