@@ -6,6 +6,17 @@ const brackets = ascii_set("()[]")
 // The end of a normalized row that has the form of a remark, with any full stop after it, or else
 // nothing. It may still turn out to be stitches, as it does in "end with (k1, p1)".
 pub fn at_end_of(text: Str) -> Str {
+  claim text.ends_with(result)
+
+  // It's never a whole row, nor a bracket that follows a comma or a semicolon.
+  claim if not result.is_empty() {
+    start = text.size - result.size
+    start > 0
+      and text[start] == '('
+      and text[start - 1] == ' '
+      and text.get(start - 2) is not some(',' | ';')
+  }
+
   closed = text.trim_suffix(".").trim_end().strip_suffix(")") else return ""
   (before, some(inside)) = closed.cut_last('(') else return ""
   if not before.ends_with(" ") or before.ends_with(", ") or before.ends_with("; ") { return "" }
@@ -14,4 +25,13 @@ pub fn at_end_of(text: Str) -> Str {
   }
 
   text[before.size..]
+}
+
+// Whatever has that form is found, with or without a full stop after it.
+pub proof fn is_found(text: Str, stitches: Str, said: Str, stop: Str) {
+  require text.bytes == stitches.bytes + [' ', '('] + said.bytes + [')'] + stop.bytes
+  require stop is "" | ".", stitches.bytes.last() is not some(',' | ';')
+  require not said.is_blank(), not label.is_side(said)
+  require every byte in said.bytes { byte is not '(' | ')' | '[' | ']' }
+  claim at_end_of(text).size == text.size - stitches.size - 1
 }
