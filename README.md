@@ -42,9 +42,9 @@ It's a folder like [dictionary/](dictionary), with patterns in `.txt` files and 
 The table needs the columns `abbreviation`, `uses` and `makes`. It may also have `technique` (blank if everyone knows the stitch, and with commas between several), `meaning`, `symbol` and `wrong side symbol`. A symbol is one character, or one for each stitch that's made. A stitch that has none is given a character of its own. An abbreviation that uses and makes 0, such as `pm`, is a marker. It shows in the written rows, but has no square, isn't in the key and needs no technique.
 
     Pattern: Little Arrowhead
-    Note: Any remarks go on lines like this one.
+    Note: Notes on the whole pattern go on lines like this one.
     Row 1 (RS): k1, *yo, ssk, k1, k2tog, yo, k1; rep from * to end.
-    Row 2 and all WS rows: Purl.
+    Row 2 and all WS rows: Purl (rest row).
     Row 3: k2, *yo, s2kp, yo, k3; rep from * to last 5 sts,
       yo, s2kp, yo, k2.
     Repeat rows 1-4.
@@ -55,11 +55,20 @@ The table needs the columns `abbreviation`, `uses` and `makes`. It may also have
 - All of the rows are repeated, unless a line says `Repeat rows 3-10` or `Do not repeat`.
 - A row is flagged if its repeat is out of step with the rows below, as a lace of 9 is on a rib of 2, since that's usually a slip. To say that it's meant, state the pattern's multiple on a line of its own, before or after the rows: `Multiple of 18`, `Multiple of 18 + 4` or `Multiple of 18 sts plus 4 stitches.` Every row then has to come out even on all of 22, 40, 58 and so on, apart from any that are only too narrow. The pattern still fits wherever its rows come out even, stated or not. Indented under a note, that line is more of the note.
 - A line that's indented further carries on the one above, unless it starts with a row's label and has its colon, as in `Row 3:`. Under a row, `Note:` and `Pattern:` start afresh too. Under a note, `Repeat rows 3-10` and `Do not repeat` do.
-- Under a note, a row that lacks only its colon, as in `Row 2 *k2, p2*`, flags the pattern at that row. The line has to start with a row's label, and all the rest of that one line has to read as a row's instructions. So a row with no colon is still lost in the note if it also has a slip in its label or its stitches, or wraps partway through. So is a row with no number.
+- Under a note, a row that lacks only its colon, as in `Row 2 *k2, p2*`, flags the pattern at that row. The line has to start with a row's label, and all the rest of that one line has to read as a row's instructions. So a row with no colon is still lost in the note if it also has a slip in its label or its stitches, wraps partway through, or ends with a remark. So is a row with no number.
 - A line that starts with `#` is ignored.
 
+### Remarks
+Any row may end with one remark in round brackets, just before or after its full stop, as in `Row 1: k2, yo, k3. (6 sts)` or `Row 3: As row 1 (change color here).` It's shown as you typed it, under the chart and in the written rows. It has no square, isn't in the key and needs no technique.
+
+- A space comes before it, and no comma or semicolon. It has no round or square brackets inside it.
+- It's never checked, whatever it says. So a wrong `(9 sts)` isn't flagged, and the comma matters: `k2, (yo, k2tog)` uses 4 stitches, but `k2 (yo, k2tog)` uses 2 and has a remark. A bracket after `end with`, or one that's part of an abbreviation, is still stitches.
+- A remark is flagged in a label, in the middle of a row or in square brackets, or if it's empty, isn't closed or is all that the row says. A `Repeat rows` or `Multiple of` line can't have one.
+- A row's side goes in its label, so a row that ends with `(RS)`, `(WS)`, `(right side)` or `(wrong side)` is flagged.
+- It can wrap onto an indented line, by the rules above. So don't wrap it just before `Note:`, `Pattern:` or `#`, or before words such as `row 3` if a colon follows on that line.
+
 ## What's proved, and what's only tested
-The proofs begin once a pattern's rows have been read into stitches and put in order, and it's known which of them repeat and what multiple it states, if any. They end before anything is put on the screen. They cover every count up to 9,999.
+Apart from the form of a remark, the proofs begin once a pattern's rows have been read into stitches and put in order, and it's known which of them repeat and what multiple it states, if any. They end before anything is put on the screen. They cover every count up to 9,999.
 
 - **Widths.** A pattern that isn't flagged fits a count exactly when each row's edges and whole repeats use just what the previous row made, and the last row leaves what the first repeated row needs. That's also just when the search counts it as a fit. The widths that are offered do fit, and no closer one does. All of that holds whether or not it states its multiple.
 - **Stated multiples.** A pattern that states its multiple, and isn't flagged, fits every stated width from its own narrowest width up.
@@ -70,6 +79,7 @@ The proofs begin once a pattern's rows have been read into stitches and put in o
   - It's the first repeated row, and the rows can be worked once at a width where they can't start over. They start over at one width at most.
   - The rows as far as that one need more than 9,999 stitches, on their narrowest width or the next.
 - **Counts in a row.** Stitches that are worked several times, as in `k3` or `(yo, k1) 6 times`, are written out exactly that often, and that's only refused if they'd use or make more than 9,999. The same limit is all that refuses a row's edges and one repeat as too wide. Reading the number is only tested.
+- **A remark's form.** A last bracket in the form above is picked out as a possible remark. One that starts the row, has no space before it, or follows a comma or a semicolon never is. Only tested: telling it from a side or from stitches, that it changes no widths, techniques or chart, and that a pattern that's sound with no remarks is read that way.
 - **Techniques.** A pattern that isn't flagged needs just the techniques of its stitches, so if it's listed, none of its stitches has a technique that's unticked. For a flagged pattern, only the rows that could be read count.
 - **The list.** It has just the patterns that have each word of the name, need no technique that's unticked, and fit or are within 4 stitches. With no count, or after `a`, width is left out of that. No pattern is there twice. With a count, the closest come first and the flagged ones last. Ignoring case and accents, and putting ties in order of name, are only tested.
 - **The chart.** An opened pattern is charted on your own count if it fits, or else on the closest width that does. Its rows are the pattern's, in order and on alternate sides. The first uses that many stitches, and each of the others uses what the one below made. A row has the squares of each of its stitches once, in the order that they're worked. Which symbol a square has, and where the "no stitch" squares and the brackets go, are only tested.
@@ -78,6 +88,6 @@ The proofs begin once a pattern's rows have been read into stitches and put in o
   - An adjusting row is on the other side from row 1. It has one kind of increase or decrease, with plain stretches between them and at both ends. Those differ by one stitch at most, and the longer come first.
   - Only tested: what the keys choose and where `+` stops, the written wording, the reason that's given for a refusal, the warning and the dividers. An adjusting row's wording has to read back as the stitches that are charted.
 
-Also only tested: reading the table and the files, including stated multiples and markers, turning a bad row into a flag with its number, line and message, and the screens and keys. Patterns are drawn at random, written out in the forms above with markers among their stitches, and read back. They have to give the same rows and techniques, and the widths or the first bad row that a model finds by knitting each width. Abbreviations are drawn too, and each has to be read as itself and, if it has no symbol, look like no other. So are names, widths and screen sizes for the list, and panels for the chart's edges.
+Also only tested: reading the table and the files, including stated multiples and markers, turning a bad row into a flag with its number, line and message, and the screens and keys. Patterns are drawn at random, written out in the forms above with markers among their stitches and remarks after them, and read back. They have to give the same rows and techniques, and the widths or the first bad row that a model finds by knitting each width. Abbreviations are drawn too, and each has to be read as itself and, if it has no symbol, look like no other. So are names, widths and screen sizes for the list, and panels for the chart's edges.
 
 Checked at run time: any index or sum that the compiler can't prove safe, and that a chart is only asked for on a width that fits. The proofs don't say that the program never panics.
