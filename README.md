@@ -68,26 +68,26 @@ Any row may end with one remark in round brackets, just before or after its full
 - It can wrap onto an indented line, by the rules above. So don't wrap it just before `Note:`, `Pattern:` or `#`, or before words such as `row 3` if a colon follows on that line.
 
 ## What's proved, and what's only tested
-Apart from the form of a remark, the proofs begin once a pattern's rows have been read into stitches and put in order, and it's known which of them repeat and what multiple it states, if any. They end before anything is put on the screen. They cover every count up to 9,999.
+The proofs are about a pattern as the program has read it: its rows and their stitches, the side that it starts on, which rows repeat, and any multiple that it states. Reading is only tested, except where it's named below. So if a row is misread, or lost in a note, you can still be told that the pattern fits when it doesn't. The proofs cover every count up to 9,999, and end before anything is put on the screen.
 
-- **Widths.** A pattern that isn't flagged fits a count exactly when each row's edges and whole repeats use just what the previous row made, and the last row leaves what the first repeated row needs. That's also just when the search counts it as a fit. The widths that are offered do fit, and no closer one does. All of that holds whether or not it states its multiple.
+- **Widths.** A pattern that isn't flagged fits a count exactly when row 1's edges and whole repeats use that count, each later row's use just what the row before made, and the last row leaves what the first repeated row needs. A repeat is worked at least once. The search goes by the same rule. The widths that are offered do fit, and no closer one does. All of that holds whether or not it states its multiple.
 - **Stated multiples.** A pattern that states its multiple, and isn't flagged, fits every stated width from its own narrowest width up.
-- **Miscounts.** When the check of the counts names a row, the rows before it can all be worked at some width, and are in step or, if a multiple is stated, bear it out. And one of these is true:
+- **Miscounts.** When the check of the counts blames a row, the rows before it can all be worked at some width. They bear out the stated multiple, or are in step if there's none. And one of these is true of the row that's blamed:
   - The row can't be worked at any width.
   - No multiple is stated, and it's out of step: its repeat neither divides the repeat that the rows below leave, nor is a multiple of it. With no multiple, rows that pass the check are never out of step.
   - The rows as far as that one don't bear out the stated multiple: they can't be worked on some stated width, though they can on a narrower width. Rows that pass the check always bear it out.
   - It's the first repeated row, and the rows can be worked once at a width where they can't start over. They start over at one width at most.
   - The rows as far as that one need more than 9,999 stitches, on their narrowest width or the next.
-- **Counts in a row.** Stitches that are worked several times, as in `k3` or `(yo, k1) 6 times`, are written out exactly that often, and that's only refused if they'd use or make more than 9,999. The same limit is all that refuses a row's edges and one repeat as too wide. Reading the number is only tested.
-- **A remark's form.** A last bracket in the form above is picked out as a possible remark. One that starts the row, has no space before it, or follows a comma or a semicolon never is. Only tested: telling it from a side or from stitches, that it changes no widths, techniques or chart, and that a pattern that's sound with no remarks is read that way.
-- **Techniques.** A pattern that isn't flagged needs just the techniques of its stitches, so if it's listed, none of its stitches has a technique that's unticked. For a flagged pattern, only the rows that could be read count.
+- **Counts in a row.** Stitches that are worked several times, as in `k3` or `(yo, k1) 6 times`, are written out exactly that often, and that's only refused if they'd use or make more than 9,999. A row by itself is only too wide if its edges and one repeat would pass that limit. Reading the number, and which stitches it applies to, is only tested.
+- **A remark's form.** A last bracket in the form above is picked out as a possible remark. One that starts the row, has no space before it, or follows a comma or a semicolon never is. Only tested: telling it from a side or from stitches, flagging one that's misplaced or isn't closed, that a remark changes no widths, techniques or chart, and that nothing is taken for a remark if the pattern is sound without doing so.
+- **Techniques.** A pattern that isn't flagged needs just the techniques of its stitches, so if it's listed, none of its stitches has a technique that's unticked. A flagged pattern needs those of the rows that could be read, but that isn't proved.
 - **The list.** It has just the patterns that have each word of the name, need no technique that's unticked, and fit or are within 4 stitches. With no count, or after `a`, width is left out of that. No pattern is there twice. With a count, the closest come first and the flagged ones last. Ignoring case and accents, and putting ties in order of name, are only tested.
 - **The chart.** An opened pattern is charted on your own count if it fits, or else on the closest width that does. Its rows are the pattern's, in order and on alternate sides. The first uses that many stitches, and each of the others uses what the one below made. A row has the squares of each of its stitches once, in the order that they're worked. Which symbol a square has, and where the "no stitch" squares and the brackets go, are only tested.
 - **Borders and adjusting rows.** With either, the first row uses exactly your count, and each of the others uses what the one below made. Between the borders or above row 0 are the pattern's own rows, on a width that it fits. You get the one that you chose, unless the width is your count, or it's refused. It's only refused if the table lacks a stitch or gives it unusual numbers, if every width is too wide for borders, or if a plain stretch would be empty. Then the pattern is charted alone.
   - Borders only change a width that's over your count, and then to the widest that isn't. They're equal, or the right one has one more stitch. They're the outermost squares of every row, and are the table's `k`, or its `p` on stockinette's wrong side.
   - An adjusting row is on the other side from row 1. It has one kind of increase or decrease, with plain stretches between them and at both ends. Those differ by one stitch at most, and the longer come first.
-  - Only tested: what the keys choose and where `+` stops, the written wording, the reason that's given for a refusal, the warning and the dividers. An adjusting row's wording has to read back as the stitches that are charted.
+  - Only tested: what the keys choose and where `+` stops, the written wording, the reason that's given for a refusal, the warning and the dividers. A test reads an adjusting row's wording back, and compares it with the stitches that are charted.
 
-Also only tested: reading the table and the files, including stated multiples and markers, turning a bad row into a flag with its number, line and message, and the screens and keys. Patterns are drawn at random, written out in the forms above with markers among their stitches and remarks after them, and read back. They have to give the same rows and techniques, and the widths or the first bad row that a model finds by knitting each width. Abbreviations are drawn too, and each has to be read as itself and, if it has no symbol, look like no other. So are names, widths and screen sizes for the list, and panels for the chart's edges.
+Also only tested: reading the table and the files, including stated multiples and markers, turning a bad row into a flag with its number, line and message, and the screens and keys. Patterns are made up at random, written out in the forms above with markers among their stitches and remarks after them, and read back. They have to give the same rows and techniques, and the widths or the first bad row that a model finds by knitting each width. Random abbreviations each have to be read as themselves and, if they have no symbol, look like no other. The list is tried with random names, widths and screen sizes, and the chart's edges with random patterns of one width.
 
 Checked at run time: any index or sum that the compiler can't prove safe, and that a chart is only asked for on a width that fits. The proofs don't say that the program never panics.
