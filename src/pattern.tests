@@ -50,6 +50,26 @@ test "it does after any repeat, but to end, end k2 is flagged" {
   expect outcome(["Row 1: *k2, p2; rep from * to end, end k2."]).starts_with("row 1, line 1:")
 }
 
+test "a rib with no brackets is flagged, and brackets are asked for" {
+  row = each(
+    "K2, p2 across",
+    "K1, p1 to end",
+    "knit 2, purl 2 to last 2 sts, k2",
+    "p2, c4f across",
+    "k1, kfb to last st, k1",
+  )
+  expect outcome(["Row 1: {row}."])
+    .starts_with("row 1, line 1: put brackets around what's repeated")
+}
+
+test "a repeat needs no brackets if it's first, or is plain knitting or purling" {
+  expect outcome(["Row 1: (k2, p2) across."]) == "1 rows, multiple of 4"
+  expect outcome(["Row 1: k3, purl to last 3 sts, k3."]) == "1 rows, 7 or more"
+  expect outcome(["Row 1: kfb across.", "Row 2: p2tog across."]) == "2 rows, any number"
+  expect outcome(["Row 1: k1, (kfb) to last st, k1.", "Row 2: k1, (p2tog) to last st, k1."])
+    == "2 rows, 3 or more"
+}
+
 test "a repeat that has only markers is flagged" {
   expect outcome(["Row 1: k2, *pm; rep from * to last 2 sts, k2."]).starts_with("row 1, line 1:")
 }
