@@ -5,18 +5,18 @@ import ./fit { Shape, Tally }
 import ./row { Row, Run }
 
 // `is_counted` says that a number can come straight after it, as in "k3".
-table Kind | written: Str    | uses: Int | makes: Int | techniques: Str       | is_counted: Bool {
-  knit     | "k"             | 1         | 1          | ""                    | true
-  purl     | "p"             | 1         | 1          | ""                    | true
-  slip     | "sl"            | 1         | 1          | "slipping"            | true
-  over     | "yo"            | 0         | 1          | "yarn overs"          | true
-  twisted  | "k1 tbl"        | 1         | 1          | "twisting"            | false
-  together | "k2tog"         | 2         | 1          | "decreases"           | false
-  passed   | "sl1, k1, psso" | 2         | 1          | "slipping, decreases" | false
-  lifted   | "m1"            | 0         | 1          | "increases"           | false
-  doubled  | "kfb"           | 1         | 2          | "increases"           | false
-  cable    | "2/1 rc"        | 3         | 3          | "cables"              | false
-  dropped  | "drop"          | 1         | 0          | "dropping"            | false
+pub table Kind | written: Str    | uses: Int | makes: Int | techniques: Str       | is_counted: Bool {
+  knit         | "k"             | 1         | 1          | ""                    | true
+  purl         | "p"             | 1         | 1          | ""                    | true
+  slip         | "sl"            | 1         | 1          | "slipping"            | true
+  over         | "yo"            | 0         | 1          | "yarn overs"          | true
+  twisted      | "k1 tbl"        | 1         | 1          | "twisting"            | false
+  together     | "k2tog"         | 2         | 1          | "decreases"           | false
+  passed       | "sl1, k1, psso" | 2         | 1          | "slipping, decreases" | false
+  lifted       | "m1"            | 0         | 1          | "increases"           | false
+  doubled      | "kfb"           | 1         | 2          | "increases"           | false
+  cable        | "2/1 rc"        | 3         | 3          | "cables"              | false
+  dropped      | "drop"          | 1         | 0          | "dropping"            | false
 }
 
 pub fn drawn_table() -> Abbreviations {

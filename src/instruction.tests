@@ -1,5 +1,5 @@
 import random
-import ./drawn_rows { draw_row, drawn_table, names_in, one_of, with_remark }
+import ./drawn_rows { Kind, draw_row, drawn_table, names_in, one_of, with_remark }
 import ./fit { Shape, Tally }
 import ./samples { sample_table, table_of }
 
@@ -81,6 +81,25 @@ test "so can a repeat that has no star" {
   expect spelled("{each("Purl", "p", "p1")} across, end k2.") == "| p | k k"
   expect spelled("{each("(k2, p2)", "purl")} {each("across, k2", "to end, end k2")}")
     == "its repeat leaves 0 stitches, but what follows uses 2"
+}
+
+test "a row is never read if it leaves in doubt where its repeat starts" {
+  kind = each(Kind.all)
+  repeated = kind.written + each("", " once", " x3", if kind.is_counted { "1" } else { " twice" })
+  extent = each("across", "to end", "to last 2 sts, k2", "across, end k2")
+  edge = each("k2", "yo", "k2tog, pm", "(k1, p1) twice")
+  table = drawn_table()
+
+  bracketed = spelled_with(table, "{edge}, ({repeated}) {extent}")
+  bare = spelled_with(table, "{edge}, {repeated} {extent}")
+  expect not bracketed.contains("brackets")
+  expect if repeated is "k" | "p" { bare == bracketed } else { bare.starts_with("put brackets") }
+
+  // With no stitch before it, there's nothing else that could be repeated.
+  for start in ["", "pm, "] {
+    expect spelled_with(table, "{start}{repeated} {extent}")
+      == spelled_with(table, "[{repeated}] {extent}")
+  }
 }
 
 test "markers are left out, and don't change how the rest of a row is read" {
