@@ -24,6 +24,7 @@
 - No written number or stitch count can be more than 9,999, nor any row on a pattern's narrowest width, so that the arithmetic can't overflow. On a wider one, increases may take a row past that. Brackets go up to 31 deep. A pattern that's over either limit is flagged.
 - A row with no repeat makes the pattern a panel, which fits exactly one width.
 - A repeat that says "to last 3 sts", "to end" or "across" has to be followed by just that many stitches, or its row is flagged. But after any repeat, starred or not, "across" is ignored if "end", "end with" or "ending with" comes before the next stitch.
+- A marker isn't a stitch that comes before a repeat, so `pm, kfb across` needs no brackets. Nor does an abbreviation that starts with a bracket of its own.
 - The first repeated row follows on from the last row. Rows that can start over at just one of their widths are flagged.
 - Unless the pattern states its multiple, a row's repeat has to divide the repeat that the rows below it leave, or be a multiple of it. So 7 on 6 is flagged, and so is 4 on 6, unless there's a 12 below both.
 - If it states its multiple, the first row that doesn't come out even on all of the stated widths is flagged instead, and the message names that multiple. Widths that are only too narrow for the edges and one repeat don't count. The stated widths have no end, so a row with no repeat never bears them out. A multiple of 0, one that can't be read or a second one flags the pattern at that line, unless a row has more wrong with it than being out of step.

@@ -50,6 +50,7 @@ The table needs the columns `abbreviation`, `uses` and `makes`. It may also have
     Repeat rows 1-4.
 
 - A row has at most one repeat: `*k1, p1; rep from *`, `*k1, p1*`, `(k1, p1) to end`, `k to last 2 sts`, or just `Knit` or `Purl`. After any repeat, `across, end k2` works two more stitches, but `across, k2` and `to end, end k2` are flagged.
+- When other stitches come before it, a repeat with no brackets or star has to be a plain `k`, `p`, `knit` or `purl` with no number. So `k2, p2 across` and `k1, kfb to last st, k1` are flagged. Write `(k2, p2) across` and `k1, (kfb) to last st, k1`.
 - Brackets are worked a set number of times, as in `(yo, k1) 6 times`, `[k1, p1] twice` or `(k1, p1) x3`.
 - Rows can share a line, as in `Rows 1, 3 and 5-7:`, or refer back, as in `Row 6: As row 2`.
 - All of the rows are repeated, unless a line says `Repeat rows 3-10` or `Do not repeat`.

@@ -70,7 +70,12 @@ test "nor is a row with a slip in its label" {
 }
 
 test "nor is a row with no colon" {
-  row = each("Row 2 *k2, p2; rep from * to end.", "Row 2 (k2, p2) to end", "Row 2 (WS) as row 1")
+  row = each(
+    "Row 2 *k2, p2; rep from * to end.",
+    "Row 2 (k2, p2) to end",
+    "Row 2 (WS) as row 1",
+    "Row 2 k2, p2 across",
+  )
   expect read_text(["Row 1: Knit.", "Note: Keep it loose.", "  {row}"]) == ["Ribs: row 2, line 3"]
 }
 

@@ -153,7 +153,8 @@ fn DrawnRow.write_repeat(self, edit rng: Rng) -> Text {
 
   if @repeat is [:stitch(kind, 1)] and rng.below(4) > 0 {
     if kind is :knit | :purl and rng.below(2) == 0 { return kind.name }
-    return "{kind.written} {extent}"
+    is_first = @before.all(item => item is :marker)
+    if is_first or kind is :knit | :purl { return "{kind.written} {extent}" }
   }
 
   inner = write_items(edit rng, @repeat)

@@ -5,11 +5,17 @@ import ./row { Row, Run }
 import ./series { Count, TooWide, max_stitches }
 import ./words { Unreadable, Words }
 
-pub fn read(written: Str, table: Abbreviations, allows_remark: Bool = true) -> Row
-    fails Unreadable {
+// Unless `is_strict`, it also accepts wording that a knitter may mean another way. That's only for
+// telling a row from other text.
+pub fn read(
+  written: Str,
+  table: Abbreviations,
+  allows_remark: Bool = true,
+  is_strict: Bool = true,
+) -> Row fails Unreadable {
   text = normalize(written)
   words = Words.new(text, if allows_remark { remark.at_end_of(text) } else { "" })
-  read_row(words, table) catch e {
+  read_row(words, table, is_strict) catch e {
     fail match e {
       Unreadable(problem) => problem
       TooWide(_) => Unreadable { message: "it has more than {max_stitches} stitches" }
@@ -18,15 +24,16 @@ pub fn read(written: Str, table: Abbreviations, allows_remark: Bool = true) -> R
   }
 }
 
-// `leaves` is the number of stitches that the row says are left over after the repeat.
-data Repeat { run: Run, leaves: Count? }
+// `leaves` is the number of stitches that the row says are left over after the repeat. One that
+// `needs_brackets` may be meant to start earlier, as in "k2, p2 across".
+data Repeat { run: Run, leaves: Count?, needs_brackets: Bool = false }
 
 type Part = once(Run) | repeated(Repeat) | markers
 
 // An abbreviation or a bracket. Markers are left out of its run.
 data Item { run: Run, is_only_markers: Bool }
 
-fn read_row(take words: Words, table: Abbreviations) -> Row {
+fn read_row(take words: Words, table: Abbreviations, is_strict: Bool) -> Row {
   var before = Run.new(), after = Run.new()
   var repeat: Repeat? = none, is_first = true
   loop {
@@ -45,6 +52,10 @@ fn read_row(take words: Words, table: Abbreviations) -> Row {
   }
 
   if repeat is some(found) {
+    if is_strict and found.needs_brackets {
+      fail Unreadable { message: "put brackets around what's repeated, as in \"(k2, p2) across\"" }
+    }
+
     check_repeat(found, after)
     return Row.new(before, found.run, after)
   }
@@ -92,14 +103,22 @@ fn read_part(edit words: Words, table: Abbreviations, is_first: Bool) -> Part {
   start = words.rest
   Item { run, is_only_markers } = read_item(edit words, table)
   written = start[..start.size - words.rest.size].trim().trim_suffix(".")
-  if eat_across_before_end(edit words, table) { return :repeated(Repeat { run, leaves: none }) }
+  needs_brackets = not is_first and not shows_its_start(written)
+  if eat_across_before_end(edit words, table) {
+    return :repeated(Repeat { run, leaves: none, needs_brackets })
+  }
 
   // "Purl", with no number, is all the way across, and so is a row that only says "p".
   is_across = written is "knit" | "purl"
     or (is_first and written is "k" | "p" and has_no_more_stitches(words, table))
   leaves = read_extent(edit words)
-  if leaves is not none or is_across { return :repeated(Repeat { run, leaves }) }
+  if leaves is not none or is_across { return :repeated(Repeat { run, leaves, needs_brackets }) }
   if is_only_markers { :markers } else { :once(run) }
+}
+
+// Whether it's clear that a repeat with no star doesn't include the stitches before it.
+fn shows_its_start(repeat: Str) -> Bool {
+  repeat is "k" | "p" | "knit" | "purl" or repeat.get(0) is some('(' | '[')
 }
 
 fn has_no_more_stitches(take words: Words, table: Abbreviations) -> Bool {

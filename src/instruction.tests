@@ -111,7 +111,11 @@ test "markers are left out, and don't change how the rest of a row is read" {
 }
 
 expect spelled(each("pm", "pm, (pm) twice.")) == "it uses no stitches"
-expect spelled(each("k2, *pm*", "k2, pm to end")) == "its repeat has to both use and make stitches"
+
+expect spelled(each("k2, *pm*", "k2, (pm) to end"))
+  == "its repeat has to both use and make stitches"
+
+expect spelled("k2, pm to end").starts_with("put brackets around what's repeated")
 expect spelled("k1, pm2") == "\"pm2\" isn't in the table of abbreviations"
 expect spelled(each("k0, p", "p, k0")) == "p |  |"
 expect spelled("yo 1 time, k2tog 1 time") == "yo k2tog |  |"

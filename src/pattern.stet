@@ -131,14 +131,22 @@ pub fn row_without_colon(
 ) -> (Label, Unreadable)? {
   if text.has(':') { return none }
   (found, rest) = label.split_off(text) catch _ { return none }
-  if read_instruction(rest, table, allows_remark) is :unreadable(_) { return none }
+  if read_instruction(rest, table, allows_remark, is_strict: false) is :unreadable(_) {
+    return none
+  }
+
   (found, Words.new(rest).expected("a colon"))
 }
 
-fn read_instruction(written: Str, table: Abbreviations, allows_remark: Bool = true) -> Instruction {
+fn read_instruction(
+  written: Str,
+  table: Abbreviations,
+  allows_remark: Bool = true,
+  is_strict: Bool = true,
+) -> Instruction {
   {
     if label.read_reference(written, allows_remark) is some(number) { return :same_as(number) }
-    :stitches(Frozen.of(instruction.read(written, table, allows_remark)))
+    :stitches(Frozen.of(instruction.read(written, table, allows_remark, is_strict)))
   } catch e {
     :unreadable(e.message)
   }
