@@ -69,6 +69,36 @@ test "a remark doesn't hide a miscount" {
     == "row 1: its repeat leaves 2 stitches, but what follows uses 0"
 }
 
+test "an instruction in a row's last bracket is flagged" {
+  row = each(
+    "*k2, p2; rep from * (end k2)",
+    "k2, (yo, k2tog) (3 times)",
+    "k1, *yo, k2tog; rep from * (3 more times)",
+    "k1, (yo, k2tog) (to end)",
+    "k1, *yo, k2tog, k2; rep from * (yo, k2tog)",
+    "k4, c4f (c4b)",
+  )
+  expect outcome(["Row 1: {row}."]).starts_with("row 1: its last bracket is an instruction")
+}
+
+test "other wording is still a remark, and a count is never checked" {
+  expect outcome(["Row 1: k2, (yo, k2tog) 3 times ({each(8, 9, 99999)} sts)."]) == "exactly 8"
+  said = each(
+    "knit the first stitch tightly",
+    "end",
+    "end with a purl",
+    "twice as long",
+    "3 times over",
+    "more times",
+    "3 more",
+    "x",
+    "across the back",
+    "k7tog",
+    "pm",
+  )
+  expect outcome(["Row 1: *k2, p2* ({said})."]) == "multiple of 4"
+}
+
 test "a remark in any other place or form is still flagged" {
   line = each(
     "Row 1: k2 (loosely), p2.",
