@@ -141,6 +141,29 @@ pub fn with_remark(edit rng: Rng, row: Str) -> Text {
   }
 }
 
+// Some stitches, how often or how far.
+pub fn draw_instruction(edit rng: Rng) -> Text {
+  number = one_of(edit rng, ["{rng.below(20)}", "9999", "10000", "9".repeat(30)])
+  (uses, makes) = (rng.below(5), 1 + rng.below(5))
+  items = draw_items(edit rng, uses, makes)
+  drawn = write_items(edit rng, items)
+  stitches = one_of(edit rng, [drawn, drawn, "k{number}, p{number}", "yo k2tog", "purl"])
+  match rng.below(3) {
+    0 => one_of(edit rng, ["", "end ", "end with ", "ending with "]) + stitches
+    1 => one_of(edit rng, [
+      "{number} times",
+      "{number} more times",
+      "1 more time",
+      "once",
+      "twice",
+      "x{number}",
+      "× {number}",
+    ])
+    else =>
+      one_of(edit rng, ["across", "to end", "to the end", "to last st", "to last {number} sts"])
+  }
+}
+
 fn DrawnRow.write_repeat(self, edit rng: Rng) -> Text {
   if @repeat.is_empty() { return "" }
 

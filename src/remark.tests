@@ -1,4 +1,6 @@
+import random
 import ./dictionary
+import ./drawn_rows { draw_instruction, drawn_table, one_of }
 import ./pattern { Pattern }
 import ./samples { sample_table, table_of }
 
@@ -79,6 +81,22 @@ test "an instruction in a row's last bracket is flagged" {
     "k4, c4f (c4b)",
   )
   expect outcome(["Row 1: {row}."]).starts_with("row 1: its last bracket is an instruction")
+}
+
+test "no instruction is dropped as a remark, unless it's among other words" (seed: u64) {
+  var rng = random.new(seed)
+  drawn = draw_instruction(edit rng)
+  said = one_of(edit rng, [drawn, "{drawn}.", " {drawn.upper_ascii()} "])
+  row = one_of(edit rng, ["k4", "p", "Knit.", "*k2, p2*", "k2, (yo, k2tog)", "As row 1"])
+  text = "Row 1: k4\nRow 2: {row} ({said}){one_of(edit rng, ["", "."])}"
+  found = dictionary.read_file("test.txt", text, drawn_table())[0]
+  expect (text, describe(found).cut(':').0) == (text, "row 2")
+
+  // A remark has no brackets inside it, whatever it says.
+  if said.find_in(brackets) is not none { return }
+  remarked = "Row 1: k4\nRow 2: {row} ({one_of(edit rng, ["{said} loosely", "not {said}"])})"
+  expect (remarked, describe(dictionary.read_file("test.txt", remarked, drawn_table())[0]))
+    == (remarked, "exactly 4")
 }
 
 test "other wording is still a remark, and a count is never checked" {
