@@ -1,7 +1,7 @@
 # Notes
 
 ## Open questions
-- **Should a remark that reads as stitches or a count be flagged?** The ticket tells a remark from stitches by the comma, so `k2 (yo, k2tog)` and `k2tog (twice)` each use 2 and have a remark. A comma that's lost before a row's last bracket used to be flagged. Now it only is if the rows no longer add up.
+- **Should a last bracket that gives both stitches and how far be flagged?** A remark is flagged if it's just one of the three kinds of instruction, and other wording is still a remark. So `k2 (purl to end)` uses 2 stitches.
 - **Should a row with a remark and no colon be flagged when it's indented under a note?** `Row 2 purl (rest row)` is more of the note there, since a pattern that wasn't flagged before remarks has to be read as it was. Without its remark, that line is flagged.
 
 ## What must always hold
@@ -30,6 +30,7 @@
 - If it states its multiple, the first row that doesn't come out even on all of the stated widths is flagged instead, and the message names that multiple. Widths that are only too narrow for the edges and one repeat don't count. The stated widths have no end, so a row with no repeat never bears them out. A multiple of 0, one that can't be read or a second one flags the pattern at that line, unless a row has more wrong with it than being out of step.
 - An abbreviation that uses and makes nothing is a marker. It shows in the written rows, but not in the chart, the key or the list of stitches under the written rows, and any technique or symbol that the table gives it is ignored. A row or a repeat that has only markers is flagged.
 - A row's last bracket is a remark only where its stitches could end. So it isn't one if it's part of an abbreviation in the table, or follows "end with", even if that leaves the row flagged. An empty bracket isn't one either. A remark may have a full stop on both sides.
+- A last bracket that's an instruction is flagged in any of the ways that a row could word it, such as `(to the end)` or `(k2tog twice)`, even with no commas between its stitches, and after `As row 1` too. One that has only markers is a remark.
 - A remark that's just a side is flagged in any case, with a hyphen, or with a full stop inside its bracket. One that says more, such as `(RS facing)`, is a remark, and doesn't set the side.
 - A line that isn't understood, or a row that's missing or given twice, flags its pattern. A `.txt` file that can't be read is listed as a flagged pattern. A bad table stops the program, with the line's number.
 - A label with a slip, such as `Rwo 4:` or `Row 4 (dec):`, is flagged at that row, even if it's indented under a note. A row that lacks only its colon is flagged at that row wherever it stands, even if another line gives that row too, unless it has a remark and is indented under a note.

@@ -63,7 +63,12 @@ The table needs the columns `abbreviation`, `uses` and `makes`. It may also have
 Any row may end with one remark in round brackets, just before or after its full stop, as in `Row 1: k2, yo, k3. (6 sts)` or `Row 3: As row 1 (change color here).` It's shown as you typed it, under the chart and in the written rows. It has no square, isn't in the key and needs no technique.
 
 - A space comes before it, and no comma or semicolon. It has no round or square brackets inside it.
-- It's never checked, whatever it says. So a wrong `(9 sts)` isn't flagged, and the comma matters: `k2, (yo, k2tog)` uses 4 stitches, but `k2 (yo, k2tog)` uses 2 and has a remark. A bracket after `end with`, or one that's part of an abbreviation, is still stitches.
+- Its row is flagged if all that it says is one of these, with any number in digits:
+  - stitches from the table, with or without `end`, `end with` or `ending with` before them, as in `(yo, k2tog)` or `(end k2)`
+  - how often: `(3 times)`, `(3 more times)`, `(once)`, `(twice)` or `(x3)`
+  - how far: `(across)`, `(to end)` or `(to last 2 sts)`
+- Other wording is never checked. So a wrong `(9 sts)` isn't flagged, and an instruction in other words, such as `(then k2)`, `(three times)` or `(purl to end)`, is left out of the widths and the chart.
+- A bracket after a comma or `end with`, or one that's part of an abbreviation, is still stitches.
 - A remark is flagged in a label, in the middle of a row or in square brackets, or if it's empty, isn't closed or is all that the row says. A `Repeat rows` or `Multiple of` line can't have one.
 - A row's side goes in its label, so a row that ends with `(RS)`, `(WS)`, `(right side)` or `(wrong side)` is flagged.
 - It can wrap onto an indented line, by the rules above. So don't wrap it just before `Note:`, `Pattern:` or `#`, or before words such as `row 3` if a colon follows on that line.

@@ -125,15 +125,18 @@ pub fn DrawnRow.write(self, edit rng: Rng) -> Text {
   one_of(edit rng, [text, "{text}.", text.upper_ascii()])
 }
 
-// Most of these would mean something among a row's stitches.
-const remark_words: List<Text> = [
-  "9 sts", "Loosely.", "très", "tip:", "yo,", "k2tog;", "2/1 rc", "cables", "*", "twice", "to end",
-  "end with", "as row 1", "RS facing", "99999",
+const plain_words: List<Text> = [
+  "9 sts", "Loosely.", "très", "tip:", "cables", "*", "as row 1", "RS facing", "99999",
 ]
 
-// Puts a remark before or after the row's full stop.
+const row_words: List<Text> = ["yo,", "k2tog;", "2/1 rc", "twice", "to end", "end with"]
+
+// Puts a remark before or after the row's full stop. One of its words isn't an instruction.
 pub fn with_remark(edit rng: Rng, row: Str) -> Text {
-  said = List.filled_by(1 + rng.below(4), _ => one_of(edit rng, remark_words)).join(" ")
+  var words = List.filled_by(rng.below(4), _ => one_of(edit rng, plain_words + row_words))
+  words.push(one_of(edit rng, plain_words))
+  rng.shuffle(edit words)
+  said = words.join(" ")
   if row.strip_suffix(".") is some(stitches) and rng.below(2) == 0 {
     "{stitches} ({said})."
   } else {

@@ -24,6 +24,39 @@ pub fn read(
   }
 }
 
+// Whether all that a normalized text says is some stitches, how often or how far.
+pub fn is_fragment(text: Str, table: Abbreviations) -> Bool {
+  words = Words.skimming(text)
+  is_stitches(words, table) or is_how_often(words) or is_how_far(words)
+}
+
+fn is_stitches(take words: Words, table: Abbreviations) -> Bool {
+  var has_stitch = false
+  while not words.is_row_done() {
+    _ = eat_end_with(edit words, table)
+    item = read_item(edit words, table) catch _ { return false }
+    if not item.is_only_markers { has_stitch = true }
+    _ = words.eat_separator()
+  }
+
+  has_stitch
+}
+
+fn is_how_often(take words: Words) -> Bool {
+  has_number = (words.eat_number() catch _ { none }) is not none
+  is_found = if has_number {
+    words.eat_any(["times", "time", "more times", "more time"])
+  } else {
+    (read_times(edit words) catch _ { none }) is not none
+  }
+
+  is_found and words.is_row_done()
+}
+
+fn is_how_far(take words: Words) -> Bool {
+  (read_extent(edit words) catch _ { none }) is not none and words.is_row_done()
+}
+
 // `leaves` is the number of stitches that the row says are left over after the repeat. One that
 // `needs_brackets` may be meant to start earlier, as in "k2, p2 across".
 data Repeat { run: Run, leaves: Count?, needs_brackets: Bool = false }
@@ -51,6 +84,7 @@ fn read_row(take words: Words, table: Abbreviations, is_strict: Bool) -> Row {
     _ = eat_end_with(edit words, table)
   }
 
+  if is_strict { remark.check(words, table) }
   if repeat is some(found) {
     if is_strict and found.needs_brackets {
       fail Unreadable { message: "put brackets around what's repeated, as in \"(k2, p2) across\"" }

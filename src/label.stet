@@ -1,5 +1,5 @@
 // Reads the parts of a pattern that say which rows are which, such as "Rows 1 and 3 (RS)".
-import ./abbreviations { Side, normalize }
+import ./abbreviations { Abbreviations, Side, normalize }
 import ./remark
 import ./series { Count }
 import ./words { Unreadable, Words }
@@ -135,12 +135,18 @@ pub fn read_ending(written: Str) -> Ending? {
 }
 
 // Reads an instruction such as "as row 3", and returns the number.
-pub fn read_reference(written: Str, allows_remark: Bool = true) -> Count? {
+pub fn read_reference(
+  written: Str,
+  table: Abbreviations,
+  allows_remark: Bool = true,
+  is_strict: Bool = true,
+) -> Count? {
   text = normalize(written)
   var words = Words.new(text, if allows_remark { remark.at_end_of(text) } else { "" })
   if not words.eat_any(["as row", "same as row", "repeat row", "rep row"]) { return none }
 
   number = read_row_number(edit words)
   if not words.is_row_done() { fail words.expected("a full stop") }
+  if is_strict { remark.check(words, table) }
   number
 }

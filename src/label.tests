@@ -1,3 +1,5 @@
+import ./samples { sample_table }
+
 fn numbers(written: Str) -> List<(Count, Count)> {
   read(written).spans.map(span => (span.first, span.last))
 }
@@ -42,6 +44,6 @@ test "an ending says which rows are repeated" {
   ) fails Unreadable { .. }
 }
 
-expect read_reference("As row 3.") == 3
-expect read_reference("k3") is none
-expect read_reference("as row 3, k1") fails Unreadable { .. }
+expect read_reference("As row 3.", sample_table()) == 3
+expect read_reference("k3", sample_table()) is none
+expect read_reference("as row 3, k1", sample_table()) fails Unreadable { .. }

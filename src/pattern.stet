@@ -145,7 +145,10 @@ fn read_instruction(
   is_strict: Bool = true,
 ) -> Instruction {
   {
-    if label.read_reference(written, allows_remark) is some(number) { return :same_as(number) }
+    if label.read_reference(written, table, allows_remark, is_strict) is some(number) {
+      return :same_as(number)
+    }
+
     :stitches(Frozen.of(instruction.read(written, table, allows_remark, is_strict)))
   } catch e {
     :unreadable(e.message)

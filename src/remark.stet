@@ -1,5 +1,8 @@
 // A remark for the reader at the end of a row, such as "(9 sts)".
+import ./abbreviations { Abbreviations }
+import ./instruction
 import ./label
+import ./words { Unreadable, Words }
 
 const brackets = ascii_set("()[]")
 
@@ -34,4 +37,16 @@ pub proof fn is_found(text: Str, stitches: Str, said: Str, stop: Str) {
   require not said.is_blank(), not label.is_side(said)
   require every byte in said.bytes { byte is not '(' | ')' | '[' | ']' }
   claim at_end_of(text).size == text.size - stitches.size - 1
+}
+
+// Takes what's left of a row that's been read, and fails if leaving that out could change the
+// fabric.
+pub fn check(left: Words, table: Abbreviations) fails Unreadable {
+  (_, some(opened)) = left.rest.cut('(') else return
+  said = opened.cut(')').0
+  if instruction.is_fragment(said, table) {
+    fail Unreadable {
+      message: "its last bracket is an instruction, not a remark. Write it as part of the row",
+    }
+  }
 }

@@ -29,7 +29,7 @@ test "a remark can come before or after a row's full stop" {
 test "a plain row with a remark still goes all the way across" {
   expect outcome([
     "Row 1: k1, *yo, k2tog; rep from * to last st, k1 (keep it loose).",
-    "Row 2: {each("p (rest row).", "P. (rest row)", "p, pm (rest row)", "Purl (3 times)")}",
+    "Row 2: {each("p (rest row).", "P. (rest row)", "p, pm (rest row)", "Purl (3 sts)")}",
   ]) == "multiple of 2 + 2"
 }
 
@@ -38,7 +38,7 @@ test "a remark can wrap, can follow a row that refers back, and needs no techniq
     "Row 1: k2, *p2, k2; rep from * to end (no cables yet, just rib).",
     "Row 2: p2, *k2, p2; rep from * to end. (This is the side that",
     "  faces in.)",
-    "Row 3: As row 1{each(" (change color here).", ". (c4f)")}",
+    "Row 3: As row 1{each(" (change color here).", ". (no c4f)")}",
     "Row 4: As row 2.",
   ])
   expect describe(found) == "multiple of 4 + 2" and found.techniques.is_empty()
@@ -67,7 +67,7 @@ test "a bracket that ends an abbreviation isn't a remark, even if that would men
 test "a remark doesn't hide a miscount" {
   expect outcome(["Row 1: k2, yo, k3 (6 sts).", "Row 2: p2tog, p5 (decrease row)."])
     .starts_with("row 2: it uses exactly 7, but row 1 makes exactly 6")
-  expect outcome(["Row 1: *k2; rep from * to last 2 sts (k1, p1)."])
+  expect outcome(["Row 1: *k2; rep from * to last 2 sts (then k1, p1)."])
     == "row 1: its repeat leaves 2 stitches, but what follows uses 0"
 }
 

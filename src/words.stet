@@ -7,9 +7,12 @@ const digits = ascii_set("0123456789")
 const word_breaks = ascii_set(" ,;*()[]")
 
 // `rest` never starts with a space. `remark` is the end of the line that a row may leave unread.
-pub type Words { pub readonly rest: Str, remark: Str }
+pub type Words { pub readonly rest: Str, remark: Str, is_skimming: Bool = false }
 
 pub fn Words.new(text: Str, remark: Str = "") -> Words { Words { rest: text.trim_start(), remark } }
+
+// Takes every number for 1, however large, for when only the wording matters.
+pub fn Words.skimming(text: Str) -> Words { Words { ..Words.new(text), is_skimming: true } }
 
 pub fn Words.is_done(self) -> Bool { @rest.is_empty() }
 
@@ -45,6 +48,7 @@ pub fn Words.eat_number(edit self) -> Count? {
   if written.is_empty() { return none }
 
   @rest = @rest[written.size..].trim_start()
+  if @is_skimming { return 1 }
   if written.to_int() is some(number) and Count.of(number) is some(count) { return count }
   fail Unreadable { message: "{written} is more than {max_stitches}" }
 }
