@@ -69,6 +69,37 @@ test "nor is a row with a slip in its label" {
     == ["Ribs: row 2, line 3"]
 }
 
+test "nor is a row with one wrong letter or a stray mark, or with a remark and no colon" {
+  label = each("Roe 2", "Rpw 2", "ow 2", "Roww 2", "Row. 2", "Row #2")
+  row = each("{label}: *k2, p2*", "Row 2 purl (rest row)", "Row 2 *k2, p2* (end k2)")
+  expect read_text(["Row 1: Knit.", "Note: Keep it loose.", "  {row}"]) == ["Ribs: row 2, line 3"]
+}
+
+test "a slip is flagged at its row when another line covers that row too" {
+  expect read_text([
+    "Row 1: k4.",
+    "{each("Rows 2 and 4", "Row 2 and all WS rows")}: Purl.",
+    "Row 3: k2, yo, k2.",
+    "{each("Row 4 (dec):", "Roe 4:", "Roe 4 (dec):", "Row 4.", "Roe 4")} p2tog, p3.",
+    "Row 5: k4.",
+  ]) == ["Ribs: row 4, line 4"]
+  expect read_text(["Rows 1-4: Knit.", "Rwo 4: Purl."]) == ["Ribs: row 4, line 2"]
+}
+
+test "a good row isn't blamed for a slip that's indented under it" {
+  expect read_text(["Row 1: Knit.", each("  Roe 2: Purl.", "  Row 2 Purl.")])
+    == ["Ribs: row 2, line 2"]
+}
+
+test "words that only start like a row are more of a note or a remark" {
+  more =
+    each("Size 2: use a larger needle.", "Row 1 is easy (really).", "Now 2 things matter: both")
+  expect read_text(["Row 1: Knit.", "Note: Keep it loose.", "  {more}"]) == ["Ribs: any number"]
+  expect read_text(["Row 1: k9 (you", "  have", each("  now 9: count", "  row 2 purl"), "  next)"])
+    == ["Ribs: exactly 9"]
+  expect read_text(["Row 1: Knit.", "Row 2: Same as", "  row 1 (purl)."]) == ["Ribs: row 2, line 2"]
+}
+
 test "nor is a row with no colon" {
   row = each(
     "Row 2 *k2, p2; rep from * to end.",
