@@ -91,6 +91,36 @@ test "a good row isn't blamed for a slip that's indented under it" {
     == ["Ribs: row 2, line 2"]
 }
 
+// Every way to write a word with one character wrong, missing, extra or swapped with the next.
+fn slips_in(word: Str) -> List<Text> {
+  var slips = List<Text>()
+  for at in 0..=word.size {
+    (start, end) = (word[..at], word[at..])
+    for char in "abcdefghijklmnopqrstuvwxyz03ö'".chars {
+      slips.push("{start}{char}{end}")
+      if end.size > 0 { slips.push("{start}{char}{end[1..]}") }
+    }
+
+    if end.size > 0 { slips.push("{start}{end[1..]}") }
+    if end.size > 1 { slips.push("{start}{end[1..2]}{end[..1]}{end[2..]}") }
+  }
+
+  slips.filter(slip => normalize(slip) is not "row" | "rows")
+}
+
+test "any one slip is flagged at its own row and line, wherever it stands and whatever covers it" {
+  table = samples.sample_table()
+  cover = each("Row 2", "Rows 2 and 4", "Row 2 and all WS rows")
+  (above, indent) = each(("", ""), ("", "  "), ("Note: Keep it loose.", "  "))
+  numbers = each("4", "4 (WS)", "4 and 6", "4 and all WS rows")
+  words = slips_in("Row") + slips_in("Rows")
+  for start in words.map(word => "{word} ") + ["Roe", "Row. ", "Rows.", "Row #", "Rows # "] {
+    text = "Row 1: k4.\n{cover}: Purl.\nRow 3: k2, yo, k2.\n{above}\n"
+      + "{indent}{start}{numbers}: p2tog, p3.\nRow 5: k4."
+    expect (text, summary(read_file("Ribs.txt", text, table))) == (text, ["Ribs: row 4, line 5"])
+  }
+}
+
 test "words that only start like a row are more of a note or a remark" {
   more =
     each("Size 2: use a larger needle.", "Row 1 is easy (really).", "Now 2 things matter: both")
