@@ -2,7 +2,6 @@
 
 ## Open questions
 - **Should a last bracket that gives both stitches and how far be flagged?** A remark is flagged if it's just one of the three kinds of instruction, and other wording is still a remark. So `k2 (purl to end)` uses 2 stitches.
-- **Should a row with a remark and no colon be flagged when it's indented under a note?** `Row 2 purl (rest row)` is more of the note there, since a pattern that wasn't flagged before remarks has to be read as it was. Without its remark, that line is flagged.
 
 ## What must always hold
 1. If it says that a pattern fits my stitches, every row comes out even: its edges and whole repeats use exactly what's on the needle.
@@ -17,7 +16,7 @@
 10. Between the borders, or above the adjusting row, is the pattern itself, stitch for stitch, on a width that it fits.
 11. An adjusting row's plain stretches never differ by more than one stitch.
 12. A remark changes neither its pattern's widths, nor its techniques, nor its chart.
-13. A pattern that's sound when nothing in it is taken for a remark is read that way.
+13. A pattern that's sound when nothing in it is taken for a remark is read that way, unless a row with a remark and no colon is indented under a note.
 
 ## Other rules
 - A row with a repeat works it at least once, so edges alone are never a fit.
@@ -33,7 +32,8 @@
 - A last bracket that's an instruction is flagged in any of the ways that a row could word it, such as `(to the end)` or `(k2tog twice)`, even with no commas between its stitches, and after `As row 1` too. One that has only markers is a remark.
 - A remark that's just a side is flagged in any case, with a hyphen, or with a full stop inside its bracket. One that says more, such as `(RS facing)`, is a remark, and doesn't set the side.
 - A line that isn't understood, or a row that's missing or given twice, flags its pattern. A `.txt` file that can't be read is listed as a flagged pattern. A bad table stops the program, with the line's number.
-- A label with a slip, such as `Rwo 4:` or `Row 4 (dec):`, is flagged at that row, even if it's indented under a note. A row that lacks only its colon is flagged at that row wherever it stands, even if another line gives that row too, unless it has a remark and is indented under a note.
+- A label with a slip is flagged at that row, even if it's indented under a note or a row, or another line gives that row too. So is a row that lacks only its colon, with or without a remark.
+- The slip in `Row` may be any character, as in `R0w 2:`, and may make another word, so `Now 2:` is row 2. But `Now 2 things matter:` isn't a label, and nor is `now 9:` where a remark wraps.
 - A line ends at LF, CR, CR LF or a word processor's line break.
 - A pattern with no `Pattern:` line is named after its file. Subfolders and files that start with a dot aren't read.
 - A row that says only `k` or `p`, apart from any markers, goes all the way across. One stitch by itself is `k1`.

@@ -55,8 +55,10 @@ The table needs the columns `abbreviation`, `uses` and `makes`. It may also have
 - Rows can share a line, as in `Rows 1, 3 and 5-7:`, or refer back, as in `Row 6: As row 2`.
 - All of the rows are repeated, unless a line says `Repeat rows 3-10` or `Do not repeat`.
 - A row is flagged if its repeat is out of step with the rows below, as a lace of 9 is on a rib of 2, since that's usually a slip. To say that it's meant, state the pattern's multiple on a line of its own, before or after the rows: `Multiple of 18`, `Multiple of 18 + 4` or `Multiple of 18 sts plus 4 stitches.` Every row then has to come out even on all of 22, 40, 58 and so on, apart from any that are only too narrow. The pattern still fits wherever its rows come out even, stated or not. Indented under a note, that line is more of the note.
-- A line that's indented further carries on the one above, unless it starts with a row's label and has its colon, as in `Row 3:`. Under a row, `Note:` and `Pattern:` start afresh too. Under a note, `Repeat rows 3-10` and `Do not repeat` do.
-- Under a note, a row that lacks only its colon, as in `Row 2 *k2, p2*`, flags the pattern at that row. The line has to start with a row's label, and all the rest of that one line has to read as a row's instructions. So a row with no colon is still lost in the note if it also has a slip in its label or its stitches, wraps partway through, or ends with a remark. So is a row with no number.
+- A label with a slip flags the pattern at that row, even if another line gives that row too. Slips include one letter of `Row` or `Rows` that's wrong, missing, extra or swapped with the next, a stray `.` or `#` before the number, and more after it, as in `Row 4 (dec):`.
+- A line that's indented further carries on the one above, unless it starts with a row's label and has its colon, as in `Row 3:` or `Roe 3:`. Under a row, `Note:` and `Pattern:` start afresh too, and so does a row with no colon if the row above is complete. Under a note, `Repeat rows 3-10` and `Do not repeat` do.
+- Under a note, a row that lacks only its colon, as in `Row 2 *k2, p2*` or `Row 2 purl (rest row)`, flags the pattern at that row. The line has to start with a row's label, and all the rest of that one line has to read as a row's instructions.
+- Worse slips can still be lost in a note: two wrong letters, as in `Rnd 2:`, or a row with no number. So can a row with no colon, if it also has a slip in its label or its stitches, or wraps partway through.
 - A line that starts with `#` is ignored.
 
 ### Remarks

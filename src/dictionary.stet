@@ -3,7 +3,7 @@ import io
 import unicode
 import ./abbreviations { Abbreviations, BadTable, normalize }
 import ./label
-import ./pattern { Flag, Line, Pattern, row_without_colon }
+import ./pattern { Flag, Line, Pattern, row_despite_slip, row_without_colon }
 
 pub const table_file = "abbreviations.csv"
 
@@ -83,8 +83,9 @@ pub fn read_file(file: Str, bytes: [u8], table: Abbreviations) -> List<Pattern> 
     if line.is_empty() or line.starts_with("#") { continue }
 
     depth = unicode.split_prefix_where(written, char => char.is_space()).0.char_count()
-    has_line_above = sections.last() is some(section) and not section.lines.is_empty()
-    if has_line_above and depth > indent and carries_on(line, is_in_note, table) {
+    if depth > indent
+        and sections.last()?.lines.last() is some(above)
+        and carries_on(line, above.text, is_in_note, table) {
       edit lines = sections[sections.size - 1].lines
       lines[lines.size - 1].text.add(" {line}")
     } else if heading_in(line) is some(name) {
@@ -115,12 +116,23 @@ fn heading_in(line: Str) -> Str? {
 
 // Whether an indented line is more of the one above. Whatever a note takes in is never checked, so
 // it mustn't take in anything that looks like a row, or its pattern would fit too many widths.
-fn carries_on(line: Str, is_in_note: Bool, table: Abbreviations) -> Bool {
-  if line.has(':') and label.guess_row(line) is not none { return false }
-  if not is_in_note { return heading_in(line) is none and not label.is_note(line) }
-  if (label.read_ending(line) catch _ { none }) is not none { return false }
+fn carries_on(line: Str, above: Str, is_in_note: Bool, table: Abbreviations) -> Bool {
+  if is_in_note {
+    return label.row_before_colon(line) is none
+      and row_without_colon(line, table) is none
+      and (label.read_ending(line) catch _ { none }) is none
+  }
 
-  // Sound patterns may have notes that wrap onto "row 2 purl (loosely)", and they have to stay
-  // sound.
-  row_without_colon(line, table, allows_remark: false) is none
+  if heading_in(line) is not none or label.is_note(line) { return false }
+  if line.has(':') and label.guess_row(line) is not none { return false }
+
+  // A line that's less plainly a row may be the rest of one, as "now 9: count them)" is.
+  row_despite_slip(line, table) is none or is_unfinished(above)
+}
+
+// Whether a row stops inside a bracket, or just where more has to follow.
+fn is_unfinished(row: Str) -> Bool {
+  (row.cut_last('(').1 is some(opened) and not opened.has(')'))
+    or row.bytes.last() is some(',' | ';')
+    or normalize(row.last_bytes("repeat".size)).words().last() is some("as" | "rep" | "repeat")
 }

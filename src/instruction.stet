@@ -7,15 +7,9 @@ import ./words { Unreadable, Words }
 
 // Unless `is_strict`, it also accepts wording that a knitter may mean another way. That's only for
 // telling a row from other text.
-pub fn read(
-  written: Str,
-  table: Abbreviations,
-  allows_remark: Bool = true,
-  is_strict: Bool = true,
-) -> Row fails Unreadable {
+pub fn read(written: Str, table: Abbreviations, is_strict: Bool = true) -> Row fails Unreadable {
   text = normalize(written)
-  words = Words.new(text, if allows_remark { remark.at_end_of(text) } else { "" })
-  read_row(words, table, is_strict) catch e {
+  read_row(Words.new(text, remark.at_end_of(text)), table, is_strict) catch e {
     fail match e {
       Unreadable(problem) => problem
       TooWide(_) => Unreadable { message: "it has more than {max_stitches} stitches" }

@@ -148,7 +148,7 @@ test "a row that can be read with no remark is read that way" {
     table_of("k,1,1\np,1,1\npm,0,0\n\"{each("end", "(p)", "k (p)", "k. (p)", "k (p).")}\",1,2")
   start = each("", "k", "k.", "k,", "k;", "k, end", "*k*", "k across, end with", "p, pm,", "(k)")
   written = "{start} ({each("p", "pm", "k, p")}){each("", ".")}"
-  plain = read(written, table, allows_remark: false) catch _ { return }
+  plain = read_row(Words.new(normalize(written)), table, is_strict: true) catch _ { return }
   expect read(written, table) == plain
 }
 

@@ -38,7 +38,10 @@ pub fn split_off(written: Str) -> (Label, Text) {
 
 fn read_spans(edit words: Words) -> List<Span> {
   if not words.eat_any(["rows", "row"]) { fail words.expected("\"Row\", \"Note\" or \"Repeat\"") }
+  read_numbers(edit words)
+}
 
+fn read_numbers(edit words: Words) -> List<Span> {
   var spans: List<Span> = [read_span(edit words)]
   while eat_list_separator(edit words) { spans.push(read_span(edit words)) }
   spans
@@ -65,6 +68,56 @@ pub fn guess_row(written: Str) -> Count? {
   if not text.starts_with("r") { return none }
   var words = Words.new(text[text.skip(0, row_letters)..])
   words.eat_number() catch _ { none }
+}
+
+// The first row of a line that has a label and a colon, even if the label has a slip. After a word
+// such as "Now", only more of a label may follow the numbers, or "Now 2 things matter:" would
+// count.
+pub fn row_before_colon(written: Str) -> Count? {
+  (heading, some(_)) = written.cut(':') else return none
+  if split_despite_slip(heading) is some((number, rest))
+      and (rest.is_empty() or ["(", "and all", "& all"].any(more => rest.starts_with(more))) {
+    return number
+  }
+
+  guess_row(heading)
+}
+
+const stray_marks = ascii_set(" .#")
+const longest_slip = "rows".size + 4  // An extra character has up to four bytes.
+
+// The first of the row numbers that a line starts with, and what follows the last. The word before
+// them may have one slip, and a full stop or "#" after it.
+pub fn split_despite_slip(written: Str) -> (Count, Text)? {
+  text = normalize(written)
+
+  // The slip may be any character, as in "R0w", so each place where the word could end is tried.
+  for end in reverse 1..=longest_slip {
+    word = text.slice(0, end) else continue
+    if word[end - 1].is_digit() and text.get(end) is some('0'..='9') { continue }
+    if not ["row", "rows"].any(meant => is_within_one_slip(word.char_list(), meant.char_list())) {
+      continue
+    }
+
+    var words = Words.new(text[text.skip(end, stray_marks)..])
+    spans = read_numbers(edit words) catch _ { continue }
+    return (spans[0].first, Text(words.rest))
+  }
+
+  none
+}
+
+// Whether at most one character is wrong, missing, extra or swapped with the next.
+fn is_within_one_slip(typed: [Char], meant: [Char]) -> Bool {
+  if typed.is_empty() or meant.is_empty() { return typed.size + meant.size <= 1 }
+  if typed[0] == meant[0] { return is_within_one_slip(typed[1..], meant[1..]) }
+  typed[1..] == meant[1..]
+    or typed == meant[1..]
+    or typed[1..] == meant
+    or (typed.size > 1
+      and meant.size > 1
+      and typed[..2].reversed() == meant[..2]
+      and typed[2..] == meant[2..])
 }
 
 // Takes a comma or an "and", if another number follows it.
@@ -135,14 +188,9 @@ pub fn read_ending(written: Str) -> Ending? {
 }
 
 // Reads an instruction such as "as row 3", and returns the number.
-pub fn read_reference(
-  written: Str,
-  table: Abbreviations,
-  allows_remark: Bool = true,
-  is_strict: Bool = true,
-) -> Count? {
+pub fn read_reference(written: Str, table: Abbreviations, is_strict: Bool = true) -> Count? {
   text = normalize(written)
-  var words = Words.new(text, if allows_remark { remark.at_end_of(text) } else { "" })
+  var words = Words.new(text, remark.at_end_of(text))
   if not words.eat_any(["as row", "same as row", "repeat row", "rep row"]) { return none }
 
   number = read_row_number(edit words)

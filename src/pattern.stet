@@ -68,8 +68,19 @@ type Instruction = stitches(Frozen<Row>) | same_as(Count) | unreadable(Text)
 // A line that gives one or more rows. `at` is its position in the pattern's lines.
 data Entry { at: Size, label: Label, instruction: Instruction }
 
-// A line that made no sense, and the row that it seems to be meant for.
-data Stray { line: Line, message: Text, meant_for: Count? }
+// A line that made no sense, and the row that it seems to be meant for. Unless `is_row`, it may
+// only be about that row, as "Row 1 is easy" is.
+data Stray { line: Line, message: Text, meant_for: Count?, is_row: Bool }
+
+fn Stray.new(line: Line, message: Str, table: Abbreviations) -> Stray {
+  given = row_despite_slip(line.text, table)
+  Stray {
+    line,
+    message,
+    meant_for: given else label.guess_row(line.text),
+    is_row: given is not none,
+  }
+}
 
 fn Stray.flag(self, row: Int?) -> Flag { Flag { row, line: @line, message: @message } }
 
@@ -84,9 +95,7 @@ data Draft {
 fn Draft.read(lines: [Line], table: Abbreviations) -> Draft {
   var draft = Draft {}
   for at, line in lines {
-    draft.add(at, line.text, table) catch e {
-      draft.strays.push(Stray { line, message: e.message, meant_for: label.guess_row(line.text) })
-    }
+    draft.add(at, line.text, table) catch e { draft.strays.push(Stray.new(line, e.message, table)) }
   }
 
   draft
@@ -112,7 +121,7 @@ fn Draft.add(edit self, at: Size, text: Str, table: Abbreviations) fails Unreada
     return
   }
 
-  if row_without_colon(text, table, allows_remark: true) is some((found, problem)) {
+  if row_without_colon(text, table) is some((found, problem)) {
     @entries.push(Entry { at, label: found, instruction: :unreadable(problem.message) })
     return
   }
@@ -124,32 +133,31 @@ fn Draft.add(edit self, at: Size, text: Str, table: Abbreviations) fails Unreada
 }
 
 // If only a colon keeps this line from being read as a row, returns its label and what to say.
-pub fn row_without_colon(
-  text: Str,
-  table: Abbreviations,
-  allows_remark: Bool,
-) -> (Label, Unreadable)? {
+pub fn row_without_colon(text: Str, table: Abbreviations) -> (Label, Unreadable)? {
   if text.has(':') { return none }
   (found, rest) = label.split_off(text) catch _ { return none }
-  if read_instruction(rest, table, allows_remark, is_strict: false) is :unreadable(_) {
-    return none
-  }
-
+  if not reads_as_row(rest, table) { return none }
   (found, Words.new(rest).expected("a colon"))
 }
 
-fn read_instruction(
-  written: Str,
-  table: Abbreviations,
-  allows_remark: Bool = true,
-  is_strict: Bool = true,
-) -> Instruction {
-  {
-    if label.read_reference(written, table, allows_remark, is_strict) is some(number) {
-      return :same_as(number)
-    }
+const colon_slips = ascii_set(".;,-")
 
-    :stitches(Frozen.of(instruction.read(written, table, allows_remark, is_strict)))
+// The first row that a line gives, even if its label has a slip. With no colon, it's only told from
+// other text by its instructions.
+pub fn row_despite_slip(text: Str, table: Abbreviations) -> Count? {
+  if text.has(':') { return label.row_before_colon(text) }
+  (number, rest) = try label.split_despite_slip(text)
+  if reads_as_row(rest[rest.skip(0, colon_slips)..], table) { number } else { none }
+}
+
+fn reads_as_row(written: Str, table: Abbreviations) -> Bool {
+  read_instruction(written, table, is_strict: false) is not :unreadable(_)
+}
+
+fn read_instruction(written: Str, table: Abbreviations, is_strict: Bool = true) -> Instruction {
+  {
+    if label.read_reference(written, table, is_strict) is some(number) { return :same_as(number) }
+    :stitches(Frozen.of(instruction.read(written, table, is_strict)))
   } catch e {
     :unreadable(e.message)
   }
@@ -311,14 +319,12 @@ fn Draft.entry_for(self, number: Int, lines: [Line]) -> Entry fails Flag {
   }
 
   var found = @entries.filter(entry => entry.names(number))
-  if found.is_empty() {
-    if @strays.first_where(stray => stray.meant_for == number) is some(stray) {
-      fail stray.flag(number)
-    }
-
-    found = @entries.filter(entry => entry.fills(number))
+  if @strays.first_where(stray => stray.meant_for == number and (stray.is_row or found.is_empty()))
+      is some(stray) {
+    fail stray.flag(number)
   }
 
+  if found.is_empty() { found = @entries.filter(entry => entry.fills(number)) }
   match found {
     [only] => only
     [_, second, ..] => fail Flag {

@@ -158,9 +158,14 @@ test "a row with a remark and no colon is flagged at that row, even if it's give
     == "row 2: expected a colon before \"(k2, p2) to end (rib)\""
 }
 
-test "under a note it's more of the note, as it was before there were remarks" {
+test "so it is under a note" {
   above: List<Str> = ["Row 1: Knit.", "Note: For a softer fabric, make"]
-  expect outcome(above + [each("  row 1 purl (loosely).", "  Row 2 as row 1 (loosely)")])
-    == "any number"
-  expect outcome(above + ["  Row 2 k2, end with (k1, p1)"]).starts_with("row 2: expected a colon")
+  row = each(
+    "row 2 purl (loosely).",
+    "Row 2 as row 1 (loosely)",
+    "Row 2 as row 1 (twice)",
+    "Row 2 k2, end with (k1, p1)",
+  )
+  expect outcome(above + ["  {row}"]).starts_with("row 2: expected a colon")
+  expect outcome(above + ["  row 1 purl (loosely)."]) == "row 1: it's given twice"
 }

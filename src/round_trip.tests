@@ -139,6 +139,8 @@ const bad_labels: List<Text> = [
   "Rwo N:",
   "RN:",
   "Row N.",
+  "Roe N:",
+  "Row#N:",
 ]
 
 fn Drawn.write_slip(self, edit rng: Rng, row: Size, slip: Slip) -> List<Written> {
@@ -153,10 +155,10 @@ fn Drawn.write_slip(self, edit rng: Rng, row: Size, slip: Slip) -> List<Written>
       [Written { text: "{label} {stitches}", rows: [row] }]
     }
     :no_colon => {
-      has_remark = rng.below(3) == 0  // Under a note, it would then be more of the note.
+      has_remark = rng.below(3) == 0
       later = List.filled_by(@rows.size - row, at => row + at)
       line = @write_line(edit rng, later, can_fill: true, has_remark: has_remark)
-      [Written { text: line.text.replace(":", ""), rows: [row], hides: not has_remark }]
+      [Written { text: line.text.replace(":", ""), rows: [row], hides: true }]
     }
   }
 }
