@@ -29,6 +29,10 @@ test "a wrong-side row starts at the left, and is shown as it looks from the fro
     == ["·········", "--O/·O/··"]
 }
 
+test "a row with a remark is on the side that its label gives" {
+  expect picture(["Row 1 (WS): Purl (rest row).", "Row 2: Knit."], 3) == ["···", "···"]
+}
+
 test "a symbol of several squares reads the same way on both sides" {
   expect picture(["Row 1: kpk, p3tog, c4f"], 8) == ["(V)⋌<<<<", "<<<<Δ(V)"]
 }

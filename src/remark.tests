@@ -145,11 +145,21 @@ test "so is one after a row that refers back, or on a line that isn't a row" {
     .starts_with("row 0: expected a full stop")
 }
 
-test "a side isn't a remark, though a remark can mention one" {
+test "a side isn't a remark" {
   side = each("WS", "RS", " rs ", "Right Side", "wrong-side", "Wrong side.", "wrong\n  side")
   expect outcome(["Row 1: Purl{each(" ({side}).", ". ({side})")}"]).starts_with("row 1: ")
-  expect pattern_in(["Row 1: Purl (WS facing)."]).verdict is :sound(design, _)
-    and design.first_side is :right_side
+}
+
+test "nor can a remark begin with one" {
+  said = each("WS facing", "WS row", "W.S.", "wrong side facing", "RS facing")
+  expect outcome(["Row 1: Purl ({said})."]).starts_with("row 1: ")
+}
+
+test "a side that's named later is only for the reader" {
+  found =
+    pattern_in(["Row 1: *k2, p2* ({each("bumps show on the wrong side", "right sides match")})."])
+  expect describe(found) == "multiple of 4"
+  expect found.verdict is :sound(design, _) and design.first_side is :right_side
 }
 
 test "a row with a remark and no colon is flagged at that row, even if it's given twice" {
