@@ -155,6 +155,19 @@ test "nor can a remark begin with one" {
   expect outcome(["Row 1: Purl ({said})."]).starts_with("row 1: ")
 }
 
+test "whatever a side is called and whatever follows it, its row is flagged as for (WS)" {
+  side =
+    each("RS", "ws", "R.S.", "w.s.", "W.S", "Right side", "right-side", "WRONG SIDE", "wrong-side")
+  said = side + each("", ".", " facing", " row, 9 sts", ", loosely", "; k2", "-facing", " – rest")
+  row = each("Row 2: p", "Row 2: *k2, p2*.", "Row 2: As row 1", "Note: Go slowly.\n  Row 2 purl")
+  for_ws = outcome(["Row 1: Knit.", "{row} (WS)"])
+  expect for_ws.starts_with("row 2: ")
+  expect outcome(["Row 1: Knit.", "{row} ({said})"])
+    == for_ws.replace("(ws)", "({said.lower_ascii()})")
+  expect pattern_in(["Row 1: Purl (not {said})."]).verdict is :sound(design, _)
+    and design.first_side is :right_side
+}
+
 test "a side that's named later is only for the reader" {
   found =
     pattern_in(["Row 1: *k2, p2* ({each("bumps show on the wrong side", "right sides match")})."])
