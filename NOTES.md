@@ -2,6 +2,7 @@
 
 ## Open questions
 - **Should a last bracket that gives both stitches and how far be flagged?** A remark is flagged if it's just one of the three kinds of instruction, and other wording is still a remark. So `k2 (purl to end)` uses 2 stitches.
+- **Should a label accept `W.S.` and `R.S.`?** They count as sides in a remark. `Row 1 (W.S.):` is still flagged, with a message that asks for "RS" or "WS", since a pattern that isn't flagged had to keep the widths that it had before.
 
 ## What must always hold
 1. If it says that a pattern fits my stitches, every row comes out even: its edges and whole repeats use exactly what's on the needle.
@@ -30,7 +31,7 @@
 - An abbreviation that uses and makes nothing is a marker. It shows in the written rows, but not in the chart, the key or the list of stitches under the written rows, and any technique or symbol that the table gives it is ignored. A row or a repeat that has only markers is flagged.
 - A row's last bracket is a remark only where its stitches could end. So it isn't one if it's part of an abbreviation in the table, or follows "end with", even if that leaves the row flagged. An empty bracket isn't one either. A remark may have a full stop on both sides.
 - A last bracket that's an instruction is flagged in any of the ways that a row could word it, such as `(to the end)` or `(k2tog twice)`, even with no commas between its stitches, and after `As row 1` too. One that has only markers is a remark.
-- A remark that's just a side is flagged in any case, with a hyphen, or with a full stop inside its bracket. One that says more, such as `(RS facing)`, is a remark, and doesn't set the side.
+- A remark that begins with a side is flagged in any case, with a hyphen, or without the last full stop of `W.S.`. The side has to end a word, so `(right sides together)` is a remark.
 - A line that isn't understood, or a row that's missing or given twice, flags its pattern. A `.txt` file that can't be read is listed as a flagged pattern. A bad table stops the program, with the line's number.
 - A label with a slip is flagged at that row, even if it's indented under a note or a row, or another line gives that row too. So is a row that lacks only its colon, with or without a remark.
 - The slip in `Row` may be any character, as in `R0w 2:`, and may make another word, so `Now 2:` is row 2. But `Now 2 things matter:` isn't a label, and nor is `now 9:` where a remark wraps.

@@ -72,7 +72,7 @@ Any row may end with one remark in round brackets, just before or after its full
 - Other wording is never checked. So a wrong `(9 sts)` isn't flagged, and an instruction in other words, such as `(then k2)`, `(three times)` or `(purl to end)`, is left out of the widths and the chart.
 - A bracket after a comma or `end with`, or one that's part of an abbreviation, is still stitches.
 - A remark is flagged in a label, in the middle of a row or in square brackets, or if it's empty, isn't closed or is all that the row says. A `Repeat rows` or `Multiple of` line can't have one.
-- A row's side goes in its label, so a row that ends with `(RS)`, `(WS)`, `(right side)` or `(wrong side)` is flagged.
+- A row's side goes in its label, as in `Row 1 (WS):`. So a row is flagged if its remark begins with `RS`, `WS`, `R.S.`, `W.S.`, `right side` or `wrong side`, as `(WS facing)` does. A side that's named later, as in `(with WS facing)`, is only for the reader, and doesn't change the side that the row is charted on.
 - It can wrap onto an indented line, by the rules above. So don't wrap it just before `Note:`, `Pattern:` or `#`, or before words such as `row 3` if a colon follows on that line.
 
 ## What's proved, and what's only tested

@@ -126,7 +126,7 @@ pub fn DrawnRow.write(self, edit rng: Rng) -> Text {
 }
 
 const plain_words: List<Text> = [
-  "9 sts", "Loosely.", "très", "tip:", "cables", "*", "as row 1", "RS facing", "99999",
+  "9 sts", "Loosely.", "très", "tip:", "cables", "*", "as row 1", "on the RS", "99999",
 ]
 
 const row_words: List<Text> = ["yo,", "k2tog;", "2/1 rc", "twice", "to end", "end with"]

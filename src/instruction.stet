@@ -78,7 +78,7 @@ fn read_row(take words: Words, table: Abbreviations, is_strict: Bool) -> Row {
     _ = eat_end_with(edit words, table)
   }
 
-  if is_strict { remark.check(words, table) }
+  if is_strict { remark.check(words, table, expected: "a comma") }
   if repeat is some(found) {
     if is_strict and found.needs_brackets {
       fail Unreadable { message: "put brackets around what's repeated, as in \"(k2, p2) across\"" }

@@ -156,10 +156,10 @@ fn read_side(edit words: Words) -> Side? {
   none
 }
 
-// Whether a normalized text names a side, and says no more.
-pub fn is_side(text: Str) -> Bool {
+// `text` has to be normalized.
+pub fn begins_with_side(text: Str) -> Bool {
   var words = Words.new(text)
-  read_side(edit words) is not none and words.rest.trim_end() is "" | "."
+  read_side(edit words) is not none or words.eat_any(["r.s", "w.s"])
 }
 
 pub fn is_note(line: Str) -> Bool { normalize(line.cut(':').0) is "note" | "notes" }
@@ -195,6 +195,6 @@ pub fn read_reference(written: Str, table: Abbreviations, is_strict: Bool = true
 
   number = read_row_number(edit words)
   if not words.is_row_done() { fail words.expected("a full stop") }
-  if is_strict { remark.check(words, table) }
+  if is_strict { remark.check(words, table, expected: "a full stop") }
   number
 }

@@ -23,10 +23,7 @@ pub fn at_end_of(text: Str) -> Str {
   closed = text.trim_suffix(".").trim_end().strip_suffix(")") else return ""
   (before, some(inside)) = closed.cut_last('(') else return ""
   if not before.ends_with(" ") or before.ends_with(", ") or before.ends_with("; ") { return "" }
-  if inside.is_blank() or inside.find_in(brackets) is not none or label.is_side(inside) {
-    return ""
-  }
-
+  if inside.is_blank() or inside.find_in(brackets) is not none { return "" }
   text[before.size..]
 }
 
@@ -34,16 +31,17 @@ pub fn at_end_of(text: Str) -> Str {
 pub proof fn is_found(text: Str, stitches: Str, said: Str, stop: Str) {
   require text.bytes == stitches.bytes + [' ', '('] + said.bytes + [')'] + stop.bytes
   require stop is "" | ".", stitches.bytes.last() is not some(',' | ';')
-  require not said.is_blank(), not label.is_side(said)
+  require not said.is_blank()
   require every byte in said.bytes { byte is not '(' | ')' | '[' | ']' }
   claim at_end_of(text).size == text.size - stitches.size - 1
 }
 
 // Takes what's left of a row that's been read, and fails if leaving that out could change the
-// fabric.
-pub fn check(left: Words, table: Abbreviations) fails Unreadable {
+// fabric. A side is flagged like any text that's out of place, by what was `expected` there.
+pub fn check(left: Words, table: Abbreviations, expected: Str) fails Unreadable {
   (_, some(opened)) = left.rest.cut('(') else return
   said = opened.cut(')').0
+  if label.begins_with_side(said) { fail left.expected(expected) }
   if instruction.is_fragment(said, table) {
     fail Unreadable {
       message: "its last bracket is an instruction, not a remark. Write it as part of the row",
