@@ -91,6 +91,20 @@ test "borders are in the key, move the repeats along, and aren't gaps" {
   expect not chart.has_gaps()
 }
 
+test "no stitch squares go beside a cable, and not through it" {
+  found = design_of([
+    "Row 1: k1, *yo, k4, yo, p2*, k1",
+    "Row 3: k1, *ssk, k2, k2tog, p2*, k1",
+    "Row 5: *c4f, p2*, k2",
+    "Rows 2, 4 and 6: p",
+  ])
+  drawn = printed(Chart.new(found, 20))
+  expect drawn.all(row => row.char_count() == 26)
+  expect drawn[1] == "··--<<<<##--<<<<##--<<<<##"
+  expect drawn[5] == "·--O····O--O····O--O····O·"
+  expect printed(bordered(Chart.new(found, 20), :garter, 2))[1] == "·{drawn[1]}·"
+}
+
 fn adjusted(lines: [Str], count: Count, width: Count) -> Chart {
   found = design_of(lines)
   var chart = Chart.new(found, width)
