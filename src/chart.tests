@@ -1,5 +1,7 @@
+import random
 import ./dictionary { Dictionary }
 import ./borders { BorderStyle }
+import ./drawn_rows { one_of }
 import ./samples { pattern_of, sample_table }
 
 fn design_of(lines: [Str]) -> Design {
@@ -135,7 +137,8 @@ test "it can be the widest row, and doesn't make a panel into an edging" {
 }
 
 // Knits each row from the needle, a stitch at a time, and compares the stitches with the chart's.
-// Then it checks that borders change nothing between them.
+// Each one's squares have to be side by side. Then it checks that borders change nothing between
+// them.
 fn expect_true_chart(found: Design, width: Count) {
   chart = Chart.new(found, width)
   var on_needle: Int = width
@@ -155,6 +158,14 @@ fn expect_true_chart(found: Design, width: Count) {
     if row.side is :wrong_side { drawn.reverse() }
     expect drawn == worked.flat_map(stitch => List.filled(max(stitch.tally.makes, 1), stitch.name))
     expect chart.squares(row, 1, chart.columns - 1) == squares[1..]
+
+    var rest = if row.side is :right_side { copy squares } else { squares.reversed() }
+    for stitch in worked {
+      start = rest.find_where(square => square is not none) else panic("each stitch was drawn")
+      end = start + max(stitch.tally.makes, 1)
+      expect rest[start..end].all(square => square?.stitch == stitch)
+      rest.remove_range(0, end)
+    }
   }
 
   garter = chart.rows.reversed().map(row => if row.side is :right_side { "·" } else { "-" })
@@ -199,6 +210,26 @@ test "so has the chart of any rows that add up" (rows: [([Move], [Move], [Move])
     for width in [widths.first, widths.first + widths.step] {
       if width < 100 { expect_true_chart(found, width) }
     }
+  }
+}
+
+test "so has a row of wide stitches that's spaced out, and none of them is cut" (seed: u64) {
+  var rng = random.new(seed)
+  stitches: List<Text> = ["k1", "kfb", "kpk", "kyokyok", "c4f", "c6b", "k2tog"]
+  runs = List.filled_by(
+    3,
+    _ => List.filled_by(1 + rng.below(3), _ => one_of(edit rng, stitches)).join(", "),
+  )
+  plain = 1 + rng.below(6)
+  lines = [
+    "Row 1 ({one_of(edit rng, ["RS", "WS"])}): *k{plain}, yo {4 * plain} times*",
+    "Row 2: *p5tog*",
+    "Row 3: {runs[0]}, *{one_of(edit rng, [runs[1], "p1"])}*, {runs[2]}",
+    "Do not repeat",
+  ]
+  :sound(found, _) = pattern_of("Test", lines.join("\n")).verdict else return
+  for repeats in 0..3 {
+    expect_true_chart(found, found.widths.first + repeats * found.widths.step)
   }
 }
 
