@@ -10,7 +10,7 @@
 3. A pattern that doesn't add up, or can't be read, is flagged at its first bad row and never offered as a fit. It doesn't keep me from the other patterns.
 4. The widths that I'm offered do fit, and no closer one does.
 5. The list has just the patterns that match my width, the name that I typed and the techniques that I know, and has each of them once.
-6. The chart shows each stitch of each row once, in the order that I work them.
+6. The chart shows each stitch of each row once, in the order that I work them. The squares of any one stitch are side by side, with nothing between them.
 7. A pattern whose rows don't bear out its stated multiple is flagged at its first bad row.
 8. Markers among a row's stitches change neither its pattern's widths nor its chart.
 9. With borders or an adjusting row, the first row uses exactly my count, and each later row uses exactly what the one before made.
@@ -46,6 +46,7 @@
 - The list's columns are sized for all the patterns that are listed. "On 94" and the name get room first, and the name is cut only if those two don't fit. Techniques gives way, and then Widths. A pattern's widths are shown whole or not at all, there and on its page. With a count, a flag that has no room under Widths is shown under "On 94".
 - A pattern that doesn't fit is charted on its closest width, or the smaller of two that tie. With no count, it's charted on the width that's closest to 36.
 - A chart shows the fabric from the right side, with a square for each stitch that's made, and one for a stitch that makes none. Rows that are narrower than the widest get "no stitch" squares, in each repeat and then at the edges as README.md says, and the numbers below count those too. An odd number of repeated rows is drawn twice, once for each side.
+- "No stitch" squares that would fall inside a stitch go at its nearer end, or on its right if that's a tie.
 - The picked row has two lines under the chart. One that has a remark takes as many more from the chart as it needs.
 - A stitch with no symbol gets the first free character of its name, with the shortest names choosing first, or else a spare letter. After some 400 stitches those run out, and the rest share `?`.
 - `b` and `e` are offered when I've given a count and the pattern isn't flagged, even if it fits. Turning one on turns the other off, and `u` or leaving the pattern turns both off. The pattern stays on the width that it had reached.

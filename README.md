@@ -90,7 +90,7 @@ The proofs are about a pattern as the program has read it: its rows and their st
 - **A remark's form.** A last bracket in the form above is picked out as a possible remark. One that starts the row, has no space before it, or follows a comma or a semicolon never is. Only tested: telling it from a side or from stitches, flagging one that's misplaced or isn't closed, that a remark changes no widths, techniques or chart, and that nothing is taken for a remark if the pattern is sound without doing so.
 - **Techniques.** A pattern that isn't flagged needs just the techniques of its stitches, so if it's listed, none of its stitches has a technique that's unticked. A flagged pattern needs those of the rows that could be read, but that isn't proved.
 - **The list.** It has just the patterns that have each word of the name, need no technique that's unticked, and fit or are within 4 stitches. With no count, or after `a`, width is left out of that. No pattern is there twice. With a count, the closest come first and the flagged ones last. Ignoring case and accents, and putting ties in order of name, are only tested.
-- **The chart.** An opened pattern is charted on your own count if it fits, or else on the closest width that does. Its rows are the pattern's, in order and on alternate sides. The first uses that many stitches, and each of the others uses what the one below made. A row has the squares of each of its stitches once, in the order that they're worked. Which symbol a square has, and where the "no stitch" squares and the brackets go, are only tested.
+- **The chart.** An opened pattern is charted on your own count if it fits, or else on the closest width that does. Its rows are the pattern's, in order and on alternate sides. The first uses that many stitches, and each of the others uses what the one below made. A row has the squares of each of its stitches once, in the order that they're worked, and nothing comes between two squares of one stitch. Which symbol a square has, which stitches the "no stitch" squares go between, and where the brackets go, are only tested.
 - **Borders and adjusting rows.** With either, the first row uses exactly your count, and each of the others uses what the one below made. Between the borders or above row 0 are the pattern's own rows, on a width that it fits. You get the one that you chose, unless the width is your count, or it's refused. It's only refused if the table lacks a stitch or gives it unusual numbers, if every width is too wide for borders, or if a plain stretch would be empty. Then the pattern is charted alone.
   - Borders only change a width that's over your count, and then to the widest that isn't. They're equal, or the right one has one more stitch. They're the outermost squares of every row, and are the table's `k`, or its `p` on stockinette's wrong side.
   - An adjusting row is on the other side from row 1. It has one kind of increase or decrease, with plain stretches between them and at both ends. Those differ by one stitch at most, and the longer come first.

@@ -12,7 +12,8 @@ import ./series { Count }
 
 part chart_lemmas
 
-pub data Square { symbol: Char, stitch: Frozen<Stitch> }
+// `part` counts the stitch's squares from 0, in the order that they're worked.
+pub data Square { symbol: Char, stitch: Frozen<Stitch>, part: Size }
 
 // `number` counts the design's rows from 1, and is 0 for an adjusting row. `period` is how many of
 // its squares go with one repeat of the whole pattern.
@@ -26,18 +27,32 @@ pub type ChartRow {
 }
   claim @squares == as_knitted(@row.value, @working.repeats).size
 
-// The stitch for each of a row's squares, in the order that they're worked.
-spec fn as_knitted(row: Row, repeats: Int) -> [Frozen<Stitch>] {
+// A square without its symbol.
+spec data Piece { stitch: Frozen<Stitch>, part: Int }
+
+spec fn piece_in(square: Square) -> Piece { Piece { stitch: square.stitch, part: square.part } }
+
+// A row's squares, in the order that they're worked.
+spec fn as_knitted(row: Row, repeats: Int) -> [Piece] {
   by_square(row.before.stitches)
     + copies_of(by_square(row.repeat.stitches), repeats)
     + by_square(row.after.stitches)
 }
 
-spec fn by_square(stitches: [Frozen<Stitch>]) -> [Frozen<Stitch>] {
+spec fn from_the_right(row: ChartRow) -> [Piece] {
+  knitted = as_knitted(row.row.value, row.working.repeats)
+  if row.side is :right_side { knitted } else { knitted.reversed() }
+}
+
+spec fn by_square(stitches: [Frozen<Stitch>]) -> [Piece] {
   claim result.size == stitches.sum(stitch => max(stitch.tally.makes, 1))
 
   last = stitches.last() else return []
-  by_square(stitches[..stitches.size - 1]) + copies_of([last], max(last.tally.makes, 1))
+  by_square(stitches[..stitches.size - 1]) + pieces_of(last, max(last.tally.makes, 1))
+}
+
+spec fn pieces_of(stitch: Frozen<Stitch>, count: Int) -> [Piece] {
+  range_list(0, count).map(part => Piece { stitch, part })
 }
 
 // The columns that the pattern's repeats take up, `size` for each, from column `start`.
@@ -247,77 +262,104 @@ fn Chart.border_square(self, row: ChartRow, column: Size) -> Square? {
   borders = try @borders
   if column >= borders.right and not @columns - borders.left <= column < @columns { return none }
   stitch = borders.stitch(row.side)
-  Square { symbol: stitch.symbol(row.side)[0], stitch }
+  Square { symbol: stitch.symbol(row.side)[0], stitch, part: 0 }
 }
 
-// Which of the row's squares is in this column, counting from the right.
-fn Chart.square_in(self, row: ChartRow, column: Size) -> Size? {
+// How many of its gaps would be to the right of a square, if a gap could go through a stitch.
+fn ChartRow.gaps_before(self, spacing: Repeats, square: Int) -> Size {
+  if square < spacing.start or @period == 0 { return 0 }
+  min((square - spacing.start) / @period + 1, @gaps(spacing))
+}
+
+// The square that would then be this far along the row, or else just after the gap that's there.
+fn ChartRow.square_near(self, spacing: Repeats, along: Size) -> Size {
+  if along < spacing.start { return along }
+
+  gap = spacing.size - @period
+  gaps = @gaps(spacing)
+  past_edge = along - spacing.start
+  if past_edge >= gaps * spacing.size { return along - gaps * gap }
+  spacing.start + past_edge / spacing.size * @period + max(past_edge % spacing.size - gap, 0)
+}
+
+// Which of the row's squares is in this column, counting from the right. A stitch's squares stay
+// with its middle one, so a gap that would cut it goes to its nearer end.
+fn Chart.square_in(self, spelled: SpelledRow, column: Size) -> Size? {
+  row = spelled.row
   along = column - @indent(row)
   if not 0 <= along < row.span(@spacing) { return none }
-  if along < @spacing.start { return along }
 
-  gap = @spacing.size - row.period
-  gaps = row.gaps(@spacing)
-  past_edge = along - @spacing.start
-  if past_edge >= gaps * @spacing.size { return along - gaps * gap }
-  if past_edge % @spacing.size < gap { return none }
-  along - (past_edge / @spacing.size + 1) * gap
+  (first, end) = spelled.stitch_around(row.square_near(@spacing, along))
+  square = along - row.gaps_before(@spacing, (first + end) / 2) * (@spacing.size - row.period)
+  if first <= square < end { square } else { none }
 }
 
 // Each of a row's squares has one column in the chart, between any borders, and they're in order.
 pub proof fn each_square_is_placed_once(
   chart: Chart,
-  row: ChartRow,
+  spelled: SpelledRow,
   right: Size,
   left: Size,
   square: Size,
 ) {
-  require chart.rows.has(row)
-  claim if chart.square_in(row, right) is some(found) {
+  require chart.rows.has(spelled.row)
+  claim if chart.square_in(spelled, right) is some(found) {
     (chart.borders?.right else 0) <= right < chart.columns - (chart.borders?.left else 0)
-      and found < row.squares
+      and found < spelled.row.squares
   }
 
   claim if right < left
-      and chart.square_in(row, right) is some(first)
-      and chart.square_in(row, left) is some(second) {
+      and chart.square_in(spelled, right) is some(first)
+      and chart.square_in(spelled, left) is some(second) {
     first < second
   }
 
-  claim if square < row.squares {
-    Size.of(column_of(chart, row, square)) is some(column)
-      and chart.square_in(row, column) == square
+  claim if square < spelled.row.squares {
+    Size.of(column_of(chart, spelled.row, square)) is some(column)
+      and chart.square_in(spelled, column) == square
   }
+
+  found_in_its_column(chart, spelled, right)
+  found_in_its_column(chart, spelled, left)
+  if chart.square_in(spelled, right) is some(first)
+      and chart.square_in(spelled, left) is some(second)
+      and second <= first {
+    columns_are_in_order(chart, spelled.row, second, first)
+  }
+
+  if square < spelled.row.squares { its_column_finds_it(chart, spelled, square) }
+}
+
+// Nothing comes between two squares of one stitch. A stitch's first square has `part` 0.
+pub proof fn no_stitch_is_cut(chart: Chart, spelled: SpelledRow, column: Size, square: Size) {
+  require chart.rows.has(spelled.row), square + 1 < spelled.row.squares
+
+  spec worked_later = if spelled.row.side is :right_side { square + 1 } else { square }
+  claim if chart.square_in(spelled, column) == square
+      and from_the_right(spelled.row)[worked_later].part > 0 {
+    Size.of(column + 1) is some(next) and chart.square_in(spelled, next) == square + 1
+  }
+
+  stitches_do_not_overlap(spelled.row, square, square + 1)
+  stitches_do_not_overlap(spelled.row, square + 1, square)
+  found_in_its_column(chart, spelled, column)
+  its_column_finds_it(chart, spelled, square + 1)
 }
 
 // The squares in `count` columns from `first`, from right to left. One with no stitch is none.
 pub fn Chart.squares(self, row: ChartRow, first: Size, count: Size) -> List<Square?> {
-  spec knitted = as_knitted(row.row.value, row.working.repeats)
-  spec from_the_right = if row.side is :right_side { knitted } else { knitted.reversed() }
   claim result.size == count
   claim every offset, square in result {
-    match @square_in(row, first + offset) {
-      some(at) => square is some(drawn) and from_the_right.get(at) == drawn.stitch
+    match @square_in(SpelledRow.new(row), first + offset) {
+      some(at) => square is some(drawn) and from_the_right(row).get(at) == piece_in(drawn)
       none => square?.stitch == border_stitch(self, row.side, first + offset)
     }
   }
 
-  before = spell_out(row.row.before, row.side)
-  repeat = spell_out(row.row.repeat, row.side)
-  after = spell_out(row.row.after, row.side)
-  repeated = row.working.repeats * repeat.size
+  spelled = SpelledRow.new(row)
   List.filled_by(count, offset => {
-    from_right = @square_in(row, first + offset) else return @border_square(row, first + offset)
-    worked = if row.side is :right_side { from_right } else { row.squares - 1 - from_right }
-    past_edge = worked - before.size
-    if past_edge < 0 {
-      before[worked]
-    } else if past_edge < repeated {
-      proof find_in_copies(by_square(row.row.repeat.stitches), row.working.repeats, past_edge)
-      repeat[past_edge % repeat.size]
-    } else {
-      after[past_edge - repeated]
-    }
+    from_right = @square_in(spelled, first + offset) else return @border_square(row, first + offset)
+    spelled.square(from_right)
   })
 }
 
@@ -328,22 +370,64 @@ spec fn border_stitch(chart: Chart, side: Side, column: Int) -> Frozen<Stitch>? 
   if column < borders.right or 0 <= from_left < borders.left { borders.stitch(side) } else { none }
 }
 
+// A row with the squares of its edges and of one repeat.
+type SpelledRow { row: ChartRow, before: List<Square>, repeat: List<Square>, after: List<Square> }
+  claim @before.map(square => piece_in(square)) == by_square(@row.row.before.stitches)
+  claim @repeat.map(square => piece_in(square)) == by_square(@row.row.repeat.stitches)
+  claim @after.map(square => piece_in(square)) == by_square(@row.row.after.stitches)
+
+fn SpelledRow.new(row: ChartRow) -> SpelledRow {
+  SpelledRow {
+    row,
+    before: spell_out(row.row.before, row.side),
+    repeat: spell_out(row.row.repeat, row.side),
+    after: spell_out(row.row.after, row.side),
+  }
+}
+
+fn SpelledRow.square(self, from_right: Size) -> Square {
+  claim if from_right < @row.squares { piece_in(result) == from_the_right(@row)[from_right] }
+
+  worked = if @row.side is :right_side { from_right } else { @row.squares - 1 - from_right }
+  past_edge = worked - @before.size
+  repeated = @row.working.repeats * @repeat.size
+  if past_edge < 0 {
+    @before[worked]
+  } else if past_edge < repeated {
+    proof find_in_copies(by_square(@row.row.repeat.stitches), @row.working.repeats, past_edge)
+    @repeat[past_edge % @repeat.size]
+  } else {
+    @after[past_edge - repeated]
+  }
+}
+
+// Where a square's stitch starts and ends, counting from the right.
+fn SpelledRow.stitch_around(self, from_right: Size) -> (Int, Int) {
+  claim if from_right < @row.squares { result == stitch_of(@row, from_right) }
+
+  square = @square(from_right)
+  size = squares_for(square.stitch.tally)
+  first = from_right - if @row.side is :right_side { square.part } else { size - 1 - square.part }
+  (first, first + size)
+}
+
 // The run's squares in the order that they're worked.
 fn spell_out(run: Run, side: Side) -> List<Square> {
-  claim result.map(square => square.stitch) == by_square(run.stitches)
+  claim result.map(square => piece_in(square)) == by_square(run.stitches)
 
   var squares = List<Square>()
   for at, stitch in run.stitches {
-    invariant squares.map(square => square.stitch) == by_square(run.stitches[..at])
+    invariant squares.map(square => piece_in(square)) == by_square(run.stitches[..at])
 
     symbol = stitch.symbol(side)
     for part in 0..symbol.size {
-      invariant squares.map(square => square.stitch)
-        == by_square(run.stitches[..at]) + copies_of([stitch], part)
+      invariant squares.map(square => piece_in(square))
+        == by_square(run.stitches[..at]) + pieces_of(stitch, part)
 
       squares.push(Square {
         symbol: symbol[if side is :right_side { symbol.size - 1 - part } else { part }],
         stitch,
+        part,
       })
     }
   }

@@ -52,7 +52,7 @@ pub fn Run.times(self, count: Count) -> Run fails TooWide {
   all
 }
 
-pub spec fn copies_of(stitches: [Frozen<Stitch>], count: Int) -> [Frozen<Stitch>] {
+pub spec fn copies_of<T: Exact>(stitches: [T], count: Int) -> [T] {
   claim result.size == max(count, 0) * stitches.size
 
   if count <= 0 { [] } else { copies_of(stitches, count - 1) + stitches }
