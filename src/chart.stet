@@ -320,7 +320,7 @@ pub proof fn each_square_is_placed_once(
   }
 
   found_in_its_column(chart, spelled, right)
-  found_in_its_column(chart, spelled, left)
+  found_in_its_column(chart, spelled, left)  // So both are in the order of `column_of`.
   if chart.square_in(spelled, right) is some(first)
       and chart.square_in(spelled, left) is some(second)
       and second <= first {

@@ -55,11 +55,6 @@ proof fn run_is_whole(stitches: [Frozen<Stitch>], at: Int, other: Int) {
   if not stitches.is_empty() { run_is_whole(stitches[..stitches.size - 1], at, other) }
 }
 
-proof fn joined_is_whole(start: [Piece], rest: [Piece], at: Int, other: Int) {
-  require is_whole_at(start, at, other), is_whole_at(rest, at - start.size, other - start.size)
-  claim is_whole_at(start + rest, at, other)
-}
-
 proof fn repeats_are_whole(stitches: [Frozen<Stitch>], count: Int, at: Int, other: Int) {
   claim is_whole_at(copies_of(by_square(stitches), count), at, other)
 
@@ -67,7 +62,6 @@ proof fn repeats_are_whole(stitches: [Frozen<Stitch>], count: Int, at: Int, othe
   earlier = copies_of(by_square(stitches), count - 1)
   repeats_are_whole(stitches, count - 1, at, other)
   run_is_whole(stitches, at - earlier.size, other - earlier.size)
-  joined_is_whole(earlier, by_square(stitches), at, other)
 }
 
 proof fn row_is_whole(row: Row, repeats: Int, at: Int, other: Int) {
@@ -79,8 +73,6 @@ proof fn row_is_whole(row: Row, repeats: Int, at: Int, other: Int) {
   run_is_whole(row.before.stitches, at, other)
   repeats_are_whole(row.repeat.stitches, repeats, at - edge.size, other - edge.size)
   run_is_whole(row.after.stitches, at - done, other - done)
-  joined_is_whole(edge, repeated, at, other)
-  joined_is_whole(edge + repeated, by_square(row.after.stitches), at, other)
 }
 
 // A stitch's squares all agree on where it starts and ends.
@@ -108,7 +100,6 @@ proof fn columns_are_in_order(chart: Chart, row: ChartRow, right: Int, left: Int
   stitches_do_not_overlap(row, right, stitch_of(row, left).0)
   stitches_do_not_overlap(row, left, stitch_of(row, left).0)
   stitches_do_not_overlap(row, left, right)
-  prove middle_of(row, right) <= middle_of(row, left)
   gaps_are_in_order(row, chart.spacing, middle_of(row, right), middle_of(row, left))
 }
 
@@ -128,23 +119,12 @@ proof fn found_in_its_column(chart: Chart, spelled: SpelledRow, column: Size) {
   stitches_do_not_overlap(spelled.row, near, square)
 }
 
+// `square_near` reaches a square just where that would be, if a gap could go through a stitch.
 proof fn near_is_exact(row: ChartRow, spacing: Repeats, square: Int, along: Size) {
   require row.period <= spacing.size, square >= 0
   claim if row.square_near(spacing, along) returns near {
     uncut = square + shift_of(row, spacing, square)
     (along < uncut or near >= square) and (along > uncut or near <= square)
-  }
-
-  if row.period == 0 or square < spacing.start or along < spacing.start { return }
-  (period, size, gaps) = (row.period, spacing.size, row.gaps(spacing))
-  of_square = min((square - spacing.start) / period, gaps)
-  of_column = min((along - spacing.start) / size, gaps)
-  if of_square < of_column {
-    prove (of_square + 1) * period <= of_column * period
-      and (of_square + 1) * size <= of_column * size
-  } else if of_column < of_square {
-    prove (of_column + 1) * period <= of_square * period
-      and (of_column + 1) * size <= of_square * size
   }
 }
 
