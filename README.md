@@ -87,7 +87,7 @@ The proofs are about a pattern as the program has read it: its rows and their st
   - It's the first repeated row, and the rows can be worked once at a width where they can't start over. They start over at one width at most.
   - The rows as far as that one need more than 9,999 stitches, on their narrowest width or the next.
 - **Counts in a row.** Stitches that are worked several times, as in `k3` or `(yo, k1) 6 times`, are written out exactly that often, and that's only refused if they'd use or make more than 9,999. A row by itself is only too wide if its edges and one repeat would pass that limit. Reading the number, and which stitches it applies to, is only tested.
-- **A remark's form.** A last bracket in the form above is picked out as a possible remark. One that starts the row, has no space before it, or follows a comma or a semicolon never is. Only tested: telling it from a side or from stitches, flagging one that's misplaced or isn't closed, that a remark changes no widths, techniques or chart, and that nothing is taken for a remark if the pattern is sound without doing so.
+- **A remark's form.** A last bracket in the form above is picked out as a possible remark. One that starts the row, has no space before it, or follows a comma or a semicolon never is. Only tested: telling it from a side or an instruction, flagging one that's misplaced or isn't closed, that a remark changes no widths, techniques or chart, and that nothing is taken for a remark if its row can be read without doing so.
 - **Techniques.** A pattern that isn't flagged needs just the techniques of its stitches, so if it's listed, none of its stitches has a technique that's unticked. A flagged pattern needs those of the rows that could be read, but that isn't proved.
 - **The list.** It has just the patterns that have each word of the name, need no technique that's unticked, and fit or are within 4 stitches. With no count, or after `a`, width is left out of that. No pattern is there twice. With a count, the closest come first and the flagged ones last. Ignoring case and accents, and putting ties in order of name, are only tested.
 - **The chart.** An opened pattern is charted on your own count if it fits, or else on the closest width that does. Its rows are the pattern's, in order and on alternate sides. The first uses that many stitches, and each of the others uses what the one below made. A row has the squares of each of its stitches once, in the order that they're worked, and nothing comes between two squares of one stitch. Which symbol a square has, which stitches the "no stitch" squares go between, and where the brackets go, are only tested.
@@ -96,6 +96,6 @@ The proofs are about a pattern as the program has read it: its rows and their st
   - An adjusting row is on the other side from row 1. It has one kind of increase or decrease, with plain stretches between them and at both ends. Those differ by one stitch at most, and the longer come first.
   - Only tested: what the keys choose and where `+` stops, the written wording, the reason that's given for a refusal, the warning and the dividers. A test reads an adjusting row's wording back, and compares it with the stitches that are charted.
 
-Also only tested: reading the table and the files, including stated multiples and markers, turning a bad row into a flag with its number, line and message, and the screens and keys. Patterns are made up at random, written out in the forms above with markers among their stitches and remarks after them, and read back. They have to give the same rows and techniques, and the widths or the first bad row that a model finds by knitting each width. Random abbreviations each have to be read as themselves and, if they have no symbol, look like no other. The list is tried with random names, widths and screen sizes, and the chart's edges with random patterns of one width.
+Also only tested: reading the table and the files, including stated multiples and markers, turning a bad row into a flag with its number, line and message, and the screens and keys. Patterns are made up at random, written out in the forms above with markers among their stitches and remarks after them, and read back. They have to give the same rows and techniques, and the widths or the first bad row that a model finds by knitting each width. Each kind of stitch is tried as a repeat with no brackets, random instructions are tried in a last bracket, and every slip of one letter is tried in a label. Random abbreviations each have to be read as themselves and, if they have no symbol, look like no other. The list is tried with random names, widths and screen sizes, and the chart's edges with random patterns of one width.
 
 Checked at run time: any index or sum that the compiler can't prove safe, and that a chart is only asked for on a width that fits. The proofs don't say that the program never panics.

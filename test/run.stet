@@ -50,12 +50,15 @@ fn play(is_large: Bool, steps: [(Str, Str)]) {
 }
 
 // 20,000 small patterns, one with the most rows and stitches that there can be, and one that goes
-// past that many stitches. Each has a remark, and one of those is a megabyte long.
+// past that many stitches. Each has a remark, and one of those is a megabyte long. Another has the
+// widest row of cables that's spaced out, and the last has a megabyte of stitches in its bracket.
 fn write_large_dictionary() {
   var text = "Pattern: Blanket\nRows 1-9998: (k1, p1) 4999 times, k1\nRow 9999: as row 1 (last)\n"
   text.add(
     "Pattern: Ruffle\nRow 1: *k1, yo*, k5000\nRow 2: purl ({"so ".repeat(333_333)}loose)\nDo not repeat\n"
   )
+  text.add("Pattern: Twist\nRow 1: *c4f, k2*, k3\nRow 2: k2, *yo, k4, yo, k2*, k1\nDo not repeat\n")
+  text.add("Pattern: Wordy\nRow 1: k2 ({"yo, k2tog,\n ".repeat(90_000)}k1)\n")
   for number in 0..20_000 {
     text.add("Pattern: Lace {number}\nRow 2 and all WS rows: purl (rest row)\n")
     for row in 1..16 by 2 {
@@ -66,7 +69,7 @@ fn write_large_dictionary() {
   io.make_folders("large")
   io.save(
     "large/abbreviations.csv",
-    "abbreviation,uses,makes\nk,1,1\np,1,1\nyo,0,1\nk2tog,2,1\nm1,0,1\n",
+    "abbreviation,uses,makes\nk,1,1\np,1,1\nyo,0,1\nk2tog,2,1\nm1,0,1\nc4f,4,4\n",
   )
   io.save("large/patterns.txt", text)
 }
@@ -82,7 +85,8 @@ fn main() {
 
   write_large_dictionary()
   play(is_large: true, [
-    ("", "20,002 patterns"),
+    ("", "20,004 patterns"),
+    ("", "1 flagged"),
     ("9999", "On 9999"),
     ("\r", "uses 9999, makes 9999"),
     ("\x1b[H\x1b[A", "Row 2 (WS)"),
@@ -91,6 +95,9 @@ fn main() {
     ("b", "stockinette borders of 1 on the right"),
     ("\x1b[A", "Row 2: purl (so so"),
     ("\x1b[B", "Row 1: *k1, yo*"),
+    ("\x1b", "On 9999"),
+    ("\x1b", "Blanket"),
+    ("/twist\r\r", "kkcccc░░kkcccc░░"),
     ("\x1b", "On 9999"),
     ("\x1b", "Blanket"),
     ("5000a/blanket\r\re", "(p1, m1) 4999 times, p1"),
