@@ -45,6 +45,10 @@ test "a remark can wrap, can follow a row that refers back, and needs no techniq
   expect found.verdict is :sound(_, [0, 1, 2, 3])
 }
 
+test "a remark that wraps just before RS and a number doesn't start a row" {
+  expect outcome(["Row 1: k3 (on the", "  RS 2/1 rc tip:)"]) == "exactly 3"
+}
+
 test "a bracket after a comma, a semicolon or end with is still stitches" {
   expect outcome(["Row 1: k2{each(",", ";", ", end with")} (yo, k2tog)."]) == "exactly 4"
   expect outcome(["Row 1: k2, (yo, k2tog) twice (eyelets)."]) == "exactly 6"
