@@ -34,7 +34,7 @@
 - A remark that begins with a side is flagged in any case, with a hyphen, or without the last full stop of `W.S.`. The side has to end a word, so `(right sides together)` is a remark.
 - A line that isn't understood, or a row that's missing or given twice, flags its pattern. A `.txt` file that can't be read is listed as a flagged pattern. A bad table stops the program, with the line's number.
 - A label with a slip is flagged at that row, even if it's indented under a note or a row, or another line gives that row too. So is a row that lacks only its colon, with or without a remark.
-- The slip in `Row` may be any character, as in `R0w 2:`, and may make another word, so `Now 2:` is row 2. But `Now 2 things matter:` isn't a label, and nor is `now 9:` where a remark wraps.
+- The slip in `Row` may be any character, as in `R0w 2:`, and may make another word, so `Now 2:` is row 2. But `Now 2 things matter:` isn't a label, and nor is `now 9:` or `RS 2:` where a remark wraps.
 - A line ends at LF, CR, CR LF or a word processor's line break.
 - A pattern with no `Pattern:` line is named after its file. Subfolders and files that start with a dot aren't read.
 - A row that says only `k` or `p`, apart from any markers, goes all the way across. One stitch by itself is `k1`.

@@ -124,9 +124,13 @@ fn carries_on(line: Str, above: Str, is_in_note: Bool, table: Abbreviations) -> 
   }
 
   if heading_in(line) is not none or label.is_note(line) { return false }
-  if line.has(':') and label.guess_row(line) is not none { return false }
+  if line.has(':')
+      and label.guess_row(line) is not none
+      and not label.begins_with_side(normalize(line)) {
+    return false
+  }
 
-  // A line that's less plainly a row may be the rest of one, as "now 9: count them)" is.
+  // A line that's less plainly a row may be the rest of one, as "now 9: count)" or "RS 2: x)" is.
   row_despite_slip(line, table) is none or is_unfinished(above)
 }
 
