@@ -1,68 +1,39 @@
-// A Session runs the view with no terminal.
 import unicode
-import extra/tui { Frame }
 import ./abbreviations { Stitch }
 import ./chart { Chart }
 import ./design { Design }
 import ./dictionary { Dictionary }
 import ./page { Layout }
 import ./samples
-
-const up = "\x1b[A"
-const down = "\x1b[B"
-const right = "\x1b[C"
-const left = "\x1b[D"
-const home = "\x1b[H"
-const backspace = "\x7f"
-
-fn render(edit session: ui.Session, edit app: App) -> Frame {
-  session.render((edit provider) => with ui.View = edit provider { show(edit app) })
+import ./screens {
+  Screen, backspace, down, end, frame_after, home, left, lines_after, page_down, page_up, right,
+  shows, up,
 }
-
-fn frame_after(keys: Str) -> Frame {
-  var app = App.new(Dictionary.sample(), none), session = ui.Session.new((80, 24))
-  session.send_keys(keys, uses_alt: false)
-  render(edit session, edit app)
-}
-
-// The screen's lines after these keys, with each run of spaces made into one.
-fn lines_after(keys: Str) -> List<Text> {
-  frame_after(keys).text().lines().map(line => line.words().list().join(" "))
-}
-
-fn shows(keys: Str, start: Str) -> Bool { lines_after(keys).any(line => line.starts_with(start)) }
 
 test "at first, every pattern is listed with its widths" {
-  expect shows("", "23 patterns 1 flagged")
-  expect shows("", "Feather and Fan multiple of 18 + 4")
-  expect shows("", "Fir Cone flagged at row 7")
+  expect shows(lines_after(""), "23 patterns 1 flagged")
+  expect shows(lines_after(""), "Feather and Fan multiple of 18 + 4")
+  expect shows(lines_after(""), "Fir Cone flagged at row 7")
 }
 
 test "a stitch count narrows the list to the fits and near misses" {
-  expect shows("94", "8 fit 13 near misses 1 further off (hidden) 1 flagged (hidden)")
-  expect shows("94", "Feather and Fan multiple of 18 + 4 fits")
-  expect shows("94", "Basketweave multiple of 8 + 5 93 (1 fewer)")
+  expect shows(lines_after("94"), "8 fit 13 near misses 1 further off (hidden) 1 flagged (hidden)")
+  expect shows(lines_after("94"), "Feather and Fan multiple of 18 + 4 fits")
+  expect shows(lines_after("94"), "Basketweave multiple of 8 + 5 93 (1 fewer)")
   expect ui.highlighted_text(frame_after("94{down}")).contains("Double Rib")
 }
 
-// The same for any patterns, on a screen of this many columns and 30 lines.
-fn lines_on(columns: Size, take patterns: Dictionary, keys: Str) -> List<Text> {
-  var app = App.new(patterns, none), session = ui.Session.new((columns, 30))
-  session.send_keys(keys, uses_alt: false)
-  render(edit session, edit app).text().lines().map(line => line.words().list().join(" "))
-}
-
 test "a narrow list keeps the names, and how each pattern stands" {
-  expect lines_on(40, Dictionary.sample(), "94").has("Quatrefoil Eyelets 96 (2 more)")
-  expect lines_on(50, Dictionary.sample(), "94").any(line => line.starts_with("Feather and Fan "))
-  expect lines_on(40, Dictionary.sample(), "94a").has("Fir Cone flagged")
+  expect lines_after("94", (40, 30)).has("Quatrefoil Eyelets 96 (2 more)")
+  expect lines_after("94", (50, 30)).any(line => line.starts_with("Feather and Fan "))
+  expect lines_after("94a", (40, 30)).has("Fir Cone flagged")
 }
 
 test "a pattern's widths aren't cut short, in the list or on its page" {
   wide =
     samples.dictionary_of([samples.pattern_of("Wide", "Row 1: k101, *k50, p50*\nRow 2: Purl.")])
-  expect lines_on(130, wide, "").has("Wide multiple of 100 + 101")
-  expect not lines_on(29, wide, "\r")[0].contains("multiple")
+  expect lines_after("", (130, 30), wide).has("Wide multiple of 100 + 101")
+  expect not lines_after("\r", (29, 30), wide)[0].contains("multiple")
 }
 
 type Few = Int where 1 <= it <= 25
@@ -88,7 +59,7 @@ test "on any screen, names and standings get room first, then whole widths, then
   size: u8,
 ) {
   columns = 20 + size % 130
-  rows = lines_on(columns, dictionary_of(drawn), "1a")[5..8]
+  rows = lines_after("1a", (columns, 30), dictionary_of(drawn))[5..8]
   room = columns - 3  // Less the margins and the scroll bar.
   names = drawn.map(one => one.name()) + ["Pattern"]
   needed = widest(names) + 1 + widest(drawn.map(one => one.on_one()))
@@ -107,7 +78,7 @@ test "on any screen, names and standings get room first, then whole widths, then
 
 test "on any screen, a pattern's page has its widths whole or not at all" (one: Listed, size: u8) {
   columns = 20 + size % 130
-  heading = lines_on(columns, dictionary_of([one]), "\r")[0]
+  heading = lines_after("\r", (columns, 30), dictionary_of([one]))[0]
   if columns >= unicode.display_width(one.name()) + one.widths().size + 6 {
     expect heading.starts_with("{one.name()} {one.widths()}")
   } else {
@@ -116,24 +87,27 @@ test "on any screen, a pattern's page has its widths whole or not at all" (one: 
 }
 
 test "a shows the rest too" {
-  expect not shows("94\x1b[F", "Fir Cone") and shows("94a\x1b[F", "Fir Cone flagged at row 7")
+  expect not shows(lines_after("94{end}"), "Fir Cone")
+    and shows(lines_after("94a{end}"), "Fir Cone flagged at row 7")
 }
 
 test "the count can be corrected, and starts afresh after another key" {
-  expect shows("95{backspace}4", "Stitches 94_")
-  expect shows("95{down}12", "Stitches 12_")
-  expect shows(each("0", "9{backspace}{backspace}"), "Stitches type a number")
+  expect shows(lines_after("95{backspace}4"), "Stitches 94_")
+  expect shows(lines_after("95{down}12"), "Stitches 12_")
+  expect shows(lines_after(each("0", "9{backspace}{backspace}")), "Stitches type a number")
 }
 
 test "a fifth digit is refused" {
-  expect shows("12345", "Stitches 1234_") and shows("12345", "The most is 9999 stitches.")
+  expect shows(lines_after("12345"), "Stitches 1234_")
+    and shows(lines_after("12345"), "The most is 9999 stitches.")
 }
 
 test "the list narrows as a name is typed, and letters and digits aren't shortcuts there" {
-  expect shows("/qua", "1 pattern") and shows("/qua", "Quatrefoil Eyelets")
-  expect shows("/lace 9", "No pattern matches")
-  expect shows("/LACE\r94", "Stitches 94_ Techniques all Name LACE")
-    and shows("/LACE\r94", "1 fit 2 near misses")
+  expect shows(lines_after("/qua"), "1 pattern")
+    and shows(lines_after("/qua"), "Quatrefoil Eyelets")
+  expect shows(lines_after("/lace 9"), "No pattern matches")
+  expect shows(lines_after("/LACE\r94"), "Stitches 94_ Techniques all Name LACE")
+    and shows(lines_after("/LACE\r94"), "1 fit 2 near misses")
 }
 
 test "the arrows move through the list while a name is typed" {
@@ -141,53 +115,56 @@ test "the arrows move through the list while a name is typed" {
 }
 
 test "Esc clears the name" {
-  expect shows(each("/lace\x1b", "/lace\r\x1b"), "23 patterns")
+  expect shows(lines_after(each("/lace\x1b", "/lace\r\x1b")), "23 patterns")
 }
 
 test "techniques are ticked off in a dialog" {
   expect lines_after("t{down} ").any(line => line.contains("[ ] cables"))
-  expect shows("t{down} \r", "20 patterns") and not shows("t{down} \r", "Honeycomb")
-  expect shows("t{down}  \r", "23 patterns")
-  expect shows("ta\r", "4 patterns") and shows("ta\r", "Stitches type a number Techniques 0 of 8")
+  expect shows(lines_after("t{down} \r"), "20 patterns")
+    and not shows(lines_after("t{down} \r"), "Honeycomb")
+  expect shows(lines_after("t{down}  \r"), "23 patterns")
+  expect shows(lines_after("ta\r"), "4 patterns")
+    and shows(lines_after("ta\r"), "Stitches type a number Techniques 0 of 8")
 }
 
-test "an empty list says why" { expect shows("94/plait", "Nothing fits or comes close.") }
+test "an empty list says why" {
+  expect shows(lines_after("94/plait"), "Nothing fits or comes close.")
+}
 
 test "a pattern that fits says so" {
-  expect shows("94/vine\r\r", "Vine Lace multiple of 9 + 4 lace.txt")
+  expect shows(lines_after("94/vine\r\r"), "Vine Lace multiple of 9 + 4 lace.txt")
   expect lines_after("94/vine\r\r")[1] == "Fits your 94 stitches."
   expect lines_after("94/vine\r\r+")[1] == "Fits your 94 stitches. Charted on 103."
 }
 
 test "a near miss offers the closest width on each side, and - and + step through the widths" {
   offered = "Doesn't fit 94. Closest: 91 (3 fewer) or 101 (7 more)."
-  expect shows("94/horse\r\r", "{offered} Charted on 91.")
-  expect shows("94/horse\r\r+", "{offered} Charted on 101.")
-  expect shows("94/horse\r\r=--", "{offered} Charted on 81.")
-  expect shows("9/horse\r\r-", "Doesn't fit 9. Closest: 11 (2 more). Charted on 11.")
+  expect shows(lines_after("94/horse\r\r"), "{offered} Charted on 91.")
+  expect shows(lines_after("94/horse\r\r+"), "{offered} Charted on 101.")
+  expect shows(lines_after("94/horse\r\r=--"), "{offered} Charted on 81.")
+  expect shows(lines_after("9/horse\r\r-"), "Doesn't fit 9. Closest: 11 (2 more). Charted on 11.")
 }
 
 test "u takes up the charted width, and the pattern stays selected in the list" {
-  expect shows("94/lace\r{down}{down}\r+u", "Fits your 101 stitches.")
+  expect shows(lines_after("94/lace\r{down}{down}\r+u"), "Fits your 101 stitches.")
   keys = "94/lace\r{down}{down}\r+u\x1b"
-  expect shows(keys, "Stitches 101")
+  expect shows(lines_after(keys), "Stitches 101")
     and ui.highlighted_text(frame_after(keys)).contains("Horseshoe Lace")
 }
 
 test "a flagged pattern opens at its first bad row, with the reason" {
   expect shows(
-    "/fir\r\r",
+    lines_after("/fir\r\r"),
     "Flagged at row 7 (line 77): it uses a multiple of 10 + 11, but row 6 makes a",
   )
-  expect shows("/fir\r\r", "> Rows 7, 9 and 11: k2tog")
+  expect shows(lines_after("/fir\r\r"), "> Rows 7, 9 and 11: k2tog")
 }
 
 test "a pattern whose trouble isn't with a row is flagged too" {
-  var app = App.new(samples.dictionary_of([samples.pattern_of("Empty", "Note: To come.")]), none)
-  var session = ui.Session.new((80, 24))
-  expect ui.highlighted_text(render(edit session, edit app)).contains("flagged")
-  session.send_keys("\r")
-  expect render(edit session, edit app).text().contains("Flagged: it has no rows.")
+  var screen = Screen.new(samples.dictionary_of([samples.pattern_of("Empty", "Note: To come.")]))
+  expect ui.highlighted_text(screen.draw()).contains("flagged")
+  screen.press("\r")
+  expect screen.draw().text().contains("Flagged: it has no rows.")
 }
 
 test "a bad row far down a long pattern is scrolled to" {
@@ -196,12 +173,11 @@ test "a bad row far down a long pattern is scrolled to" {
     text.add("Row {number}: k{if number == 60 { 5 } else { 4 }}\n")
   }
 
-  var app = App.new(samples.dictionary_of([samples.pattern_of("Long", text)]), none)
-  var session = ui.Session.new((80, 24))
-  session.send_keys("\r")
-  _ = render(edit session, edit app)
-  session.advance(10ms)
-  expect render(edit session, edit app).text().contains("> Row 60: k5")
+  var screen = Screen.new(samples.dictionary_of([samples.pattern_of("Long", text)]))
+  screen.press("\r")
+  _ = screen.draw()
+  screen.session.advance(10ms)
+  expect screen.draw().text().contains("> Row 60: k5")
 }
 
 test "the chart repeats across the row, with its brackets and stitch numbers" {
@@ -216,31 +192,38 @@ test "the chart repeats across the row, with its brackets and stitch numbers" {
 test "a chart that's wider than the screen scrolls to both of its edges, and no further" {
   repeat = "///·O·O·O·O·O·O///"
   expect lines_after("94/feather\r\r{right}")[4].ends_with("{repeat}{repeat}·· 3")
-  expect shows("94/feather\r\r", "« 70 60")
-  expect shows("94/feather\r\r{each(home, left.repeat(9))}", "··{repeat}{repeat}")
-  expect shows("94/feather\r\r{home}", "94 90 80 70 60 50 40 30 »")
-  expect shows("94/feather\r\r{left.repeat(9)}{right}", "« 77 70")
+  expect shows(lines_after("94/feather\r\r"), "« 70 60")
+  expect shows(lines_after("94/feather\r\r{each(home, left.repeat(9))}"), "··{repeat}{repeat}")
+  expect shows(lines_after("94/feather\r\r{home}"), "94 90 80 70 60 50 40 30 »")
+  expect shows(lines_after("94/feather\r\r{left.repeat(9)}{right}"), "« 77 70")
 }
 
 test "the selected row is written out, with its arithmetic" {
-  expect shows("94/feather\r\r{up}{up}", "Row 3 (RS) uses 2 + 5 repeats of 18 + 2 = 94, makes 94")
-  expect shows("94/feather\r\r{up}{up}", "Row 3: k2, *(k2tog) 3 times")
-  expect shows("17/blue\r\r{up.repeat(4)}", "Row 5 (RS) uses 2 + 5 repeats of 3 = 17, makes 27")
-  expect shows("/plait\r\r{up.repeat(20)}", "Row 8 (WS) uses 13, makes 13")
+  expect shows(
+    lines_after("94/feather\r\r{up}{up}"),
+    "Row 3 (RS) uses 2 + 5 repeats of 18 + 2 = 94, makes 94",
+  )
+  expect shows(lines_after("94/feather\r\r{up}{up}"), "Row 3: k2, *(k2tog) 3 times")
+  expect shows(
+    lines_after("17/blue\r\r{up.repeat(4)}"),
+    "Row 5 (RS) uses 2 + 5 repeats of 3 = 17, makes 27",
+  )
+  expect shows(lines_after("/plait\r\r{up.repeat(20)}"), "Row 8 (WS) uses 13, makes 13")
 }
 
 test "w shows the written pattern in place of the chart" {
-  expect shows("/feather\r\rw", "Note: The cast-on edge") and not shows("/feather\r\rww", "Note:")
+  expect shows(lines_after("/feather\r\rw"), "Note: The cast-on edge")
+    and not shows(lines_after("/feather\r\rww"), "Note:")
 }
 
 test "markers show in the written rows, but not in the chart or its key" {
   text = "Row 1: k2, pm, *yo, k2tog; rep from * to last 2 sts, pm, k2.\nRow 2: Purl."
   marked = samples.dictionary_of([samples.pattern_of("Mesh", text)])
   unmarked = samples.dictionary_of([samples.pattern_of("Mesh", text.replace("pm, ", ""))])
-  page = lines_on(110, marked, "94\r")
+  page = lines_after("94\r", (110, 30), marked)
   expect page[1] == "Fits your 94 stitches."
-  expect page.map(line => line.replace("pm, ", "")) == lines_on(110, unmarked, "94\r")
-  expect lines_on(110, marked, each("94\r", "94\rw")).has(Text(text.lines()[0]))
+  expect page.map(line => line.replace("pm, ", "")) == lines_after("94\r", (110, 30), unmarked)
+  expect lines_after(each("94\r", "94\rw"), (110, 30), marked).has(Text(text.lines()[0]))
 }
 
 test "a rib under a lace is listed, offered and charted on the widths where they meet" {
@@ -252,16 +235,16 @@ test "a rib under a lace is listed, offered and charted on the widths where they
     "Repeat rows 3-4.",
   ]
   mixed = samples.dictionary_of([samples.pattern_of("Mixed", lines.join("\n"))])
-  expect lines_on(110, mixed, "94")[5].starts_with("Mixed multiple of 18 + 4 fits")
-  page = lines_on(110, mixed, "94\r")
+  expect lines_after("94", (110, 30), mixed)[5].starts_with("Mixed multiple of 18 + 4 fits")
+  page = lines_after("94\r", (110, 30), mixed)
   expect page.has("··{"O···λ···O".repeat(10)}·· 3") and page.has("{"-·".repeat(47)} ← 1")
-  expect lines_on(110, mixed, "85a\r")[1].contains("Closest: 76 (9 fewer) or 94 (9 more).")
+  expect lines_after("85a\r", (110, 30), mixed)[1].contains("Closest: 76 (9 fewer) or 94 (9 more).")
 }
 
-// The sample on a screen that has room for a chart of 160 stitches, at one character each.
-fn wide(keys: Str) -> List<Text> { lines_on(180, Dictionary.sample(), keys) }
-
-fn says(lines: [Text], start: Str) -> Bool { lines.any(line => line.starts_with(start)) }
+// The lines of a screen that has room for a chart of 160 stitches, at one character each.
+fn wide(keys: Str, take patterns: Dictionary = Dictionary.sample()) -> List<Text> {
+  lines_after(keys, (180, 30), patterns)
+}
 
 // The sample's patterns, with a table that has lost these abbreviations.
 fn sample_without(names: [Str]) -> Dictionary {
@@ -278,7 +261,7 @@ test "b works a near miss between garter borders, and it still doesn't fit" {
   expect page[2] == "Worked on 91, with garter borders of 2 on the right and 1 on the left."
   expect page.has("2 -┃{"·".repeat(91)}┃--")
   expect page.has("Row 1 (RS) uses 2 + 1 + 9 repeats of 10 + 1 = 94, makes 94")
-  expect says(page, "94 90 80")
+  expect shows(page, "94 90 80")
   expect wide("{horseshoe}bw")[4..7] == [
     "RS rows start with k2 and end with k1.",
     "WS rows start with k1 and end with k2.",
@@ -320,9 +303,9 @@ test "borders are refused if the pattern is always wider than the count" {
 }
 
 test "borders are refused without their stitch, and the choice stays on" {
-  expect lines_on(180, sample_without(["p"]), "{horseshoe}bb{each("", "-")}")[2]
+  expect wide("{horseshoe}bb{each("", "-")}", sample_without(["p"]))[2]
     == "No borders: p isn't in the table of abbreviations."
-  expect not says(lines_on(180, sample_without(["k"]), "94/feather\r\rb"), "No borders")
+  expect not shows(wide("94/feather\r\rb", sample_without(["k"])), "No borders")
 }
 
 test "a row's numbers count its borders, in the order that they're worked" {
@@ -344,8 +327,8 @@ test "dividers take no stitch's place, in a narrow chart or a scrolled one" {
     "         └─────────────┘",
     "     12    10                  1",
   ]
-  expect shows("{horseshoe}b", "2 {"·".repeat(66)}┃--")
-  expect shows("{horseshoe}b{home}", "2 -┃{"·".repeat(67)}")
+  expect shows(lines_after("{horseshoe}b"), "2 {"·".repeat(66)}┃--")
+  expect shows(lines_after("{horseshoe}b{home}"), "2 -┃{"·".repeat(67)}")
 }
 
 test "u, or leaving the pattern, turns borders off" {
@@ -372,7 +355,7 @@ test "e adds a row 0 that takes the count to the charted width" {
   expect wider[2] == "Worked on 101, after 7 increases in row 0."
   expect wider.has("Row 0 (WS) uses 94, makes 101")
   expect wider.has("Row 0 (WS): (p12, m1p) 6 times, p11, m1p, p11.")
-  expect says(wide("{horseshoe}e+w"), "m1p: lift the bar")
+  expect shows(wide("{horseshoe}e+w"), "m1p: lift the bar")
 }
 
 test "borders and an adjusting row turn each other off, and u or leaving turns both off" {
@@ -383,17 +366,17 @@ test "borders and an adjusting row turn each other off, and u or leaving turns b
 }
 
 test "the picked row stays picked as row 0 comes and goes" {
-  expect says(wide("{horseshoe}{up}{up}{each("e", "ee", "e+", "eb")}"), "Row 3 (RS) uses")
-  expect says(wide("{horseshoe}e{up}{each("", "e")}"), "Row 1 (RS): k1, *yo")
-  expect says(wide("{horseshoe}e{up.repeat(9)}{each("", "e")}"), "Row 8 (WS) uses")
-  expect says(wide("{horseshoe}{up}e{down}{down}"), "Row 0 (WS) uses")
+  expect shows(wide("{horseshoe}{up}{up}{each("e", "ee", "e+", "eb")}"), "Row 3 (RS) uses")
+  expect shows(wide("{horseshoe}e{up}{each("", "e")}"), "Row 1 (RS): k1, *yo")
+  expect shows(wide("{horseshoe}e{up.repeat(9)}{each("", "e")}"), "Row 8 (WS) uses")
+  expect shows(wide("{horseshoe}{up}e{down}{down}"), "Row 0 (WS) uses")
 }
 
 test "an adjusting row that needs an unticked technique is shown, with a warning" {
   increased = "Row 0 (RS): k32, m1, k31, m1, k31."
   known = wide("94/quat\r\re")
   expect known.has(increased) and known.has("Row 0 (RS) uses 94, makes 96")
-  expect not says(known, "Warning")
+  expect not shows(known, "Warning")
 
   keys = "t{down.repeat(4)} \r94/quat\r\re"
   expect wide(keys).has(increased)
@@ -401,12 +384,12 @@ test "an adjusting row that needs an unticked technique is shown, with a warning
 
   narrower = wide("{keys}-")
   expect narrower.has("Row 0 (RS): (k12, k2tog) 5 times, k11, k2tog, k11.")
-  expect narrower.has("Row 0 (RS) uses 94, makes 88") and not says(narrower, "Warning")
+  expect narrower.has("Row 0 (RS) uses 94, makes 88") and not shows(narrower, "Warning")
 }
 
 test "it can need a technique that no pattern does" {
   rib = samples.dictionary_of([samples.pattern_of("Rib", "Row 1: *k2, p2*")])
-  expect lines_on(80, rib, "7\re").has("Row 0 (WS): p4, m1p, p3.")
+  expect lines_after("7\re", (80, 30), rib).has("Row 0 (WS): p4, m1p, p3.")
 }
 
 test "an adjusting row is refused if it has no room, and isn't added on the count itself" {
@@ -429,14 +412,14 @@ test "a row that's drawn twice still has one row 0" {
 
 test "after a refusal for a missing stitch, another width can be tried" {
   lacking = sample_without(["p2tog", "m1p"])
-  expect lines_on(180, lacking, "{horseshoe}e")[2]
+  expect wide("{horseshoe}e", lacking)[2]
     == "No adjusting row: p2tog isn't in the table of abbreviations."
-  expect lines_on(180, lacking, "{horseshoe}e+").has("Row 0 (WS): (p12, m1) 6 times, p11, m1, p11.")
+  expect wide("{horseshoe}e+", lacking).has("Row 0 (WS): (p12, m1) 6 times, p11, m1, p11.")
 }
 
 fn page_of(columns: Size, rows: [Text], keys: Str) -> List<Text> {
   found = dictionary.read_file("test.txt", rows.join("\n"), samples.sample_table())
-  lines_on(columns, samples.dictionary_of(found), keys)
+  lines_after(keys, (columns, 30), samples.dictionary_of(found))
 }
 
 test "a remark shows under the chart and in the written rows, and changes nothing else" {
@@ -489,9 +472,7 @@ test "under the chart, a long row gets more than two lines only to show its rema
 }
 
 test "a row with no remark keeps its two lines on a very short screen" {
-  var app = App.new(Dictionary.sample(), none), session = ui.Session.new((80, 9))
-  session.send_keys("94/feather\r\r{up}{up}", uses_alt: false)
-  expect render(edit session, edit app).text().contains("last 2 sts, k2.")
+  expect frame_after("94/feather\r\r{up}{up}", (80, 9)).text().contains("last 2 sts, k2.")
 }
 
 const all_keys = [
@@ -517,23 +498,24 @@ const all_keys = [
   right,
   home,
   backspace,
-  "\x1b[5~",
-  "\x1b[6~",
+  page_up,
+  page_down,
 ]
 
 type Step = press(u8) | resize(columns: u8, rows: u8)
 
 test "whatever is pressed, on any screen, a chart is of a width that fits" (steps: [Step]) {
-  var app = App.new(Dictionary.sample(), none), session = ui.Session.new((80, 24))
+  var screen = Screen.new(Dictionary.sample())
   for step in steps.first_items(40) {
     match step {
-      :press(choice) => session.send_keys(all_keys[choice % all_keys.size], uses_alt: false)
-      :resize(columns, rows) => session.resize((columns % 130, rows % 40))
+      :press(choice) => screen.press(all_keys[choice % all_keys.size])
+      :resize(columns, rows) => screen.session.resize((columns % 130, rows % 40))
     }
 
-    _ = render(edit session, edit app)
-    if app.mode is :reading(page) and page.layout is some(layout) {
-      expect app.dictionary.patterns[page.at].widths() is some(widths) and widths.has(layout.width)
+    _ = screen.draw()
+    if screen.app.mode is :reading(page) and page.layout is some(layout) {
+      expect screen.app.dictionary.patterns[page.at].widths() is some(widths)
+        and widths.has(layout.width)
     }
   }
 }
@@ -581,20 +563,21 @@ test "whatever is pressed in a pattern, borders or row 0 work it on exactly the 
   choice: u8,
   steps: [Step],
 ) {
-  var app = App.new(Dictionary.sample(), 1 + count % 120), session = ui.Session.new((80, 24))
-  app.open(choice % app.dictionary.patterns.size)
+  var screen = Screen.new(Dictionary.sample())
+  screen.app.query.stitches = 1 + count % 120
+  screen.app.open(choice % screen.app.dictionary.patterns.size)
   for step in steps.first_items(20) {
     match step {
-      :press(key) => session.send_keys(page_keys[key % page_keys.size], uses_alt: false)
-      :resize(columns, rows) => session.resize((columns % 130, rows % 40))
+      :press(key) => screen.press(page_keys[key % page_keys.size])
+      :resize(columns, rows) => screen.session.resize((columns % 130, rows % 40))
     }
 
-    _ = render(edit session, edit app)
-    :reading(page) = app.mode else panic("none of the keys leaves the pattern")
-    :sound(design, _) = app.dictionary.patterns[page.at].verdict else continue
+    _ = screen.draw()
+    :reading(page) = screen.app.mode else panic("none of the keys leaves the pattern")
+    :sound(design, _) = screen.app.dictionary.patterns[page.at].verdict else continue
     layout = page.layout else panic("a sound pattern has a layout")
     if layout.choice is not none and layout.refusal is none {
-      expect_worked_on(app.query.stitches else panic("she gave a count"), layout, design)
+      expect_worked_on(screen.app.query.stitches else panic("she gave a count"), layout, design)
     } else {
       expect layout.chart.value == Chart.new(design, layout.width)
     }
@@ -604,5 +587,8 @@ test "whatever is pressed in a pattern, borders or row 0 work it on exactly the 
 test "the key has each symbol in the chart, and the written pattern explains each stitch" {
   key = lines_after("/blue\r\r").join("\n").replace("\u{a0}", " ")
   expect key.contains("- p, k on WS · k, p on WS O yo Λ s2kp ░ no stitch")
-  expect shows("/blue\r\rw", "s2kp: slip 2 together, knit 1, pass both over (uses 3, makes 1)")
+  expect shows(
+    lines_after("/blue\r\rw"),
+    "s2kp: slip 2 together, knit 1, pass both over (uses 3, makes 1)",
+  )
 }
