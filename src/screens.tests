@@ -31,6 +31,18 @@ pub fn Screen.draw(edit self) -> Frame {
   @session.render((edit provider) => with ui.View = edit provider { view.show(edit @app) })
 }
 
+pub type Step = press(u8) | resize(columns: u8, rows: u8)
+
+// A press chooses one of the keys.
+pub fn Screen.take_step(edit self, step: Step, keys: [Str]) {
+  match step {
+    :press(choice) => @press(keys[choice % keys.size])
+    :resize(columns, rows) => @session.resize((columns % 130, rows % 40))
+  }
+
+  _ = @draw()
+}
+
 // Starts the program afresh, and presses these keys.
 pub fn frame_after(
   keys: Str,

@@ -1,7 +1,7 @@
 // Types into the built program, PROGRAM, on a terminal of its own, and checks what it draws.
 //
-// It runs once on the sample, and once on a very large dictionary. Whole screens are tested in
-// src/view.tests.
+// It runs once on the sample, and once on a very large dictionary. Whole screens are tested beside
+// the views, in src/.
 import exec
 import io
 import net
