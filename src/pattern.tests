@@ -1,12 +1,4 @@
-import ./samples { pattern_of }
-
-// Returns the widths, or else the flag.
-fn outcome(lines: [Str]) -> Text {
-  match pattern_of("Test", lines.join("\n")).verdict {
-    :sound(design, _) => "{design.rows.size} rows, {design.widths.describe()}"
-    :flagged(flag) => "row {flag.row else 0}, line {flag.line?.number else 0}: {flag.message}"
-  }
-}
+import ./outcomes { outcome, pattern_in }
 
 const lace = "k1, *yo, k1, sk2p, k1, yo, k1; rep from * to end"
 const lost_yarn_over = "k1, *yo, k1, sk2p, k2; rep from * to end"
@@ -18,8 +10,8 @@ test "rows can come in any order, and share a line" {
 }
 
 test "all WS rows fills in the rows that have no line, up to an even number" {
-  lines = ["Rows 1, 3 and 5: {lace}", "Row 2 and all WS rows: purl", "Row 4: knit"]
-  expect pattern_of("Test", lines.join("\n")).verdict is :sound(_, [0, 1, 0, 2, 0, 1])
+  found = pattern_in(["Rows 1, 3 and 5: {lace}", "Row 2 and all WS rows: purl", "Row 4: knit"])
+  expect found.verdict is :sound(_, [0, 1, 0, 2, 0, 1])
   expect outcome(["Row 1 and all WS rows: purl", "Rows 2 and 4: {lace}"])
     == "4 rows, multiple of 6 + 1"
 }
@@ -45,8 +37,8 @@ test "across, end k2 works two more stitches" {
 }
 
 test "it does after any repeat, but to end, end k2 is flagged" {
-  expect outcome(["Row 1: (k2, p2) across, end k2."]) == "1 rows, multiple of 4 + 2"
-  expect outcome(["Row 1: Purl across, end k2."]) == "1 rows, 3 or more"
+  expect outcome(["Row 1: (k2, p2) across, end k2."]) == "1 row, multiple of 4 + 2"
+  expect outcome(["Row 1: Purl across, end k2."]) == "1 row, 3 or more"
   expect outcome(["Row 1: *k2, p2; rep from * to end, end k2."]).starts_with("row 1, line 1:")
 }
 
@@ -63,8 +55,8 @@ test "a rib with no brackets is flagged, and brackets are asked for" {
 }
 
 test "a repeat needs no brackets if it's first, or is plain knitting or purling" {
-  expect outcome(["Row 1: (k2, p2) across."]) == "1 rows, multiple of 4"
-  expect outcome(["Row 1: k3, purl to last 3 sts, k3."]) == "1 rows, 7 or more"
+  expect outcome(["Row 1: (k2, p2) across."]) == "1 row, multiple of 4"
+  expect outcome(["Row 1: k3, purl to last 3 sts, k3."]) == "1 row, 7 or more"
   expect outcome(["Row 1: kfb across.", "Row 2: p2tog across."]) == "2 rows, any number"
   expect outcome(["Row 1: k1, (kfb) to last st, k1.", "Row 2: k1, (p2tog) to last st, k1."])
     == "2 rows, 3 or more"
@@ -134,7 +126,7 @@ expect outcome(["Row 1: knit", "Repeat row 1", "Do not repeat"])
 expect outcome(["Note: To come."]) == "row 0, line 0: it has no rows"
 
 test "a pattern needs the techniques of all of its stitches" {
-  expect pattern_of("Test", "Row 1: sl1, *yo, k2tog*, mb\nRow 2: purl").techniques
+  expect pattern_in(["Row 1: sl1, *yo, k2tog*, mb", "Row 2: purl"]).techniques
     == ["bobbles", "decreases", "slipped stitches", "yarn overs"]
 }
 
@@ -161,7 +153,7 @@ test "the widths come from the rows, and not from the stated multiple" {
     "Row 1: k4, *yo, k2tog, k6; rep from * to last 4 sts, k4.",
     "Row 2: Purl.",
   ]) == "2 rows, multiple of 8 + 8"
-  expect outcome(["Multiple of 9999 + 9999", "Row 1: Knit."]) == "1 rows, any number"
+  expect outcome(["Multiple of 9999 + 9999", "Row 1: Knit."]) == "1 row, any number"
 }
 
 fn on_six_plus_one(row_1: Str, row_3: Str) -> Text {

@@ -1,36 +1,20 @@
 import random
-import ./dictionary
 import ./drawn_rows { draw_instruction, drawn_table, one_of }
-import ./pattern { Pattern }
-import ./samples { sample_table, table_of }
-
-fn pattern_in(lines: [Str]) -> Pattern {
-  [found] = dictionary.read_file("test.txt", lines.join("\n"), sample_table())
-    else panic("there's one pattern")
-  found
-}
-
-fn describe(found: Pattern) -> Text {
-  match found.verdict {
-    :sound(design, _) => design.widths.describe()
-    :flagged(flag) => "row {flag.row else 0}: {flag.message}"
-  }
-}
-
-fn outcome(lines: [Str]) -> Text { describe(pattern_in(lines)) }
+import ./outcomes { describe, outcome, pattern_in }
+import ./samples { table_of }
 
 test "a remark can come before or after a row's full stop" {
   expect outcome(["Row 1: k2, yo, k3, yo, k2. (9 sts)", "Row 2: p2tog, p5, p2tog (7 sts)."])
-    == "exactly 7"
+    == "2 rows, exactly 7"
   expect outcome(["Row 1: k2{each(" (2 sts)", ". (2 sts).", "\u{a0}( Très: *lâche*; ) .")}"])
-    == "exactly 2"
+    == "1 row, exactly 2"
 }
 
 test "a plain row with a remark still goes all the way across" {
   expect outcome([
     "Row 1: k1, *yo, k2tog; rep from * to last st, k1 (keep it loose).",
     "Row 2: {each("p (rest row).", "P. (rest row)", "p, pm (rest row)", "Purl (3 sts)")}",
-  ]) == "multiple of 2 + 2"
+  ]) == "2 rows, multiple of 2 + 2"
 }
 
 test "a remark can wrap, can follow a row that refers back, and needs no technique" {
@@ -41,38 +25,40 @@ test "a remark can wrap, can follow a row that refers back, and needs no techniq
     "Row 3: As row 1{each(" (change color here).", ". (no c4f)")}",
     "Row 4: As row 2.",
   ])
-  expect describe(found) == "multiple of 4 + 2" and found.techniques.is_empty()
+  expect describe(found) == "4 rows, multiple of 4 + 2" and found.techniques.is_empty()
   expect found.verdict is :sound(_, [0, 1, 2, 3])
 }
 
 test "a remark that wraps just before RS and a number doesn't start a row" {
-  expect outcome(["Row 1: k3 (on the", "  RS 2/1 rc tip:)"]) == "exactly 3"
+  expect outcome(["Row 1: k3 (on the", "  RS 2/1 rc tip:)"]) == "1 row, exactly 3"
 }
 
 test "a bracket after a comma, a semicolon or end with is still stitches" {
-  expect outcome(["Row 1: k2{each(",", ";", ", end with")} (yo, k2tog)."]) == "exactly 4"
-  expect outcome(["Row 1: k2, (yo, k2tog) twice (eyelets)."]) == "exactly 6"
+  expect outcome(["Row 1: k2{each(",", ";", ", end with")} (yo, k2tog)."]) == "1 row, exactly 4"
+  expect outcome(["Row 1: k2, (yo, k2tog) twice (eyelets)."]) == "1 row, exactly 6"
   expect outcome(["Row 1: k2{each(",", " ;", ", end with")} (loosely)."])
-    == "row 1: \"loosely\" isn't in the table of abbreviations"
+    == "row 1, line 1: \"loosely\" isn't in the table of abbreviations"
 }
 
 test "a bracket that ends an abbreviation isn't a remark, even if that would mend the row" {
   table = table_of("k,1,1\ndec,2,1\ndec (double),3,1")
   (row, expected) = each(
-    ("dec (double)", "exactly 3"),
-    ("dec (double) (tight)", "exactly 3"),
-    ("dec (tight)", "exactly 2"),
-    ("k to last 2, dec (double)", "row 1: its repeat leaves 2 stitches, but what follows uses 3"),
+    ("dec (double)", "1 row, exactly 3"),
+    ("dec (double) (tight)", "1 row, exactly 3"),
+    ("dec (tight)", "1 row, exactly 2"),
+    (
+      "k to last 2, dec (double)",
+      "row 1, line 1: its repeat leaves 2 stitches, but what follows uses 3",
+    ),
   )
-  found = dictionary.read_file("test.txt", "Row 1: {row}\nDo not repeat", table)
-  expect describe(found[0]) == expected
+  expect outcome(["Row 1: {row}", "Do not repeat"], table) == expected
 }
 
 test "a remark doesn't hide a miscount" {
   expect outcome(["Row 1: k2, yo, k3 (6 sts).", "Row 2: p2tog, p5 (decrease row)."])
-    .starts_with("row 2: it uses exactly 7, but row 1 makes exactly 6")
+    .starts_with("row 2, line 2: it uses exactly 7, but row 1 makes exactly 6")
   expect outcome(["Row 1: *k2; rep from * to last 2 sts (then k1, p1)."])
-    == "row 1: its repeat leaves 2 stitches, but what follows uses 0"
+    == "row 1, line 1: its repeat leaves 2 stitches, but what follows uses 0"
 }
 
 test "an instruction in a row's last bracket is flagged" {
@@ -84,7 +70,7 @@ test "an instruction in a row's last bracket is flagged" {
     "k1, *yo, k2tog, k2; rep from * (yo, k2tog)",
     "k4, c4f (c4b)",
   )
-  expect outcome(["Row 1: {row}."]).starts_with("row 1: its last bracket is an instruction")
+  expect outcome(["Row 1: {row}."]).starts_with("row 1, line 1: its last bracket is an instruction")
 }
 
 test "no instruction is dropped as a remark, unless it's among other words" (seed: u64) {
@@ -93,18 +79,17 @@ test "no instruction is dropped as a remark, unless it's among other words" (see
   said = one_of(edit rng, [drawn, "{drawn}.", " {drawn.upper_ascii()} "])
   row = one_of(edit rng, ["k4", "p", "Knit.", "*k2, p2*", "k2, (yo, k2tog)", "As row 1"])
   text = "Row 1: k4\nRow 2: {row} ({said}){one_of(edit rng, ["", "."])}"
-  found = dictionary.read_file("test.txt", text, drawn_table())[0]
-  expect (text, describe(found).cut(':').0) == (text, "row 2")
+  expect (text, outcome([text], drawn_table()).cut(':').0) == (text, "row 2, line 2")
 
   // A remark has no brackets inside it, whatever it says.
   if said.find_in(brackets) is not none { return }
   remarked = "Row 1: k4\nRow 2: {row} ({one_of(edit rng, ["{said} loosely", "not {said}"])})"
-  expect (remarked, describe(dictionary.read_file("test.txt", remarked, drawn_table())[0]))
-    == (remarked, "exactly 4")
+  expect (remarked, outcome([remarked], drawn_table())) == (remarked, "2 rows, exactly 4")
 }
 
 test "other wording is still a remark, and a count is never checked" {
-  expect outcome(["Row 1: k2, (yo, k2tog) 3 times ({each(8, 9, 99999)} sts)."]) == "exactly 8"
+  expect outcome(["Row 1: k2, (yo, k2tog) 3 times ({each(8, 9, 99999)} sts)."])
+    == "1 row, exactly 8"
   said = each(
     "knit the first stitch tightly",
     "end",
@@ -118,7 +103,7 @@ test "other wording is still a remark, and a count is never checked" {
     "k7tog",
     "pm",
   )
-  expect outcome(["Row 1: *k2, p2* ({said})."]) == "multiple of 4"
+  expect outcome(["Row 1: *k2, p2* ({said})."]) == "1 row, multiple of 4"
 }
 
 test "a remark in any other place or form is still flagged" {
@@ -139,24 +124,24 @@ test "a remark in any other place or form is still flagged" {
     "Row 1: k2, p2 ( ).",
     "Row 1: *k2, p2 (loosely).",
   )
-  expect outcome([line]).starts_with("row 1: ")
+  expect outcome([line]).starts_with("row 1, line 1: ")
 }
 
 test "so is one after a row that refers back, or on a line that isn't a row" {
   expect outcome(["Row 1: k2", "Row 2: As row 1{each(", (loosely)", " (loosely), k1", " (WS)")}"])
-    .starts_with("row 2: expected a full stop")
+    .starts_with("row 2, line 2: expected a full stop")
   expect outcome(["Row 1: *k2*", "{each("Repeat row 1", "Multiple of 2")} (or so)."])
-    .starts_with("row 0: expected a full stop")
+    .starts_with("row 0, line 2: expected a full stop")
 }
 
 test "a side isn't a remark" {
   side = each("WS", "RS", " rs ", "Right Side", "wrong-side", "Wrong side.", "wrong\n  side")
-  expect outcome(["Row 1: Purl{each(" ({side}).", ". ({side})")}"]).starts_with("row 1: ")
+  expect outcome(["Row 1: Purl{each(" ({side}).", ". ({side})")}"]).starts_with("row 1, line 1: ")
 }
 
 test "nor can a remark begin with one" {
   said = each("WS facing", "WS row", "W.S.", "wrong side facing", "RS facing")
-  expect outcome(["Row 1: Purl ({said})."]).starts_with("row 1: ")
+  expect outcome(["Row 1: Purl ({said})."]).starts_with("row 1, line 1: ")
 }
 
 test "whatever a side is called and whatever follows it, its row is flagged as for (WS)" {
@@ -165,7 +150,7 @@ test "whatever a side is called and whatever follows it, its row is flagged as f
   said = side + each("", ".", " facing", " row, 9 sts", ", loosely", "; k2", "-facing", " – rest")
   row = each("Row 2: p", "Row 2: *k2, p2*.", "Row 2: As row 1", "Note: Go slowly.\n  Row 2 purl")
   for_ws = outcome(["Row 1: Knit.", "{row} (WS)"])
-  expect for_ws.starts_with("row 2: ")
+  expect for_ws.starts_with("row 2, line {2 + row.count("\n")}: ")
   expect outcome(["Row 1: Knit.", "{row} ({said})"])
     == for_ws.replace("(ws)", "({said.lower_ascii()})")
   expect pattern_in(["Row 1: Purl (not {said})."]).verdict is :sound(design, _)
@@ -175,14 +160,15 @@ test "whatever a side is called and whatever follows it, its row is flagged as f
 test "a side that's named later is only for the reader" {
   found =
     pattern_in(["Row 1: *k2, p2* ({each("bumps show on the wrong side", "right sides match")})."])
-  expect describe(found) == "multiple of 4"
+  expect describe(found) == "1 row, multiple of 4"
   expect found.verdict is :sound(design, _) and design.first_side is :right_side
 }
 
 test "a row with a remark and no colon is flagged at that row, even if it's given twice" {
-  expect outcome(["Row 1: Knit.", "Row 1 (k2, p2) to end (rib)"]) == "row 1: it's given twice"
+  expect outcome(["Row 1: Knit.", "Row 1 (k2, p2) to end (rib)"])
+    == "row 1, line 2: it's given twice"
   expect outcome(["Row 1: Knit.", "Row 2 (k2, p2) to end (rib)"])
-    == "row 2: expected a colon before \"(k2, p2) to end (rib)\""
+    == "row 2, line 2: expected a colon before \"(k2, p2) to end (rib)\""
 }
 
 test "so it is under a note" {
@@ -193,6 +179,6 @@ test "so it is under a note" {
     "Row 2 as row 1 (twice)",
     "Row 2 k2, end with (k1, p1)",
   )
-  expect outcome(above + ["  {row}"]).starts_with("row 2: expected a colon")
-  expect outcome(above + ["  row 1 purl (loosely)."]) == "row 1: it's given twice"
+  expect outcome(above + ["  {row}"]).starts_with("row 2, line 3: expected a colon")
+  expect outcome(above + ["  row 1 purl (loosely)."]) == "row 1, line 3: it's given twice"
 }
