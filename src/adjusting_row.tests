@@ -18,7 +18,7 @@ test "equal steps are bracketed, and the longer stretches come first" {
   expect written(12, 16, :right_side) == "(k3, m1) 2 times, (k2, m1) 2 times, k2"
 }
 
-test "it's refused if a stretch would be empty" {
+test "an adjusting row is refused if a stretch would be empty" {
   expect written(7, 13, :wrong_side) == "(p1, m1p) 6 times, p1"
   expect written(19, 13, :wrong_side) == "(p1, p2tog) 6 times, p1"
   expect written(6, 13, :wrong_side) == "there's no room for 7 increases in 6 stitches"
@@ -73,18 +73,22 @@ fn expect_dealt(count: Count, width: Count, side: Side, table: Abbreviations) {
   expect instruction.read(adjusting.written(), table) == adjusting.row.value
 }
 
-test "on small counts, it has the stitches that dealing gives, and reads back as itself" {
+test "on small counts, an adjusting row has the stitches that dealing gives, and reads back" {
   table = sample_table()
   for count in 1..=40 {
     for width in 1..=80 { expect_dealt(count, width, Side.all[count % 2], table) }
   }
 }
 
-test "so it has on any count" (count: Count, width: Count, side: Side) {
+test "on any count, an adjusting row has the stitches that dealing gives, and reads back" (
+  count: Count,
+  width: Count,
+  side: Side,
+) {
   expect_dealt(count, width, side, sample_table())
 }
 
-test "so it has at the limit" {
+test "at the limit, an adjusting row has the stitches that dealing gives, and reads back" {
   (count, width) = each((9_999, 9_998), (9_998, 9_999), (5_000, 9_999), (9_999, 6_667))
   expect_dealt(count, width, :wrong_side, sample_table())
 }

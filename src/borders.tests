@@ -26,7 +26,7 @@ test "a stitch that's needed has to be in the table" {
   expect written(:garter, 2, table_of("k,1,1")) == written(:garter, 2, sample_table())
 }
 
-test "and it has to use and make the usual numbers" {
+test "a stitch that's needed has to use and make the usual numbers" {
   expect written(:stockinette, 2, table_of("k,1,1\np,{each("2,1", "1,2", "2,2", "0,0")}"))
     == ["the table's p has to use 1 and make 1"]
 }

@@ -124,13 +124,13 @@ test "an adjusting row is charted once, as row 0, and the others keep their numb
   expect chart.rows.map(row => (row.number, row.side.label)) == [(0, "WS"), (1, "RS"), (1, "WS")]
 }
 
-test "it's spaced out under the repeats that it feeds" {
+test "an adjusting row is spaced out under the repeats that it feeds" {
   chart = adjusted(["Row 1: p1, *yo, k1, yo, p1*", "Row 2: k1, *p3tog, k1*"], 4, 5)
   expect printed(chart) == ["-⋌##-⋌##-", "-O·O-O·O-", "··##P·##·"]
   expect chart.repeats() == Repeats { start: 1, size: 4, count: 2 }
 }
 
-test "it can be the widest row, and doesn't make a panel into an edging" {
+test "an adjusting row can be the widest row, and doesn't make a panel into an edging" {
   chart = adjusted(["Row 1: k2tog, k3", "Row 2: p2tog, p2tog", "Do not repeat"], 4, 5)
   expect printed(chart) == ["##//#", "#···/", "··P··"]
   expect printed(adjusted(["Row 1: *k2tog*", "Do not repeat"], 7, 8)) == ["##////##", "····P···"]
@@ -196,7 +196,10 @@ fn write(moves: [Move]) -> Text {
   moves.first_items(3).map(move => ", {move.written}").join("")
 }
 
-test "so has the chart of any rows that add up" (rows: [([Move], [Move], [Move])], edges: u8?) {
+test "the chart of any rows that add up has every stitch once, in order" (
+  rows: [([Move], [Move], [Move])],
+  edges: u8?,
+) {
   stated = if edges is some(count) { "Multiple of 2520 + {count % 4}\n" } else { "" }
   var lines: List<Text> = ["Do not repeat"]
   for (before, repeat, after) in rows.first_items(8) {
@@ -213,7 +216,7 @@ test "so has the chart of any rows that add up" (rows: [([Move], [Move], [Move])
   }
 }
 
-test "so has a row of wide stitches that's spaced out, and none of them is cut" (seed: u64) {
+test "a row of wide stitches that's spaced out has each once, in order and uncut" (seed: u64) {
   var rng = random.new(seed)
   stitches: List<Text> = ["k1", "kfb", "kpk", "kyokyok", "c4f", "c6b", "k2tog"]
   runs = List.filled_by(

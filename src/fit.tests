@@ -143,7 +143,7 @@ test "rows that are repeated have the model's widths, or its bad row and reason"
     == knitting_model.outcome(shapes, setup_rows, widest)
 }
 
-test "so has every pair of rows with small numbers" {
+test "every pair of rows with small numbers has the model's widths, or its bad row and reason" {
   var shapes = List<Shape>()
   for edges in [(0, 0), (0, 1), (1, 0), (1, 1), (2, 1)] {
     shapes.push(row(edges, (0, 0)))
@@ -161,7 +161,7 @@ test "so has every pair of rows with small numbers" {
   }
 }
 
-test "so have rows with a stated multiple" (
+test "rows with a stated multiple have the model's widths, or its bad row and reason" (
   rows: [(SmallRow, Growth)],
   setup: u8,
   repeat: u8,
@@ -174,7 +174,7 @@ test "so have rows with a stated multiple" (
     == knitting_model.outcome(shapes, setup_rows, 4_000, stated)
 }
 
-test "so has every pair of small repeats with a stated multiple" {
+test "every pair of small repeats with a stated multiple agrees with the model" {
   var shapes = List<Shape>()
   for edges in 0..=5 {
     for repeat in 0..=6 { shapes.push(level(edges, repeat)) }
@@ -195,7 +195,7 @@ test "9,999 stitches aren't too many, wherever the count is highest" {
   expect widths_of([level(1, 2), level(9_998, 1)], 0) == from(9_999, 2)
 }
 
-test "10,000 are" {
+test "10,000 stitches are too many, wherever the count is highest" {
   shapes = each(
     [row((0, 0), (100, 1)), level(0, 100)],
     [level(0, 100), row((0, 0), (1, 100))],

@@ -1,6 +1,7 @@
 import random
 import ./drawn_rows { Kind, draw_row, drawn_table, names_in, one_of, with_remark }
 import ./fit { Shape, Tally }
+import ./outcomes { outcome }
 import ./samples { sample_table, table_of }
 
 fn names(run: Run) -> Text { run.stitches.map(stitch => stitch.name).join(" ") }
@@ -75,12 +76,45 @@ test "a starred repeat that goes across can end with more stitches, if it says s
     == "its repeat leaves 0 stitches, but what follows uses 2"
 }
 
-test "so can a repeat that has no star" {
+test "a repeat with no star that goes across can end with more stitches, if it says so" {
   expect spelled("(k2, p2) across, {each("end", "end with", "pm, ending with")} k2.")
     == "| k k p p | k k"
   expect spelled("{each("Purl", "p", "p1")} across, end k2.") == "| p | k k"
   expect spelled("{each("(k2, p2)", "purl")} {each("across, k2", "to end, end k2")}")
     == "its repeat leaves 0 stitches, but what follows uses 2"
+}
+
+test "across, end k2 works two more stitches" {
+  row_2 = "Row 2: *p2, k2; rep from * across, end p2."
+  expect outcome(["Row 1: *k2, p2; rep from * across, end k2.", row_2])
+    == "2 rows, multiple of 4 + 2"
+  expect outcome(["Row 1: *k2, p2; rep from * across, k2.", row_2]).starts_with("row 1, line 1:")
+}
+
+test "across, end k2 can follow any repeat, but to end, end k2 is flagged" {
+  expect outcome(["Row 1: (k2, p2) across, end k2."]) == "1 row, multiple of 4 + 2"
+  expect outcome(["Row 1: Purl across, end k2."]) == "1 row, 3 or more"
+  expect outcome(["Row 1: *k2, p2; rep from * to end, end k2."]).starts_with("row 1, line 1:")
+}
+
+test "a rib with no brackets is flagged, and brackets are asked for" {
+  row = each(
+    "K2, p2 across",
+    "K1, p1 to end",
+    "knit 2, purl 2 to last 2 sts, k2",
+    "p2, c4f across",
+    "k1, kfb to last st, k1",
+  )
+  expect outcome(["Row 1: {row}."])
+    .starts_with("row 1, line 1: put brackets around what's repeated")
+}
+
+test "a repeat needs no brackets if it's first, or is plain knitting or purling" {
+  expect outcome(["Row 1: (k2, p2) across."]) == "1 row, multiple of 4"
+  expect outcome(["Row 1: k3, purl to last 3 sts, k3."]) == "1 row, 7 or more"
+  expect outcome(["Row 1: kfb across.", "Row 2: p2tog across."]) == "2 rows, any number"
+  expect outcome(["Row 1: k1, (kfb) to last st, k1.", "Row 2: k1, (p2tog) to last st, k1."])
+    == "2 rows, 3 or more"
 }
 
 test "a row is never read if it leaves in doubt where its repeat starts" {
@@ -108,6 +142,10 @@ test "markers are left out, and don't change how the rest of a row is read" {
   expect spelled(each("{marker}, p", "p, {marker}.", "p, end with {marker}")) == "| p |"
   expect spelled("k, {marker}, p") == "k p |  |"
   expect spelled("*k2* across, {marker}, end p1") == "| k k | p"
+}
+
+test "a repeat that has only markers is flagged" {
+  expect outcome(["Row 1: k2, *pm; rep from * to last 2 sts, k2."]).starts_with("row 1, line 1:")
 }
 
 expect spelled(each("pm", "pm, (pm) twice.")) == "it uses no stitches"
@@ -139,7 +177,7 @@ const pieces = [
   "; rep from *",
 ]
 
-test "no mix of words makes it panic" (choices: [u8]) {
+test "no mix of words makes the row reader panic" (choices: [u8]) {
   _ = spelled(choices.map(choice => pieces[choice % pieces.size]).join(""))
 }
 

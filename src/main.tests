@@ -34,7 +34,7 @@ test "the terminal is put back after SIGTERM" {
   expect Terminal.mode is :normal and Signals.exit_signal == :term
 }
 
-test "it says so if there's no terminal" {
+test "the program says so if there's no terminal" {
   Terminal.attached = false
   expect main() == 1 and Log.lines.any(line => line.contains("can't use the terminal"))
 }
@@ -45,7 +45,7 @@ fn group_folder(table: Str) {
   io.save("group/Ann's Rib.txt", "Row 1: *k2, p2*")
 }
 
-test "it browses the folder that it's given, starting at a stitch count" {
+test "the program browses the folder that it's given, starting at a stitch count" {
   run_as_written()
   group_folder("abbreviation,uses,makes\nk,1,1\np,1,1")
   Env.arguments = ["group", "--stitches", "95"]

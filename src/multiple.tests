@@ -6,7 +6,7 @@ test "a multiple can be written as books write it" {
     == Multiple { repeat: 18, edges: 4 }
 }
 
-test "any other multiple is refused" {
+test "a multiple that's out of range or oddly worded is refused" {
   rest = each("", "0", "0 + 4", "10000", "six", "6 +", "6 - 1", "6 + 1 + 2", "6 rows")
   expect read("Multiple of {rest}") fails Unreadable { .. }
 }

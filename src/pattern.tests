@@ -29,43 +29,6 @@ test "a slip at an edge is flagged" {
     == "row 2, line 2: it uses exactly 11, but row 1 makes exactly 12"
 }
 
-test "across, end k2 works two more stitches" {
-  row_2 = "Row 2: *p2, k2; rep from * across, end p2."
-  expect outcome(["Row 1: *k2, p2; rep from * across, end k2.", row_2])
-    == "2 rows, multiple of 4 + 2"
-  expect outcome(["Row 1: *k2, p2; rep from * across, k2.", row_2]).starts_with("row 1, line 1:")
-}
-
-test "it does after any repeat, but to end, end k2 is flagged" {
-  expect outcome(["Row 1: (k2, p2) across, end k2."]) == "1 row, multiple of 4 + 2"
-  expect outcome(["Row 1: Purl across, end k2."]) == "1 row, 3 or more"
-  expect outcome(["Row 1: *k2, p2; rep from * to end, end k2."]).starts_with("row 1, line 1:")
-}
-
-test "a rib with no brackets is flagged, and brackets are asked for" {
-  row = each(
-    "K2, p2 across",
-    "K1, p1 to end",
-    "knit 2, purl 2 to last 2 sts, k2",
-    "p2, c4f across",
-    "k1, kfb to last st, k1",
-  )
-  expect outcome(["Row 1: {row}."])
-    .starts_with("row 1, line 1: put brackets around what's repeated")
-}
-
-test "a repeat needs no brackets if it's first, or is plain knitting or purling" {
-  expect outcome(["Row 1: (k2, p2) across."]) == "1 row, multiple of 4"
-  expect outcome(["Row 1: k3, purl to last 3 sts, k3."]) == "1 row, 7 or more"
-  expect outcome(["Row 1: kfb across.", "Row 2: p2tog across."]) == "2 rows, any number"
-  expect outcome(["Row 1: k1, (kfb) to last st, k1.", "Row 2: k1, (p2tog) to last st, k1."])
-    == "2 rows, 3 or more"
-}
-
-test "a repeat that has only markers is flagged" {
-  expect outcome(["Row 1: k2, *pm; rep from * to last 2 sts, k2."]).starts_with("row 1, line 1:")
-}
-
 test "the rows have to be repeatable, unless the pattern says that they aren't repeated" {
   rows: List<Str> = ["Row 1: {lost_yarn_over}", "Row 2: purl"]
   expect outcome(rows)
@@ -87,26 +50,6 @@ test "of a miscount and an unreadable row, the earlier one is flagged" {
   expect outcome(["Hello", "Row 1: k4", "Row 2: p5"]).starts_with("row 2, line 3: it uses")
 }
 
-test "a line that makes no sense is never skipped" {
-  expect outcome(["Row 1: knit", "Rwo 2: purl", "Row 3: knit"])
-    .starts_with("row 2, line 2: expected \"Row\"")
-  expect outcome(["Row 1: knit", "Rwo 2: purl"]).starts_with("row 2, line 2: expected \"Row\"")
-  expect outcome(["Row 1: knit", "Row 2 purl"]) == "row 2, line 2: expected a colon before \"purl\""
-  expect outcome(["Row 1: knit", "Next row: purl", "Row 3: knit"]).starts_with("row 2, line 2:")
-  expect outcome(["Row 1: knit", each("Hello", "Row 1 is easy")]).starts_with("row 0, line 2:")
-}
-
-test "a row with a slip in its label is flagged, and not the good row above it" {
-  expect outcome([
-    "Row 1: *k4*",
-    "Row 2 and all WS rows: purl",
-    "Row 3: *k4, yo*",
-    "Row 4 (dec): *p3, p2tog*",
-    "Row 5: *k2, p2*",
-  ]) == "row 4, line 4: expected \"RS\" or \"WS\" before \"dec)\""
-}
-
-expect outcome(["Row 1: knit", "Row 2"]) == "row 2, line 2: expected a colon at the end"
 expect outcome(["Row 1: knit", "Rwo 3: knit"]) == "row 2, line 0: it's missing"
 expect outcome(["Row 1: knit", "Row 3: knit"]) == "row 2, line 0: it's missing"
 expect outcome(["Row 1: knit", "Repeat rows 1-2"]) == "row 2, line 0: it's missing"
@@ -170,7 +113,7 @@ test "the first row that doesn't bear out the stated multiple is flagged, and th
     == "row 3, line 3: {message} those widths. It uses a multiple of 6 + 1{changed_in_row_1}"
 }
 
-test "the other flags stay when a multiple is stated" {
+test "stating a multiple doesn't hide a row that's uneven, too wide, unrepeatable or unreadable" {
   named = ". The pattern states a multiple of 6 + 1"
   expect on_six_plus_one(lace, "k2, *k6*")
     == "row 3, line 3: it uses a multiple of 6 + 2, but row 2 makes a multiple of 6 + 1{named}"

@@ -29,10 +29,6 @@ test "a remark can wrap, can follow a row that refers back, and needs no techniq
   expect found.verdict is :sound(_, [0, 1, 2, 3])
 }
 
-test "a remark that wraps just before RS and a number doesn't start a row" {
-  expect outcome(["Row 1: k3 (on the", "  RS 2/1 rc tip:)"]) == "1 row, exactly 3"
-}
-
 test "a bracket after a comma, a semicolon or end with is still stitches" {
   expect outcome(["Row 1: k2{each(",", ";", ", end with")} (yo, k2tog)."]) == "1 row, exactly 4"
   expect outcome(["Row 1: k2, (yo, k2tog) twice (eyelets)."]) == "1 row, exactly 6"
@@ -87,7 +83,7 @@ test "no instruction is dropped as a remark, unless it's among other words" (see
   expect (remarked, outcome([remarked], drawn_table())) == (remarked, "2 rows, exactly 4")
 }
 
-test "other wording is still a remark, and a count is never checked" {
+test "a last bracket that isn't just an instruction is a remark, and its count isn't checked" {
   expect outcome(["Row 1: k2, (yo, k2tog) 3 times ({each(8, 9, 99999)} sts)."])
     == "1 row, exactly 8"
   said = each(
@@ -106,7 +102,7 @@ test "other wording is still a remark, and a count is never checked" {
   expect outcome(["Row 1: *k2, p2* ({said})."]) == "1 row, multiple of 4"
 }
 
-test "a remark in any other place or form is still flagged" {
+test "a remark is flagged unless it's one round bracket after a row's stitches" {
   line = each(
     "Row 1: k2 (loosely), p2.",
     "Row 1: k2, p2 (loosely",
@@ -127,7 +123,7 @@ test "a remark in any other place or form is still flagged" {
   expect outcome([line]).starts_with("row 1, line 1: ")
 }
 
-test "so is one after a row that refers back, or on a line that isn't a row" {
+test "a bad remark after As row 1 is flagged, and so is any on a line that isn't a row" {
   expect outcome(["Row 1: k2", "Row 2: As row 1{each(", (loosely)", " (loosely), k1", " (WS)")}"])
     .starts_with("row 2, line 2: expected a full stop")
   expect outcome(["Row 1: *k2*", "{each("Repeat row 1", "Multiple of 2")} (or so)."])
@@ -139,7 +135,7 @@ test "a side isn't a remark" {
   expect outcome(["Row 1: Purl{each(" ({side}).", ". ({side})")}"]).starts_with("row 1, line 1: ")
 }
 
-test "nor can a remark begin with one" {
+test "a remark can't begin with a side" {
   said = each("WS facing", "WS row", "W.S.", "wrong side facing", "RS facing")
   expect outcome(["Row 1: Purl ({said})."]).starts_with("row 1, line 1: ")
 }
@@ -157,28 +153,9 @@ test "whatever a side is called and whatever follows it, its row is flagged as f
     and design.first_side is :right_side
 }
 
-test "a side that's named later is only for the reader" {
+test "a side that's named partway through a remark is only for the reader" {
   found =
     pattern_in(["Row 1: *k2, p2* ({each("bumps show on the wrong side", "right sides match")})."])
   expect describe(found) == "1 row, multiple of 4"
   expect found.verdict is :sound(design, _) and design.first_side is :right_side
-}
-
-test "a row with a remark and no colon is flagged at that row, even if it's given twice" {
-  expect outcome(["Row 1: Knit.", "Row 1 (k2, p2) to end (rib)"])
-    == "row 1, line 2: it's given twice"
-  expect outcome(["Row 1: Knit.", "Row 2 (k2, p2) to end (rib)"])
-    == "row 2, line 2: expected a colon before \"(k2, p2) to end (rib)\""
-}
-
-test "so it is under a note" {
-  above: List<Str> = ["Row 1: Knit.", "Note: For a softer fabric, make"]
-  row = each(
-    "row 2 purl (loosely).",
-    "Row 2 as row 1 (loosely)",
-    "Row 2 as row 1 (twice)",
-    "Row 2 k2, end with (k1, p1)",
-  )
-  expect outcome(above + ["  {row}"]).starts_with("row 2, line 3: expected a colon")
-  expect outcome(above + ["  row 1 purl (loosely)."]) == "row 1, line 3: it's given twice"
 }
