@@ -107,6 +107,16 @@ test "no stitch squares go beside a cable, and not through it" {
   expect printed(bordered(Chart.new(found, 20), :garter, 2))[1] == "·{drawn[1]}·"
 }
 
+test "no stitch squares go at a cable's nearer end, or on its right if that's a tie" {
+  (row, charted) =
+    each(("k3, *c4f, k2*, k3", "·····##<<<<···##"), ("k4, *c4f, k2*, k2", "····<<<<##····##"))
+  drawn = picture(
+    ["Row 1: *k6, yo, yo*", "Row 2: *p2tog, p2tog, p4*", "Row 3: {row}", "Do not repeat"],
+    12,
+  )
+  expect drawn[0] == charted
+}
+
 fn adjusted(lines: [Str], count: Count, width: Count) -> Chart {
   found = design_of(lines)
   var chart = Chart.new(found, width)

@@ -1,4 +1,4 @@
-import ./screens { frame_after, home, left, lines_after, right, shows }
+import ./screens { end, frame_after, home, left, lines_after, page_down, page_up, right, shows }
 
 test "the chart repeats across the row, with its brackets and stitch numbers" {
   expect frame_after("17/razor\r\r").text().lines()[3..7].map(line => line.trim_end()) == [
@@ -16,6 +16,15 @@ test "a chart that's wider than the screen scrolls to both of its edges, and no 
   expect shows(lines_after("94/feather\r\r{each(home, left.repeat(9))}"), "··{repeat}{repeat}")
   expect shows(lines_after("94/feather\r\r{home}"), "94 90 80 70 60 50 40 30 »")
   expect shows(lines_after("94/feather\r\r{left.repeat(9)}{right}"), "« 77 70")
+}
+
+test "End scrolls a chart back to where it started" {
+  expect frame_after("94/feather\r\r{home}{end}").text() == frame_after("94/feather\r\r").text()
+}
+
+test "PgUp and PgDn pick the top and bottom rows of a short chart" {
+  expect shows(lines_after("94/feather\r\r{page_up}"), "Row 4 (WS) uses")
+  expect shows(lines_after("94/feather\r\r{page_up}{page_down}"), "Row 1 (RS) uses")
 }
 
 test "dividers take no stitch's place, in a narrow chart or a scrolled one" {

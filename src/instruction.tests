@@ -38,6 +38,12 @@ test "brackets are written out" {
   expect spelled("*k2tog 3 times, yo 2 times, (p1) once*") == "| k2tog k2tog k2tog yo yo p |"
 }
 
+test "brackets go 31 deep, and no deeper" {
+  row = "{"(".repeat(31)}k2{")".repeat(31)}"
+  expect outcome(["Row 1: {row}"]) == "1 row, exactly 2"
+  expect outcome(["Row 1: ({row})"]) == "row 1, line 1: it has too many brackets inside one another"
+}
+
 test "the longest abbreviation wins" {
   expect spelled("k2, k2tog, k1 tbl, k1, m1, sl2") == "k k k2tog k1 tbl k m1 sl sl |  |"
   table = Abbreviations.read("abbreviation,uses,makes\nk,1,1\n\"sl1, k1, psso\",2,1\n2/2 RC,4,4")

@@ -105,6 +105,10 @@ test "a good row isn't blamed for a slip that's indented under it" {
     .starts_with("row 2, line 2:")
 }
 
+test "a label with W.S. is flagged, and RS or WS is asked for" {
+  expect outcome(["Row 1 (W.S.): Purl."]).starts_with("row 1, line 1: expected \"RS\" or \"WS\"")
+}
+
 // Every way to write a word with one character wrong, missing, extra or swapped with the next.
 fn slips_in(word: Str) -> List<Text> {
   var slips = List<Text>()
@@ -179,4 +183,10 @@ test "under a note, a row with a remark and no colon is flagged at that row" {
 test "a line that lacks more than a colon to be a row is more of the note above it" {
   more = each("Row 1 is easy to pull tight.", "Row 2", "Rwo 2 purl", "Row 2 *k2,", "*k2, p2*")
   expect outcome(["Row 1: Knit.", "Note: Keep it loose.", "  {more}"]) == "1 row, any number"
+}
+
+test "an indented row with a full stop for its colon is flagged under a row, but lost in a note" {
+  row = "  Row 2. *k2, p2*"
+  expect outcome(["Row 1: Knit.", row]).starts_with("row 2, line 2:")
+  expect outcome(["Row 1: Knit.", "Note: Keep it loose.", row]) == "1 row, any number"
 }

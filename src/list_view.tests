@@ -1,4 +1,5 @@
 import unicode
+import ./dictionary { Dictionary }
 import ./drawn_listings { Listed, dictionary_of }
 import ./samples
 import ./screens { backspace, down, end, frame_after, lines_after, shows }
@@ -95,4 +96,22 @@ test "techniques are ticked off in a dialog" {
 
 test "an empty list says why" {
   expect shows(lines_after("94/plait"), "Nothing fits or comes close.")
+}
+
+fn folder_with(file: Str, text: Str) -> Dictionary {
+  samples.dictionary_of(dictionary.read_file(file, text, samples.sample_table()))
+}
+
+test "a pattern with a blank name is listed under its file's, and accents are ignored" {
+  folder = folder_with("p.txt", "Pattern: Échelle\nRow 1: Knit.\nPattern:\nRow 1: Purl.")
+  expect lines_after("", patterns: folder)[5..8] == ["Échelle any number", "p any number", ""]
+  expect lines_after("/echelle", patterns: folder)[5..7] == ["Échelle any number", ""]
+}
+
+test "a folder with no patterns says so, and has no techniques to tick" {
+  folder = folder_with("p.txt", "# Nothing yet")
+  expect lines_after("", patterns: folder).has("This folder has no patterns in .txt files.")
+  expect frame_after("t", patterns: folder)
+    .text()
+    .contains("These patterns need no special techniques.")
 }

@@ -26,6 +26,11 @@ test "on any screen, a pattern's page has its widths whole or not at all" (one: 
   }
 }
 
+test "with no count, a pattern is charted closest to 36, and a tie goes to the smaller width" {
+  expect lines_after("/feather\r\r")[1] == "Charted on 40 stitches."
+  expect lines_after("/horse\r\r")[1] == "Charted on 31 stitches."
+}
+
 test "a near miss offers the closest width on each side, and - and + step through the widths" {
   offered = "Doesn't fit 94. Closest: 91 (3 fewer) or 101 (7 more)."
   expect shows(lines_after("94/horse\r\r"), "{offered} Charted on 91.")

@@ -102,6 +102,10 @@ test "a last bracket that isn't just an instruction is a remark, and its count i
   expect outcome(["Row 1: *k2, p2* ({said})."]) == "1 row, multiple of 4"
 }
 
+test "a last bracket that gives both stitches and how far is a remark" {
+  expect outcome(["Row 1: k2 (purl to end)."]) == "1 row, exactly 2"
+}
+
 test "a remark is flagged unless it's one round bracket after a row's stitches" {
   line = each(
     "Row 1: k2 (loosely), p2.",
