@@ -178,6 +178,11 @@ expect spelled("((k9999) x9999) x9999") == "it has more than 9999 stitches"
 expect spelled("k9999, *p1*") == "it has more than 9999 stitches"
 expect spelled("(".repeat(1000)) == "it has too many brackets inside one another"
 
+test "a number that's too large is flagged before any slip that follows it" {
+  expect spelled(each("k10000tog", "(k1) 10000", "(k10000, nupp)", "k to last 10000, nupp"))
+    == "10000 is more than 9999"
+}
+
 const pieces = [
   "k", "yo", "k2tog", "0", "3", "9999", "*", "(", ")", ", ", " ", "é", " twice", " to last ",
   "; rep from *",

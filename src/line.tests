@@ -190,3 +190,9 @@ test "an indented row with a full stop for its colon is flagged under a row, but
   expect outcome(["Row 1: Knit.", row]).starts_with("row 2, line 2:")
   expect outcome(["Row 1: Knit.", "Note: Keep it loose.", row]) == "1 row, any number"
 }
+
+test "an indented row with a side and no colon is flagged under a note, but carries on a row" {
+  row = "  Row 2 (WS) Purl"
+  expect outcome(["Row 1: Knit.", "Note: Keep it loose.", row]).starts_with("row 2, line 3:")
+  expect outcome(["Row 1: Knit.", row]).starts_with("row 1, line 1:")
+}

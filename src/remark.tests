@@ -57,6 +57,11 @@ test "a remark doesn't hide a miscount" {
     == "row 1, line 1: its repeat leaves 2 stitches, but what follows uses 0"
 }
 
+test "a bad remark is flagged before whatever is wrong with its row's repeat" {
+  expect outcome(["Row 1: {each("k2, p2 across", "*k2* to last 2 sts", "k1, *yo*")} (end k2)"])
+    .starts_with("row 1, line 1: its last bracket is an instruction")
+}
+
 test "an instruction in a row's last bracket is flagged" {
   row = each(
     "*k2, p2; rep from * (end k2)",
@@ -100,6 +105,12 @@ test "a last bracket that isn't just an instruction is a remark, and its count i
     "pm",
   )
   expect outcome(["Row 1: *k2, p2* ({said})."]) == "1 row, multiple of 4"
+}
+
+test "in a last bracket, stitches are only too many to be an instruction if no digits say so" {
+  table = table_of("k,1,1\nhuge,5000,5000")
+  expect outcome(["Row 1: k2 (huge x2)"], table).contains("its last bracket is an instruction")
+  expect outcome(["Row 1: k2 (huge twice)"], table) == "1 row, exactly 2"
 }
 
 test "a last bracket that gives both stitches and how far is a remark" {
