@@ -70,7 +70,7 @@ fn expect_dealt(count: Count, width: Count, side: Side, table: Abbreviations) {
   stitches = adjusting.row.before
   expect dealt(count, width, side) == stitches.stitches.map(stitch => stitch.name)
   expect stitches.tally.uses == count and stitches.tally.makes == width
-  expect instruction.read(adjusting.written(), table) == adjusting.row.value
+  expect instruction.read(adjusting.written(), table) == :stitches(adjusting.row)
 }
 
 test "on small counts, an adjusting row has the stitches that dealing gives, and reads back" {

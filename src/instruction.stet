@@ -1,21 +1,60 @@
 // Reads a row as knitters write it, such as "k1, *yo, k2tog; rep from * to last st, k1".
 import ./abbreviations { Abbreviations, Stitch, normalize }
+import ./label
 import ./remark
 import ./row { Row, Run }
 import ./series { Count, TooWide, max_stitches }
 import ./words { Unreadable, Words }
 
-// Unless `is_strict`, it also accepts wording that a knitter may mean another way. That's only for
-// telling a row from other text.
-pub fn read(written: Str, table: Abbreviations, is_strict: Bool = true) -> Row fails Unreadable {
+// What a row says after its label.
+pub type Instruction = stitches(Frozen<Row>) | same_as(Count) | unreadable(Text)
+
+pub fn read(written: Str, table: Abbreviations) -> Instruction {
   text = normalize(written)
-  read_row(Words.new(text, remark.at_end_of(text)), table, is_strict) catch e {
-    fail match e {
-      Unreadable(problem) => problem
-      TooWide(_) => Unreadable { message: "it has more than {max_stitches} stitches" }
-      TooDeep(_) => Unreadable { message: "it has too many brackets inside one another" }
-    }
+  read_words(Words.new(text, remark.at_end_of(text)), table) catch e {
+    :unreadable(match e {
+      Unreadable(problem) => problem.message
+      TooWide(_) => "it has more than {max_stitches} stitches"
+      TooDeep(_) => "it has too many brackets inside one another"
+    })
   }
+}
+
+// Refuses wording that a knitter may mean another way, as well as what can't be read at all.
+fn read_words(take words: Words, table: Abbreviations) -> Instruction {
+  if read_reference(edit words) is some(number) {
+    remark.check(words, table, expected: "a full stop")
+    return :same_as(number)
+  }
+
+  parts = read_parts(edit words, table)
+  remark.check(words, table, expected: "a comma")
+  if parts.repeat is some(repeat) and repeat.needs_brackets {
+    fail Unreadable { message: "put brackets around what's repeated, as in \"(k2, p2) across\"" }
+  }
+
+  :stitches(Frozen.of(parts.into_row()))
+}
+
+// Tells a row's instructions from other normalized text. It says nothing of a remark that's an
+// instruction or a repeat that needs brackets, since only a row could have those slips.
+pub fn is_worded_as_row(text: Str, table: Abbreviations) -> Bool {
+  var words = Words.new(text, remark.at_end_of(text))
+  {
+    if read_reference(edit words) is none { _ = read_parts(edit words, table).into_row() }
+    true
+  } catch _ {
+    false
+  }
+}
+
+// Reads an instruction such as "as row 3", as far as any remark, and returns the number.
+fn read_reference(edit words: Words) -> Count? {
+  if not words.eat_any(["as row", "same as row", "repeat row", "rep row"]) { return none }
+
+  number = label.read_row_number(edit words)
+  if not words.is_row_done() { fail words.expected("a full stop") }
+  number
 }
 
 // Whether all that a normalized text says is some stitches, how often or how far.
@@ -60,7 +99,11 @@ type Part = once(Run) | repeated(Repeat) | markers
 // An abbreviation or a bracket. Markers are left out of its run.
 data Item { run: Run, is_only_markers: Bool }
 
-fn read_row(take words: Words, table: Abbreviations, is_strict: Bool) -> Row {
+// A row's stitches, before it's known whether they make sense together.
+data Parts { before: Run, repeat: Repeat?, after: Run }
+
+// Reads as far as any remark.
+fn read_parts(edit words: Words, table: Abbreviations) -> Parts {
   var before = Run.new(), after = Run.new()
   var repeat: Repeat? = none, is_first = true
   loop {
@@ -73,17 +116,15 @@ fn read_row(take words: Words, table: Abbreviations, is_strict: Bool) -> Row {
       :repeated(found) => repeat = found
     }
 
-    if words.is_row_done() { break }
+    if words.is_row_done() { return Parts { before, repeat, after } }
     if not words.eat_separator() { fail words.expected("a comma") }
     _ = eat_end_with(edit words, table)
   }
+}
 
-  if is_strict { remark.check(words, table, expected: "a comma") }
-  if repeat is some(found) {
-    if is_strict and found.needs_brackets {
-      fail Unreadable { message: "put brackets around what's repeated, as in \"(k2, p2) across\"" }
-    }
-
+fn Parts.into_row(take self) -> Row {
+  Parts { before, repeat, after } = take self
+  if take repeat is some(found) {
     check_repeat(found, after)
     return Row.new(before, found.run, after)
   }

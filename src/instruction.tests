@@ -8,11 +8,26 @@ fn names(run: Run) -> Text { run.stitches.map(stitch => stitch.name).join(" ") }
 
 // Returns "edge | repeat | edge" with each stitch written out, or else what's wrong.
 fn spelled_with(table: Abbreviations, written: Str) -> Text {
-  found = read(written, table) catch e { return e.message }
-  Text("{names(found.before)} | {names(found.repeat)} | {names(found.after)}".trim())
+  match read(written, table) {
+    :stitches(found) =>
+      Text("{names(found.before)} | {names(found.repeat)} | {names(found.after)}".trim())
+    :same_as(number) => "as row {number}"
+    :unreadable(message) => message
+  }
 }
 
 fn spelled(written: Str) -> Text { spelled_with(sample_table(), written) }
+
+fn row_in(written: Str, table: Abbreviations) -> Row {
+  :stitches(found) = read(written, table) else panic("{written}: {spelled_with(table, written)}")
+  found.value
+}
+
+test "a row can refer to another, if that's all that it says" {
+  expect read("As row 3.", sample_table()) == :same_as(3)
+  expect read("k3", sample_table()) is :stitches(_)
+  expect read("as row 3, k1", sample_table()) is :unreadable(_)
+}
 
 test "a starred repeat can be written in any of the usual ways" {
   written = each(
@@ -57,7 +72,7 @@ test "an abbreviation isn't taken for a bracket, an ending or a full stop" {
 }
 
 test "a row adds up what its stitches use and make" {
-  shape = read("k2, *yo, k1, yo, sk2p, yo; rep from * to last 2 sts, ssk", sample_table()).shape
+  shape = row_in("k2, *yo, k1, yo, sk2p, yo; rep from * to last 2 sts, ssk", sample_table()).shape
   expect shape.edges.uses == 4 and shape.edges.makes == 3
   expect shape.repeat?.uses == 4 and shape.repeat?.makes == 5
 }
@@ -197,7 +212,7 @@ test "a row that can be read with no remark is read that way" {
     table_of("k,1,1\np,1,1\npm,0,0\n\"{each("end", "(p)", "k (p)", "k. (p)", "k (p).")}\",1,2")
   start = each("", "k", "k.", "k,", "k;", "k, end", "*k*", "k across, end with", "p, pm,", "(k)")
   written = "{start} ({each("p", "pm", "k, p")}){each("", ".")}"
-  plain = read_row(Words.new(normalize(written)), table, is_strict: true) catch _ { return }
+  plain = read_words(Words.new(normalize(written)), table) catch _ { return }
   expect read(written, table) == plain
 }
 
@@ -217,11 +232,11 @@ test "a row reads back the same, however it's written" (
   var rng = random.new(seed)
   drawn = draw_row(edit rng, shape)
   written = drawn.write(edit rng)
-  found = read(written, drawn_table())
+  found = row_in(written, drawn_table())
   expect (written, names_in(found), found.shape) == (written, drawn.names(), shape)
 
   remarked = with_remark(edit rng, written)
-  expect (remarked, read(remarked, drawn_table())) == (remarked, found)
+  expect (remarked, row_in(remarked, drawn_table())) == (remarked, found)
 }
 
 // These also mean something else in a row.

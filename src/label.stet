@@ -1,6 +1,5 @@
 // Reads the parts of a pattern that say which rows are which, such as "Rows 1 and 3 (RS)".
-import ./abbreviations { Abbreviations, Side, normalize }
-import ./remark
+import ./abbreviations { Side, normalize }
 import ./series { Count }
 import ./words { Unreadable, Words }
 
@@ -139,7 +138,7 @@ fn read_span(edit words: Words) -> Span {
   Span { first, last }
 }
 
-fn read_row_number(edit words: Words) -> Count {
+pub fn read_row_number(edit words: Words) -> Count {
   words.eat_number() else fail words.expected("a row number")
 }
 
@@ -185,16 +184,4 @@ pub fn read_ending(written: Str) -> Ending? {
   _ = words.eat("for pattern")
   if not words.is_done() { fail words.expected("a full stop") }
   :repeat_rows(span)
-}
-
-// Reads an instruction such as "as row 3", and returns the number.
-pub fn read_reference(written: Str, table: Abbreviations, is_strict: Bool = true) -> Count? {
-  text = normalize(written)
-  var words = Words.new(text, remark.at_end_of(text))
-  if not words.eat_any(["as row", "same as row", "repeat row", "rep row"]) { return none }
-
-  number = read_row_number(edit words)
-  if not words.is_row_done() { fail words.expected("a full stop") }
-  if is_strict { remark.check(words, table, expected: "a full stop") }
-  number
 }

@@ -1,5 +1,3 @@
-import ./samples { sample_table }
-
 fn numbers(written: Str) -> List<(Count, Count)> {
   read(written).spans.map(span => (span.first, span.last))
 }
@@ -43,7 +41,3 @@ test "an ending says which rows are repeated" {
     each("Repeat rows 1 and 3", "Repeat", "Repeat rows 1-2 twice")
   ) fails Unreadable { .. }
 }
-
-expect read_reference("As row 3.", sample_table()) == 3
-expect read_reference("k3", sample_table()) is none
-expect read_reference("as row 3, k1", sample_table()) fails Unreadable { .. }

@@ -3,7 +3,7 @@ import unicode
 import ./abbreviations { Abbreviations, Side }
 import ./design { Design }
 import ./fit { BadRow }
-import ./instruction
+import ./instruction { Instruction }
 import ./label { Ending, Label }
 import ./multiple { Multiple, is_stated }
 import ./row { Row, needs }
@@ -62,8 +62,6 @@ pub fn search_key(name: Str) -> Text {
 
   key
 }
-
-type Instruction = stitches(Frozen<Row>) | same_as(Count) | unreadable(Text)
 
 // A line that gives one or more rows. `at` is its position in the pattern's lines.
 data Entry { at: Size, label: Label, instruction: Instruction }
@@ -129,14 +127,14 @@ fn Draft.add(edit self, at: Size, text: Str, table: Abbreviations) fails Unreada
   (heading, rest) = text.cut(':')
   found = label.read(heading)
   written = rest else fail Unreadable { message: "expected a colon at the end" }
-  @entries.push(Entry { at, label: found, instruction: read_instruction(written, table) })
+  @entries.push(Entry { at, label: found, instruction: instruction.read(written, table) })
 }
 
 // If only a colon keeps this line from being read as a row, returns its label and what to say.
 pub fn row_without_colon(text: Str, table: Abbreviations) -> (Label, Unreadable)? {
   if text.has(':') { return none }
   (found, rest) = label.split_off(text) catch _ { return none }
-  if not reads_as_row(rest, table) { return none }
+  if not instruction.is_worded_as_row(rest, table) { return none }
   (found, Words.new(rest).expected("a colon"))
 }
 
@@ -147,20 +145,7 @@ const colon_slips = ascii_set(".;,-")
 pub fn row_despite_slip(text: Str, table: Abbreviations) -> Count? {
   if text.has(':') { return label.row_before_colon(text) }
   (number, rest) = try label.split_despite_slip(text)
-  if reads_as_row(rest[rest.skip(0, colon_slips)..], table) { number } else { none }
-}
-
-fn reads_as_row(written: Str, table: Abbreviations) -> Bool {
-  read_instruction(written, table, is_strict: false) is not :unreadable(_)
-}
-
-fn read_instruction(written: Str, table: Abbreviations, is_strict: Bool = true) -> Instruction {
-  {
-    if label.read_reference(written, table, is_strict) is some(number) { return :same_as(number) }
-    :stitches(Frozen.of(instruction.read(written, table, is_strict)))
-  } catch e {
-    :unreadable(e.message)
-  }
+  if instruction.is_worded_as_row(rest[rest.skip(0, colon_slips)..], table) { number } else { none }
 }
 
 fn Draft.techniques(self) -> List<Text> {
