@@ -1,6 +1,7 @@
 // Reads a row as knitters write it, such as "k1, *yo, k2tog; rep from * to last st, k1".
-import ./abbreviations { Abbreviations, Stitch, normalize }
+import ./abbreviations { Abbreviations, normalize }
 import ./label
+import ./phrases
 import ./remark
 import ./row { Row, Run }
 import ./series { Count, TooWide, max_stitches }
@@ -57,39 +58,6 @@ fn read_reference(edit words: Words) -> Count? {
   number
 }
 
-// Whether all that a normalized text says is some stitches, how often or how far.
-pub fn is_fragment(text: Str, table: Abbreviations) -> Bool {
-  words = Words.skimming(text)
-  is_stitches(words, table) or is_how_often(words) or is_how_far(words)
-}
-
-fn is_stitches(take words: Words, table: Abbreviations) -> Bool {
-  var has_stitch = false
-  while not words.is_row_done() {
-    _ = eat_end_with(edit words, table)
-    item = read_item(edit words, table) catch _ { return false }
-    if not item.is_only_markers { has_stitch = true }
-    _ = words.eat_separator()
-  }
-
-  has_stitch
-}
-
-fn is_how_often(take words: Words) -> Bool {
-  has_number = (words.eat_number() catch _ { none }) is not none
-  is_found = if has_number {
-    words.eat_any(["times", "time", "more times", "more time"])
-  } else {
-    (read_times(edit words) catch _ { none }) is not none
-  }
-
-  is_found and words.is_row_done()
-}
-
-fn is_how_far(take words: Words) -> Bool {
-  (read_extent(edit words) catch _ { none }) is not none and words.is_row_done()
-}
-
 // `leaves` is the number of stitches that the row says are left over after the repeat. One that
 // `needs_brackets` may be meant to start earlier, as in "k2, p2 across".
 data Repeat { run: Run, leaves: Count?, needs_brackets: Bool = false }
@@ -133,20 +101,8 @@ fn Parts.into_row(take self) -> Row {
   Row.new(before, Run.new(), after)
 }
 
-// Takes the "end" off "end k1", unless the table has a stitch of that name.
 fn eat_end_with(edit words: Words, table: Abbreviations) -> Bool {
-  var ahead = copy words
-  if not ahead.eat_any(["ending with", "end with", "end"]) { return false }
-  if left_after_item(ahead, table) >= left_after_item(words, table) { return false }
-  words = ahead
-  true
-}
-
-// How much of the row comes after the next item, or all of it if that can't be read.
-fn left_after_item(take words: Words, table: Abbreviations) -> Size {
-  all = words.rest.size
-  _ = read_item(edit words, table) catch _ { return all }
-  words.rest.size
+  phrases.eat_end_with(edit words, (edit ahead) => { _ = read_item(edit ahead, table) })
 }
 
 fn check_repeat(repeat: Repeat, after: Run) {
@@ -166,7 +122,7 @@ fn read_part(edit words: Words, table: Abbreviations, is_first: Bool) -> Part {
   if words.eat("*") {
     run = read_starred(edit words, table)
     if eat_across_before_end(edit words, table) { return :repeated(Repeat { run, leaves: none }) }
-    return :repeated(Repeat { run, leaves: read_extent(edit words) })
+    return :repeated(Repeat { run, leaves: read_stitches_left(edit words) })
   }
 
   start = words.rest
@@ -180,7 +136,7 @@ fn read_part(edit words: Words, table: Abbreviations, is_first: Bool) -> Part {
   // "Purl", with no number, is all the way across, and so is a row that only says "p".
   is_across = written is "knit" | "purl"
     or (is_first and written is "k" | "p" and has_no_more_stitches(words, table))
-  leaves = read_extent(edit words)
+  leaves = read_stitches_left(edit words)
   if leaves is not none or is_across { return :repeated(Repeat { run, leaves, needs_brackets }) }
   if is_only_markers { :markers } else { :once(run) }
 }
@@ -245,14 +201,7 @@ fn eat_across_before_end(edit words: Words, table: Abbreviations) -> Bool {
 }
 
 // Reads how far a repeat goes, and returns how many stitches that leaves.
-fn read_extent(edit words: Words) -> Count? {
-  if words.eat_any(["to end of row", "to end", "to the end", "across"]) { return 0 }
-  if not words.eat_any(["to last", "to the last"]) { return none }
-
-  count = words.eat_number() else 1
-  _ = words.eat_any(["stitches", "stitch", "sts", "st"])
-  count
-}
+fn read_stitches_left(edit words: Words) -> Count? { (try phrases.eat_extent(edit words)).count() }
 
 // Reads an abbreviation or a bracket, and how many times it's worked.
 fn read_item(edit words: Words, table: Abbreviations) -> Item {
@@ -260,8 +209,10 @@ fn read_item(edit words: Words, table: Abbreviations) -> Item {
 
   // The table comes first, since an abbreviation may start with a bracket, as "(k1, yo, k1)" does.
   var item = Item { run: Run.new(), is_only_markers: true }
-  if eat_abbreviation(edit words, table) is some(found) {
-    item = found
+  if phrases.eat_abbreviation(edit words, table) is some(named) {
+    if named is :stitch(stitch, number) {
+      item = Item { run: Run.of(stitch).times(number.count()), is_only_markers: false }
+    }
   } else {
     closing = if words.eat("(") {
       ")"
@@ -280,58 +231,11 @@ fn read_item(edit words: Words, table: Abbreviations) -> Item {
     }
   }
 
-  if read_times(edit words) is some(count) { item.run = item.run.times(count) }
+  if phrases.read_times(edit words) is some(times) { item.run = item.run.times(times.count()) }
   item
-}
-
-fn read_times(edit words: Words) -> Count? {
-  if words.eat("once") { return 1 }
-  if words.eat("twice") { return 2 }
-  if words.eat_any(["x", "×"]) {
-    return words.eat_number() else fail words.expected("a number")
-  }
-
-  count = try words.eat_number()
-  if not words.eat_any(["times", "time"]) { fail words.expected("\"times\"") }
-  count
-}
-
-// Takes the longest abbreviation that comes next, so that "k2tog" isn't "k2", and then any count.
-fn eat_abbreviation(edit words: Words, table: Abbreviations) -> Item? {
-  var ahead = copy words
-  for size in reverse 1..=max(table.longest_name, "knit".size) {
-    name = words.rest.slice(0, size) else continue
-    stitch = table.get(name) else table.get(short_form(name))
-    if stitch is none and not table.is_marker(name) { continue }
-    takes_count =
-      stitch is some(found) and is_countable(found.value) and not name[size - 1].is_digit()
-    if not takes_count and words.rest.get(size) is some('0'..='9') { continue }
-    if not ahead.eat(name) { continue }
-
-    count = if takes_count { ahead.eat_number() } else { none }
-    if count is not none {
-      _ = ahead.eat_any(["times", "time", "stitches", "stitch", "sts", "st"])
-    }
-
-    if words.next_word().size > words.rest.size - ahead.rest.size { break }  // As in "k7tog".
-    words = ahead
-    run = if stitch is some(found) { Run.of(found).times(count else 1) } else { Run.new() }
-    return Item { run, is_only_markers: stitch is none }
-  }
-
-  none
 }
 
 fn no_stitch(words: Words) -> Unreadable {
   if words.next_word().is_empty() { return words.expected("a stitch") }
   Unreadable { message: "\"{words.next_word()}\" isn't in the table of abbreviations" }
 }
-
-table short_form(name: Str) -> Str {
-  "knit" => "k"
-  "purl" => "p"
-  else   => ""
-}
-
-// "k3" is three knit stitches, but "inc3" is likelier a stitch of its own than three of "inc".
-fn is_countable(stitch: Stitch) -> Bool { stitch.tally.uses <= 1 and stitch.tally.makes == 1 }

@@ -66,7 +66,7 @@ pub fn guess_row(written: Str) -> Count? {
   text = normalize(written)
   if not text.starts_with("r") { return none }
   var words = Words.new(text[text.skip(0, row_letters)..])
-  words.eat_number() catch _ { none }
+  words.eat_count() catch _ { none }
 }
 
 // The first row of a line that has a label and a colon, even if the label has a slip. After a word
@@ -139,7 +139,7 @@ fn read_span(edit words: Words) -> Span {
 }
 
 pub fn read_row_number(edit words: Words) -> Count {
-  words.eat_number() else fail words.expected("a row number")
+  words.eat_count() else fail words.expected("a row number")
 }
 
 fn read_marked_side(edit words: Words) -> Side? {

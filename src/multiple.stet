@@ -32,7 +32,7 @@ pub fn read(written: Str) -> Multiple? {
 }
 
 fn read_stitches(edit words: Words) -> Count {
-  count = words.eat_number() else fail words.expected("a number")
+  count = words.eat_count() else fail words.expected("a number")
   _ = words.eat_any(["stitches", "sts"])
   count
 }

@@ -1,7 +1,8 @@
 // A remark for the reader at the end of a row, such as "(9 sts)".
 import ./abbreviations { Abbreviations }
-import ./instruction
 import ./label
+import ./phrases { Named }
+import ./row { Run }
 import ./words { Unreadable, Words }
 
 const brackets = ascii_set("()[]")
@@ -42,9 +43,58 @@ pub fn check(left: Words, table: Abbreviations, expected: Str) fails Unreadable 
   (_, some(opened)) = left.rest.cut('(') else return
   said = opened.cut(')').0
   if label.begins_with_side(said) { fail left.expected(expected) }
-  if instruction.is_fragment(said, table) {
+  if is_instruction(Words.new(said), table) {
     fail Unreadable {
       message: "its last bracket is an instruction, not a remark. Write it as part of the row",
     }
   }
+}
+
+// Whether all that it says is some stitches, how often or how far, with any number in digits.
+fn is_instruction(said: Words, table: Abbreviations) -> Bool {
+  is_stitches(said, table) or is_how_often(said) or is_how_far(said)
+}
+
+fn is_stitches(take words: Words, table: Abbreviations) -> Bool {
+  var has_stitch = false
+  while not words.is_row_done() {
+    _ = phrases.eat_end_with(edit words, (edit ahead) => {
+      _ = skip_abbreviation(edit ahead, table)
+    })
+
+    named = skip_abbreviation(edit words, table) catch _ { return false }
+    if named is not :marker { has_stitch = true }
+    _ = words.eat_separator()
+  }
+
+  has_stitch
+}
+
+// Takes an abbreviation, and how often it's worked. Numbers in digits aren't counted, but "twice"
+// is, so a stitch that's too wide to be worked twice fails here as it would in a row.
+fn skip_abbreviation(edit words: Words, table: Abbreviations) -> Named {
+  named = phrases.eat_abbreviation(edit words, table) else fail NoAbbreviation {}
+  if named is :stitch(stitch, _) and words.eat("twice") {
+    _ = Run.of(stitch).times(2)
+  } else {
+    _ = phrases.read_times(edit words)
+  }
+
+  named
+}
+
+data NoAbbreviation {}
+
+fn is_how_often(take words: Words) -> Bool {
+  is_found = if words.eat_number() is not none {
+    words.eat_any(["times", "time", "more times", "more time"])
+  } else {
+    (phrases.read_times(edit words) catch _ { none }) is not none
+  }
+
+  is_found and words.is_row_done()
+}
+
+fn is_how_far(take words: Words) -> Bool {
+  phrases.eat_extent(edit words) is not none and words.is_row_done()
 }

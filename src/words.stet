@@ -7,12 +7,9 @@ const digits = ascii_set("0123456789")
 const word_breaks = ascii_set(" ,;*()[]")
 
 // `rest` never starts with a space. `remark` is the end of the line that a row may leave unread.
-pub type Words { pub readonly rest: Str, remark: Str, is_skimming: Bool = false }
+pub type Words { pub readonly rest: Str, remark: Str }
 
 pub fn Words.new(text: Str, remark: Str = "") -> Words { Words { rest: text.trim_start(), remark } }
-
-// Takes every number for 1, however large, for when only the wording matters.
-pub fn Words.skimming(text: Str) -> Words { Words { ..Words.new(text), is_skimming: true } }
 
 pub fn Words.is_done(self) -> Bool { @rest.is_empty() }
 
@@ -43,15 +40,31 @@ pub fn Words.eat_any(edit self, phrases: [Str]) -> Bool {
 
 pub fn Words.eat_separator(edit self) -> Bool { @eat_any([",", ";"]) }
 
-pub fn Words.eat_number(edit self) -> Count? {
+// A number as it's written. One that's too large is only a mistake where it has to be counted.
+pub type Number = within_limit(Count) | too_large(Text)
+
+pub fn Number.count(self) -> Count fails Unreadable {
+  match self {
+    :within_limit(count) => count
+    :too_large(written) => fail Unreadable { message: "{written} is more than {max_stitches}" }
+  }
+}
+
+pub fn Number.check(self) fails Unreadable { _ = @count() }
+
+pub fn Words.eat_number(edit self) -> Number? {
   written = @rest[..@rest.skip(0, digits)]
   if written.is_empty() { return none }
 
   @rest = @rest[written.size..].trim_start()
-  if @is_skimming { return 1 }
-  if written.to_int() is some(number) and Count.of(number) is some(count) { return count }
-  fail Unreadable { message: "{written} is more than {max_stitches}" }
+  if written.to_int() is some(number) and Count.of(number) is some(count) {
+    return :within_limit(count)
+  }
+
+  :too_large(written)
 }
+
+pub fn Words.eat_count(edit self) -> Count? { (try @eat_number()).count() }
 
 pub fn Words.expected(self, what: Str) -> Unreadable {
   rest = @rest.trim_suffix(".")
