@@ -1,9 +1,9 @@
 // A knitting group's folder of patterns, with its table of abbreviations.
 import io
 import unicode
-import ./abbreviations { Abbreviations, BadTable, normalize }
-import ./label
-import ./pattern { Flag, Line, Pattern, row_despite_slip, row_without_colon }
+import ./abbreviations { Abbreviations, BadTable }
+import ./line { Line, carries_on, heading_in, is_note }
+import ./pattern { Pattern }
 
 pub const table_file = "abbreviations.csv"
 
@@ -94,7 +94,7 @@ pub fn read_file(file: Str, bytes: [u8], table: Abbreviations) -> List<Pattern> 
       if sections.is_empty() { sections.push(Section { name: title_of(file) }) }
       sections[sections.size - 1].lines.push(Line { number: at + 1, text: line })
       indent = depth
-      is_in_note = label.is_note(line)
+      is_in_note = is_note(line)
     }
   }
 
@@ -107,36 +107,4 @@ fn lines_of(text: Str) -> List<Text> {
   unicode
     .split_where(plain, char => char is '\n' | '\r' | '\u{b}' | '\u{85}' | '\u{2028}' | '\u{2029}')
     .map(line => Text(line))
-}
-
-fn heading_in(line: Str) -> Str? {
-  (heading, name) = line.cut(':')
-  if normalize(heading) == "pattern" { unicode.trim(try name) } else { none }
-}
-
-// Whether an indented line is more of the one above. Whatever a note takes in is never checked, so
-// it mustn't take in anything that looks like a row, or its pattern would fit too many widths.
-fn carries_on(line: Str, above: Str, is_in_note: Bool, table: Abbreviations) -> Bool {
-  if is_in_note {
-    return label.row_before_colon(line) is none
-      and row_without_colon(line, table) is none
-      and (label.read_ending(line) catch _ { none }) is none
-  }
-
-  if heading_in(line) is not none or label.is_note(line) { return false }
-  if line.has(':')
-      and label.guess_row(line) is not none
-      and not label.begins_with_side(normalize(line)) {
-    return false
-  }
-
-  // A line that's less plainly a row may be the rest of one, as "now 9: count)" or "RS 2: x)" is.
-  row_despite_slip(line, table) is none or is_unfinished(above)
-}
-
-// Whether a row stops inside a bracket, or just where more has to follow.
-fn is_unfinished(row: Str) -> Bool {
-  (row.cut_last('(').1 is some(opened) and not opened.has(')'))
-    or row.bytes.last() is some(',' | ';')
-    or normalize(row.last_bytes("repeat".size)).words().last() is some("as" | "rep" | "repeat")
 }

@@ -20,10 +20,8 @@ pub fn read(written: Str) -> Label {
   found
 }
 
-// The label that a line starts with, and the rest of the line, where no colon divides them.
-pub fn split_off(written: Str) -> (Label, Text) {
-  text = normalize(written)
-  var words = Words.new(text)
+// Reads a label that has no colon to show where it ends, and leaves whatever follows it.
+pub fn read_prefix(edit words: Words) -> Label {
   spans = read_spans(edit words)
 
   // A bracket that isn't a side belongs to the rest, as in "Row 2 (k1, p1) to end".
@@ -31,8 +29,7 @@ pub fn split_off(written: Str) -> (Label, Text) {
   marked = read_marked_side(edit ahead) catch _ { none }
   if marked is not none { words = copy ahead }
 
-  found = finish_label(edit words, spans, marked)
-  (found, Text(words.rest))
+  finish_label(edit words, spans, marked)
 }
 
 fn read_spans(edit words: Words) -> List<Span> {
@@ -40,7 +37,7 @@ fn read_spans(edit words: Words) -> List<Span> {
   read_numbers(edit words)
 }
 
-fn read_numbers(edit words: Words) -> List<Span> {
+pub fn read_numbers(edit words: Words) -> List<Span> {
   var spans: List<Span> = [read_span(edit words)]
   while eat_list_separator(edit words) { spans.push(read_span(edit words)) }
   spans
@@ -56,67 +53,6 @@ fn finish_label(edit words: Words, take spans: List<Span>, marked: Side?) -> Lab
   if not words.eat("rows") { fail words.expected("\"rows\"") }
   if marked == filled.other { fail Unreadable { message: "it's marked both RS and WS" } }
   Label { spans, side: filled, fills_side: true }
-}
-
-const row_letters = ascii_set("rows")
-
-// The row that a line seems to start on, even if its label has a slip, as "Rwo 4" and "Row 4 (dec)"
-// do.
-pub fn guess_row(written: Str) -> Count? {
-  text = normalize(written)
-  if not text.starts_with("r") { return none }
-  var words = Words.new(text[text.skip(0, row_letters)..])
-  words.eat_count() catch _ { none }
-}
-
-// The first row of a line that has a label and a colon, even if the label has a slip. After a word
-// such as "Now", only more of a label may follow the numbers, or "Now 2 things matter:" would
-// count.
-pub fn row_before_colon(written: Str) -> Count? {
-  (heading, some(_)) = written.cut(':') else return none
-  if split_despite_slip(heading) is some((number, rest))
-      and (rest.is_empty() or ["(", "and all", "& all"].any(more => rest.starts_with(more))) {
-    return number
-  }
-
-  guess_row(heading)
-}
-
-const stray_marks = ascii_set(" .#")
-const longest_slip = "rows".size + 4  // An extra character has up to four bytes.
-
-// The first of the row numbers that a line starts with, and what follows the last. The word before
-// them may have one slip, and a full stop or "#" after it.
-pub fn split_despite_slip(written: Str) -> (Count, Text)? {
-  text = normalize(written)
-
-  // The slip may be any character, as in "R0w", so each place where the word could end is tried.
-  for end in reverse 1..=longest_slip {
-    word = text.slice(0, end) else continue
-    if word[end - 1].is_digit() and text.get(end) is some('0'..='9') { continue }
-    if not ["row", "rows"].any(meant => is_within_one_slip(word.char_list(), meant.char_list())) {
-      continue
-    }
-
-    var words = Words.new(text[text.skip(end, stray_marks)..])
-    spans = read_numbers(edit words) catch _ { continue }
-    return (spans[0].first, Text(words.rest))
-  }
-
-  none
-}
-
-// Whether at most one character is wrong, missing, extra or swapped with the next.
-fn is_within_one_slip(typed: [Char], meant: [Char]) -> Bool {
-  if typed.is_empty() or meant.is_empty() { return typed.size + meant.size <= 1 }
-  if typed[0] == meant[0] { return is_within_one_slip(typed[1..], meant[1..]) }
-  typed[1..] == meant[1..]
-    or typed == meant[1..]
-    or typed[1..] == meant
-    or (typed.size > 1
-      and meant.size > 1
-      and typed[..2].reversed() == meant[..2]
-      and typed[2..] == meant[2..])
 }
 
 // Takes a comma or an "and", if another number follows it.
@@ -149,26 +85,17 @@ fn read_marked_side(edit words: Words) -> Side? {
   side
 }
 
-fn read_side(edit words: Words) -> Side? {
+pub fn read_side(edit words: Words) -> Side? {
   if words.eat_any(["rs", "right side", "right-side"]) { return :right_side }
   if words.eat_any(["ws", "wrong side", "wrong-side"]) { return :wrong_side }
   none
 }
 
-// `text` has to be normalized.
-pub fn begins_with_side(text: Str) -> Bool {
-  var words = Words.new(text)
-  read_side(edit words) is not none or words.eat_any(["r.s", "w.s"])
-}
-
-pub fn is_note(line: Str) -> Bool { normalize(line.cut(':').0) is "note" | "notes" }
-
 // What a pattern says to do after its last row.
 pub type Ending = repeat_rows(Span) | stop
 
-// Returns none if the line isn't about that at all.
-pub fn read_ending(written: Str) -> Ending? {
-  text = normalize(written)
+// Takes a normalized line, and returns none if it isn't about that at all.
+pub fn read_ending(text: Str) -> Ending? {
   var words = Words.new(text.trim_suffix("."))
   if words.rest == "do not repeat" { return :stop }
   if not words.eat_any(["repeat", "rep"]) { return none }

@@ -33,11 +33,11 @@ test "a label that makes no sense is refused" {
 }
 
 test "an ending says which rows are repeated" {
-  expect read_ending(each("Repeat rows 3-4.", "Rep rows 3 and 4 for pattern"))
+  expect read_ending(normalize(each("Repeat rows 3-4.", "Rep rows 3 and 4 for pattern")))
     == :repeat_rows(Span { first: 3, last: 4 })
-  expect read_ending("Do not repeat.") == :stop
-  expect read_ending("Row 1: knit") is none
+  expect read_ending(normalize("Do not repeat.")) == :stop
+  expect read_ending(normalize("Row 1: knit")) is none
   expect read_ending(
-    each("Repeat rows 1 and 3", "Repeat", "Repeat rows 1-2 twice")
+    normalize(each("Repeat rows 1 and 3", "Repeat", "Repeat rows 1-2 twice"))
   ) fails Unreadable { .. }
 }

@@ -1,7 +1,20 @@
 // What becomes of a line that's indented, or that only looks like a row.
-import ./abbreviations { normalize }
 import ./outcomes { outcome }
 import ./samples
+
+fn likeness(line: Str) -> RowLikeness { row_likeness(normalize(line), samples.sample_table()) }
+
+test "a line with a colon is judged by its label, and one with none by its instructions" {
+  expect likeness(each("Row 2: nupp", "Rwo 2:", "R2:", "Row 2 (dec):")) == :clear_label(2)
+  expect likeness(each("Roe 2:", "Now 2:", "RS 2:", "Row #2:")) == :doubtful_label(2)
+  expect likeness("Row 2 purl") is :no_colon(_, "purl")
+  expect likeness("Row 2 {each("(WS)", "and all WS rows")} purl") is :side_and_no_colon(_, "purl")
+  expect likeness(each("Roe 2 purl", "Row 2. purl")) == :slip_and_no_colon(2)
+  expect likeness(each("Row 2 is easy", "Row 2")) == :mention(2)
+  expect likeness(
+    each("Now 2 things matter:", "Now 2 purl (tip: go slowly)", "Rnd 2: purl", "k2, p2")
+  ) == :unlike
+}
 
 // Indented lines
 

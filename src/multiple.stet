@@ -1,5 +1,4 @@
 // The multiple that a pattern states, as in "Multiple of 18 sts plus 4".
-import ./abbreviations { normalize }
 import ./series { Count, Series }
 import ./words { Unreadable, Words }
 
@@ -18,9 +17,8 @@ pub fn Multiple.describe(self) -> Text {
   if @edges == 0 { "multiple of {@repeat}" } else { "multiple of {@repeat} + {@edges}" }
 }
 
-// Returns none if the line isn't about a multiple at all.
-pub fn read(written: Str) -> Multiple? {
-  text = normalize(written)
+// Takes a normalized line, and returns none if it isn't about a multiple at all.
+pub fn read(text: Str) -> Multiple? {
   var words = Words.new(text.trim_suffix("."))
   if not words.eat("multiple of") { return none }
 

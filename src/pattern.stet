@@ -5,13 +5,10 @@ import ./design { Design }
 import ./fit { BadRow }
 import ./instruction { Instruction }
 import ./label { Ending, Label }
+import ./line { Intent, Line, meaning_of }
 import ./multiple { Multiple, is_stated }
 import ./row { Row, needs }
 import ./series { Count, Series, is_in, max_stitches }
-import ./words { Unreadable, Words }
-
-// `number` is the line's place in its file.
-pub data Line { number: Int, text: Text }
 
 // `row` counts from 1. It's none if the trouble isn't with a row, and `line` if it has no line.
 pub data Flag { row: Int?, line: Line?, message: Text }
@@ -66,18 +63,11 @@ pub fn search_key(name: Str) -> Text {
 // A line that gives one or more rows. `at` is its position in the pattern's lines.
 data Entry { at: Size, label: Label, instruction: Instruction }
 
-// A line that made no sense, and the row that it seems to be meant for. Unless `is_row`, it may
-// only be about that row, as "Row 1 is easy" is.
-data Stray { line: Line, message: Text, meant_for: Count?, is_row: Bool }
+// A line that made no sense.
+data Stray { line: Line, message: Text, intent: Intent = :unknown }
 
-fn Stray.new(line: Line, message: Str, table: Abbreviations) -> Stray {
-  given = row_despite_slip(line.text, table)
-  Stray {
-    line,
-    message,
-    meant_for: given else label.guess_row(line.text),
-    is_row: given is not none,
-  }
+fn Stray.row(self) -> Count? {
+  if @intent is :give_row(number) | :about_row(number) { number } else { none }
 }
 
 fn Stray.flag(self, row: Int?) -> Flag { Flag { row, line: @line, message: @message } }
@@ -93,59 +83,20 @@ data Draft {
 fn Draft.read(lines: [Line], table: Abbreviations) -> Draft {
   var draft = Draft {}
   for at, line in lines {
-    draft.add(at, line.text, table) catch e { draft.strays.push(Stray.new(line, e.message, table)) }
+    match meaning_of(line.text, table) {
+      :note => {}
+      :ending(_) if draft.ending is not none =>
+        draft.strays.push(Stray { line, message: "it's already said which rows repeat" })
+      :ending(ending) => draft.ending = (at, ending)
+      :multiple(_) if draft.stated is not none =>
+        draft.strays.push(Stray { line, message: "it's already stated its multiple" })
+      :multiple(stated) => draft.stated = stated
+      :rows(label, instruction) => draft.entries.push(Entry { at, label, instruction })
+      :stray(message, intent) => draft.strays.push(Stray { line, message, intent })
+    }
   }
 
   draft
-}
-
-fn Draft.add(edit self, at: Size, text: Str, table: Abbreviations) fails Unreadable {
-  if label.is_note(text) { return }
-  if label.read_ending(text) is some(ending) {
-    if @ending is not none {
-      fail Unreadable { message: "it's already said which rows repeat" }
-    }
-
-    @ending = (at, ending)
-    return
-  }
-
-  if multiple.read(text) is some(stated) {
-    if @stated is not none {
-      fail Unreadable { message: "it's already stated its multiple" }
-    }
-
-    @stated = stated
-    return
-  }
-
-  if row_without_colon(text, table) is some((found, problem)) {
-    @entries.push(Entry { at, label: found, instruction: :unreadable(problem.message) })
-    return
-  }
-
-  (heading, rest) = text.cut(':')
-  found = label.read(heading)
-  written = rest else fail Unreadable { message: "expected a colon at the end" }
-  @entries.push(Entry { at, label: found, instruction: instruction.read(written, table) })
-}
-
-// If only a colon keeps this line from being read as a row, returns its label and what to say.
-pub fn row_without_colon(text: Str, table: Abbreviations) -> (Label, Unreadable)? {
-  if text.has(':') { return none }
-  (found, rest) = label.split_off(text) catch _ { return none }
-  if not instruction.is_worded_as_row(rest, table) { return none }
-  (found, Words.new(rest).expected("a colon"))
-}
-
-const colon_slips = ascii_set(".;,-")
-
-// The first row that a line gives, even if its label has a slip. With no colon, it's only told from
-// other text by its instructions.
-pub fn row_despite_slip(text: Str, table: Abbreviations) -> Count? {
-  if text.has(':') { return label.row_before_colon(text) }
-  (number, rest) = try label.split_despite_slip(text)
-  if instruction.is_worded_as_row(rest[rest.skip(0, colon_slips)..], table) { number } else { none }
 }
 
 fn Draft.techniques(self) -> List<Text> {
@@ -216,18 +167,14 @@ fn Draft.verdict(self, lines: [Line]) -> Verdict fails Flag {
 
 // The flag for a line that was meant to state the multiple, but couldn't be read.
 fn Draft.misstated(self) -> Flag? {
-  for stray in @strays {
-    _ = multiple.read(stray.line.text) catch _ { return stray.flag(none) }
-  }
-
-  none
+  @strays.first_where(stray => stray.intent is :state_multiple)?.flag(none)
 }
 
 fn Draft.row_count(self) -> Int {
   claim every entry in @entries { entry.first_row() <= result }
 
   labeled = @entries.flat_map(entry => entry.label.spans.map(span => span.last)).max() else 0
-  numbered = max(labeled, @strays.filter_map(stray => stray.meant_for).max() else 0)
+  numbered = max(labeled, @strays.filter_map(stray => stray.row()).max() else 0)
   if @ending is some((_, :repeat_rows(span))) { return max(numbered, span.last) }
 
   // "Row 2 and all WS rows" also stands for the row that follows the last numbered one.
@@ -304,8 +251,9 @@ fn Draft.entry_for(self, number: Int, lines: [Line]) -> Entry fails Flag {
   }
 
   var found = @entries.filter(entry => entry.names(number))
-  if @strays.first_where(stray => stray.meant_for == number and (stray.is_row or found.is_empty()))
-      is some(stray) {
+  if @strays.first_where(
+    stray => stray.row() == number and (stray.intent is :give_row(_) or found.is_empty())
+  ) is some(stray) {
     fail stray.flag(number)
   }
 
@@ -319,7 +267,7 @@ fn Draft.entry_for(self, number: Int, lines: [Line]) -> Entry fails Flag {
     }
     [] => {
       // A line that made no sense and has no number, such as "Next row:", is likely to be this one.
-      unplaced = @strays.first_where(stray => stray.meant_for is none)
+      unplaced = @strays.first_where(stray => stray.row() is none)
         else fail Flag { row: number, line: none, message: "it's missing" }
       fail unplaced.flag(number)
     }

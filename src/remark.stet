@@ -41,13 +41,17 @@ pub proof fn is_found(text: Str, stitches: Str, said: Str, stop: Str) {
 // fabric. A side is flagged like any text that's out of place, by what was `expected` there.
 pub fn check(left: Words, table: Abbreviations, expected: Str) fails Unreadable {
   (_, some(opened)) = left.rest.cut('(') else return
-  said = opened.cut(')').0
-  if label.begins_with_side(said) { fail left.expected(expected) }
-  if is_instruction(Words.new(said), table) {
+  said = Words.new(opened.cut(')').0)
+  if begins_with_side(said) { fail left.expected(expected) }
+  if is_instruction(said, table) {
     fail Unreadable {
       message: "its last bracket is an instruction, not a remark. Write it as part of the row",
     }
   }
+}
+
+fn begins_with_side(take said: Words) -> Bool {
+  label.read_side(edit said) is not none or said.eat_any(["r.s", "w.s"])
 }
 
 // Whether all that it says is some stitches, how often or how far, with any number in digits.

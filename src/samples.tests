@@ -1,7 +1,8 @@
 // What the tests of several modules share.
 import ./abbreviations { Abbreviations }
 import ./dictionary { Dictionary }
-import ./pattern { Line, Pattern }
+import ./line { Line }
+import ./pattern { Pattern }
 
 const table_text: Str = embed "../dictionary/abbreviations.csv"
 
