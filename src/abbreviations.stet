@@ -9,6 +9,11 @@ pub table Side | label: Str | other: Side {
   wrong_side   | "WS"       | :right_side
 }
 
+// Rows count from 1, and their sides alternate.
+pub fn side_of(number: Int, first_side: Side) -> Side {
+  if number % 2 == 1 { first_side } else { first_side.other }
+}
+
 // The symbols have a character for each of the stitch's squares on a chart, from left to right.
 pub data Stitch {
   name: Text,

@@ -2,8 +2,8 @@
 import unicode
 import ./abbreviations { normalize }
 import ./dictionary { Dictionary }
+import ./names { search_key }
 import ./page { Layout, Page, is_laid_out }
-import ./pattern { search_key }
 import ./search { Match, Query }
 import ./series { Count, max_stitches }
 

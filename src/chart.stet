@@ -2,11 +2,10 @@
 //
 // Columns count from 0 at the right-hand edge, where a right-side row begins. Squares are only
 // worked out for the part that's asked for, so a wide chart costs no more than a narrow one.
-import ./abbreviations { Side, Stitch, squares_for }
+import ./abbreviations { Side, Stitch, side_of, squares_for }
 import ./adjusting_row { AdjustingRow }
 import ./borders { Borders }
 import ./design { Design, Working, adds_up }
-import ./pattern { side_of }
 import ./row { Row, Run, copies_of }
 import ./series { Count }
 

@@ -1,14 +1,14 @@
 // Checks a written pattern, and either finds its widths or flags its first bad row.
-import unicode
-import ./abbreviations { Abbreviations, Side }
+import ./abbreviations { Abbreviations, Side, side_of }
 import ./design { Design }
-import ./fit { BadRow }
 import ./instruction { Instruction }
 import ./label { Ending, Label }
 import ./line { Intent, Line, meaning_of }
+import ./miscount
 import ./multiple { Multiple, is_stated }
+import ./names { search_key }
 import ./row { Row, needs }
-import ./series { Count, Series, is_in, max_stitches }
+import ./series { Count, Series, is_in }
 
 // `row` counts from 1. It's none if the trouble isn't with a row, and `line` if it has no line.
 pub data Flag { row: Int?, line: Line?, message: Text }
@@ -48,16 +48,6 @@ pub fn Pattern.check(
 pub fn Pattern.unreadable(name: Str, file: Str, message: Str) -> Pattern {
   flag = Flag { row: none, line: none, message }
   Pattern { name, key: search_key(name), file, lines: [], techniques: [], verdict: :flagged(flag) }
-}
-
-// Leaves out case, accents and apostrophes, so that "cats" finds "Cat’s Paw".
-pub fn search_key(name: Str) -> Text {
-  var key = ""
-  for char in unicode.nfd(unicode.fold_full(name)).chars {
-    if char is not '\'' | '’' | '\u{300}'..='\u{36f}' { key.push_char(char) }
-  }
-
-  key
 }
 
 // A line that gives one or more rows. `at` is its position in the pattern's lines.
@@ -201,10 +191,6 @@ fn Draft.first_side(self) -> Side {
   side_of(number, side)
 }
 
-pub fn side_of(number: Int, first_side: Side) -> Side {
-  if number % 2 == 1 { first_side } else { first_side.other }
-}
-
 fn Entry.first_row(self) -> Int { @label.spans[0].first }
 
 fn Entry.names(self, number: Int) -> Bool {
@@ -281,46 +267,7 @@ fn Rows.design(self, setup_rows: Size, lines: [Line]) -> Design fails Flag {
     fail Flag {
       row: bad.row + 1,
       line: lines[@row_lines[bad.row]],
-      message: @explain(bad) + @name_multiple(bad) + @hint(bad),
+      message: miscount.describe(bad, @rows, @stated),
     }
   }
-}
-
-fn Rows.explain(self, bad: BadRow) -> Text {
-  match bad.reason {
-    :uneven(made) | :out_of_step(made) =>
-      "it uses {amount(@rows[bad.row].shape.uses())}, but row {bad.row} makes {amount(made)}"
-    :off_multiple(stated) =>
-      "the pattern states a {stated.describe()}, but this row doesn't come out even on all of "
-        + "those widths. It uses {amount(@rows[bad.row].shape.uses())}"
-    :unclosed(made, used) => {
-      // If the two agree on the smallest width, they differ on the next.
-      extra = if made.first == used.first { 1 } else { 0 }
-      needed = (used.first + extra * used.step).with_noun("stitch", "stitches")
-      left = made.first + extra * made.step
-      "where it uses {needed}, row {@rows.size} makes {left}, so the rows can't be repeated"
-    }
-    :too_wide => "it needs more than {max_stitches} stitches"
-  }
-}
-
-// A row that can't be worked, or not within the limit, doesn't bear out the multiple either.
-fn Rows.name_multiple(self, bad: BadRow) -> Text {
-  stated = @stated else return ""
-  if bad.reason is :uneven(_) | :too_wide {
-    ". The pattern states a {stated.describe()}"
-  } else {
-    ""
-  }
-}
-
-// A lost yarn over only shows some rows later, so this points back to where it may have been lost.
-fn Rows.hint(self, bad: BadRow) -> Text {
-  worked = if bad.reason is :unclosed(_, _) { @rows[..] } else { @rows[..bad.row] }
-  at = worked.find_last_where(row => row.shape.uses() != row.shape.makes()) else return ""
-  ". The count last changed in row {at + 1}"
-}
-
-fn amount(counts: Series) -> Text {
-  if counts.step > 1 { "a {counts.describe()}" } else { counts.describe() }
 }

@@ -1,4 +1,5 @@
 import ./dictionary { Dictionary }
+import ./names { search_key }
 
 fn listed(query: Query) -> List<Text> {
   patterns = Dictionary.sample().patterns
@@ -32,7 +33,7 @@ test "with no stitch count, everything is listed by name" {
 }
 
 test "every word has to be in the name, in any order" {
-  expect listed(Query { name_words: ["paw", pattern.search_key("CAT’S")] }) == ["Cat's Paw"]
+  expect listed(Query { name_words: ["paw", search_key("CAT’S")] }) == ["Cat's Paw"]
   expect listed(Query { name_words: ["paw", "lace"] }).is_empty()
 }
 
