@@ -41,7 +41,7 @@ pub fn Pattern.check(
   table: Abbreviations,
 ) -> Pattern {
   draft = Draft.read(lines, table)
-  verdict = draft.verdict(lines) catch flag { :flagged(flag) }
+  verdict = draft.verdict(lines)
   Pattern { name, key: search_key(name), file, techniques: draft.techniques(), verdict, lines }
 }
 
@@ -110,54 +110,61 @@ spec fn is_needed_by(entries: [Entry], technique: Text) -> Bool {
   }
 }
 
-fn Draft.verdict(self, lines: [Line]) -> Verdict fails Flag {
+// If several things are wrong with a pattern, the first of these is flagged:
+// 1. a miscount in the rows that come before any that can't be read
+// 2. the first row that can't be read
+// 3. the first line that makes no sense
+// 4. a repeat that stops short of the last row
+fn Draft.verdict(self, lines: [Line]) -> Verdict {
   // The design has every row that's written out, and no other.
-  claim if succeeds and result is :sound(design, _) {
+  claim if result is :sound(design, _) {
     every row: Frozen<Row> {
       design.rows.has(row) == any entry in @entries { entry.instruction == :stitches(row) }
     }
   }
 
-  claim if succeeds and result is :sound(design, _) and @stated is some(given) {
+  claim if result is :sound(design, _) and @stated is some(given) {
     every width: Count {
       if is_stated(given, width) and width >= design.widths.first { is_in(design.widths, width) }
     }
   }
 
-  var rows = Rows { first_side: @first_side(), stated: @stated, misstated: @misstated() }
-  var unread = @strays.first().map(stray => stray.flag(none))
-  for number in 1..@row_count() + 1 {
-    invariant every row in rows.rows {
-      any entry in @entries { entry.instruction == :stitches(row) }
-    }
-
-    invariant every entry in @entries {
-      if entry.first_row() < number and entry.instruction is :stitches(row) { rows.rows.has(row) }
-    }
-
-    rows.add(self, number, lines) catch flag {
-      unread = flag
-      break
-    }
+  ordered = Rows.of(self, lines)
+  rows = ordered.rows
+  trouble = ordered.unreadable else @strays.first()?.flag(none) else @short_repeat(rows.size, lines)
+  if rows.is_empty() {
+    return :flagged(trouble else Flag { row: none, line: none, message: "it has no rows" })
   }
 
-  // A miscount in the rows that could be read comes before whatever couldn't be.
-  if unread is some(flag) {
-    if not rows.rows.is_empty() { _ = rows.design(rows.rows.size, lines) }
-    fail flag
+  // After other trouble, it isn't known which rows are repeated, so each is only worked once.
+  setup_rows = if trouble is none { @setup_rows(rows.size) } else { rows.size }
+  design = Design.new(rows, setup_rows, ordered.first_side, @stated) catch bad {
+    // The row may be fine, once the line that states the multiple has been mended.
+    if bad.reason is :out_of_step(_)
+        and @strays.first_where(stray => stray.intent is :state_multiple) is some(misstated) {
+      return :flagged(misstated.flag(none))
+    }
+
+    message = miscount.describe(bad, rows, @stated)
+    return :flagged(Flag { row: bad.row + 1, line: lines[ordered.row_lines[bad.row]], message })
   }
 
-  if rows.rows.is_empty() {
-    fail Flag { row: none, line: none, message: "it has no rows" }
-  }
-
-  design = rows.design(@setup_rows(rows, lines), lines)
-  :sound(design, rows.row_lines)
+  if trouble is some(flag) { :flagged(flag) } else { :sound(design, ordered.row_lines) }
 }
 
-// The flag for a line that was meant to state the multiple, but couldn't be read.
-fn Draft.misstated(self) -> Flag? {
-  @strays.first_where(stray => stray.intent is :state_multiple)?.flag(none)
+fn Draft.short_repeat(self, row_count: Size, lines: [Line]) -> Flag? {
+  (at, :repeat_rows(span)) = (try @ending) else return none
+  if span.last == row_count { return none }
+  Flag { row: none, line: lines[at], message: "the repeat has to end with the last row" }
+}
+
+// How many rows come before those that are repeated.
+fn Draft.setup_rows(self, row_count: Size) -> Size {
+  match @ending {
+    none => 0
+    some((_, :repeat_rows(span))) => span.first - 1
+    some((_, :stop)) => row_count
+  }
 }
 
 fn Draft.row_count(self) -> Int {
@@ -173,15 +180,6 @@ fn Draft.row_count(self) -> Int {
   } else {
     numbered
   }
-}
-
-fn Draft.setup_rows(self, rows: Rows, lines: [Line]) -> Size fails Flag {
-  (at, ending) = @ending else return 0
-  :repeat_rows(span) = ending else return rows.rows.size
-  if span.last == rows.rows.size { return span.first - 1 }
-
-  _ = rows.design(rows.rows.size, lines)
-  fail Flag { row: none, line: lines[at], message: "the repeat has to end with the last row" }
 }
 
 // Row 1 is on the right side, unless the earliest row that's marked says otherwise.
@@ -201,17 +199,51 @@ fn Entry.fills(self, number: Int) -> Bool {
   @label.fills_side and number > @first_row() and (number - @first_row()) % 2 == 0
 }
 
-// The rows so far, in the order that they're worked.
+// A pattern's rows in the order that they're worked, as far as any that's `unreadable`. `row_lines`
+// has the position in the pattern's lines of each.
 data Rows {
   first_side: Side,
-  stated: Multiple?,
-  misstated: Flag?,
   rows: List<Frozen<Row>> = [],
   row_lines: List<Size> = [],
+  unreadable: Flag? = none,
 }
 
-fn Rows.add(edit self, draft: Draft, number: Int, lines: [Line]) fails Flag {
-  entry = draft.entry_for(number, lines)
+fn Rows.of(draft: Draft, lines: [Line]) -> Rows {
+  claim if result.unreadable is none {
+    every row: Frozen<Row> {
+      result.rows.has(row) == any entry in draft.entries { entry.instruction == :stitches(row) }
+    }
+  }
+
+  var ordered = Rows { first_side: draft.first_side() }
+  for number in 1..draft.row_count() + 1 {
+    invariant every row in ordered.rows {
+      any entry in draft.entries { entry.instruction == :stitches(row) }
+    }
+
+    invariant every entry in draft.entries {
+      if entry.first_row() < number and entry.instruction is :stitches(row) {
+        ordered.rows.has(row)
+      }
+    }
+
+    ordered.add(number, draft.source_of(number), lines) catch flag {
+      ordered.unreadable = flag
+      break
+    }
+  }
+
+  ordered
+}
+
+fn Rows.add(edit self, number: Int, source: Source, lines: [Line]) fails Flag {
+  entry = match source {
+    :entry(only) => only
+    :twice(at) => fail Flag { row: number, line: lines[at], message: "it's given twice" }
+    :stray(stray) => fail stray.flag(number)
+    :missing => fail Flag { row: number, line: none, message: "it's missing" }
+  }
+
   side = side_of(number, @first_side)
   flag = Flag { row: number, line: lines[entry.at], message: "" }
   if entry.label.side == side.other {
@@ -229,45 +261,32 @@ fn Rows.add(edit self, draft: Draft, number: Int, lines: [Line]) fails Flag {
   @row_lines.push(entry.at)
 }
 
-fn Draft.entry_for(self, number: Int, lines: [Line]) -> Entry fails Flag {
-  claim if succeeds {
-    @entries.has(result) and every entry in @entries {
-      if entry.first_row() == number { entry == result }
+// The line that gives a row, or was meant to. `twice` has the position of the second that does.
+type Source = entry(Entry) | twice(Size) | stray(Stray) | missing
+
+fn Draft.source_of(self, number: Int) -> Source {
+  claim if result is :entry(only) {
+    @entries.has(only) and every entry in @entries {
+      if entry.first_row() == number { entry == only }
     }
   }
 
+  // A line that only mentions the row is taken for it if no good line names it.
   var found = @entries.filter(entry => entry.names(number))
   if @strays.first_where(
     stray => stray.row() == number and (stray.intent is :give_row(_) or found.is_empty())
   ) is some(stray) {
-    fail stray.flag(number)
+    return :stray(stray)
   }
 
   if found.is_empty() { found = @entries.filter(entry => entry.fills(number)) }
   match found {
-    [only] => only
-    [_, second, ..] => fail Flag {
-      row: number,
-      line: lines[second.at],
-      message: "it's given twice",
-    }
+    [only] => :entry(only)
+    [_, second, ..] => :twice(second.at)
     [] => {
       // A line that made no sense and has no number, such as "Next row:", is likely to be this one.
-      unplaced = @strays.first_where(stray => stray.row() is none)
-        else fail Flag { row: number, line: none, message: "it's missing" }
-      fail unplaced.flag(number)
-    }
-  }
-}
-
-fn Rows.design(self, setup_rows: Size, lines: [Line]) -> Design fails Flag {
-  Design.new(@rows, setup_rows, @first_side, @stated) catch bad {
-    // The row may be fine, once the line that states the multiple has been mended.
-    if bad.reason is :out_of_step(_) and @misstated is some(flag) { fail flag }
-    fail Flag {
-      row: bad.row + 1,
-      line: lines[@row_lines[bad.row]],
-      message: miscount.describe(bad, @rows, @stated),
+      unplaced = @strays.first_where(stray => stray.row() is none) else return :missing
+      :stray(unplaced)
     }
   }
 }
