@@ -7,8 +7,9 @@ import ./app { App }
 import ./chart { Chart, ChartRow }
 import ./chart_view
 import ./design { Design }
+import ./flag { Flag }
 import ./page { Choice, Layout, Page, Remedy }
-import ./pattern { Flag, Pattern }
+import ./pattern { Pattern }
 import ./remark
 import ./series { Count, Series, describe_change }
 import ./styles { bad, close, good, plain, quiet, strong, styled }
