@@ -17,9 +17,9 @@ pub type Chart {
   pub readonly columns: Size,
   pub readonly borders: Borders? = none,
   pub readonly adjusting_row: AdjustingRow? = none,  // It's also the first of the rows.
-  spacing: Repeats,
-  lead: Size,
-  is_edging: Bool,
+  spacing: Spacing,
+  guide_row: Size,  // The position of the row that sets the spacing and the brackets.
+  is_edging: Bool,  // If so, narrow rows line up on the right, and aren't centered.
 }
   claim every row in @rows {
     row.period <= @spacing.size and row.span(@spacing) + width_of(@borders) <= @columns
@@ -62,25 +62,13 @@ pub fn Chart.new(design: Design, width: Count) -> Chart {
 
   rows = rows_of(design, width)
 
-  // The repeats are marked out by the row that shows them best.
-  lead = rows.find_max_by(row => (row.period, squares_in(row.row.repeat)))
-    else panic("a design has rows")
-  best = rows[lead]
-  spacing = Repeats {
-    start: squares_in(if best.side is :right_side { best.row.before } else { best.row.after }),
-    size: best.period,
-    count: if best.period > 0 {
-      best.working.repeats * squares_in(best.row.repeat) / best.period
-    } else {
-      0
-    },
-  }
-
+  guide_row = choose_guide_row(rows)
+  spacing = Spacing.of(rows[guide_row])
   columns = rows.map(row => row.span(spacing)).max() else panic("a design has rows")
 
   // A panel whose rows can't all be centered is taken to have a straight right-hand edge.
   is_edging = design.widths.step == 0 and rows.any(row => row.squares % 2 != columns % 2)
-  Chart { rows, columns, spacing, lead, is_edging }
+  Chart { rows, columns, spacing, guide_row, is_edging }
 }
 
 pub fn Chart.add_borders(edit self, borders: Borders) {
@@ -113,7 +101,7 @@ pub fn Chart.add_adjusting_row(edit self, adjusting: AdjustingRow, step: Count) 
 
   @columns = max(@columns, bottom.span(@spacing))
   @rows.insert(0, bottom)
-  @lead += 1
+  @guide_row += 1
   @adjusting_row = adjusting
 }
 

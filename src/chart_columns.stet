@@ -1,11 +1,40 @@
 // Places each row's squares in the chart's columns.
+//
+// A row's `span` has its squares and the gaps between them, and starts after its `indent`. A place
+// that's `along` a row is counted from the right-hand end of that span.
 part of chart
+
+// How rows are spaced out, so that their repeats are above one another. After a row's first `edge`
+// squares from the right, there's room for `count` repeats of `size` columns each.
+data Spacing { edge: Size, size: Size, count: Size }
+
+// Finds the row that shows the repeats best: the one with the most squares in a repeat of the whole
+// pattern. Of those it takes the longest written repeat, so a lace row wins over a plain one.
+fn choose_guide_row(rows: [ChartRow]) -> Size {
+  rows.find_max_by(row => (row.period, squares_in(row.row.repeat))) else panic("a design has rows")
+}
+
+fn Spacing.of(guide: ChartRow) -> Spacing {
+  Spacing {
+    edge: squares_in(if guide.side is :right_side { guide.row.before } else { guide.row.after }),
+    size: guide.period,
+    count: if guide.period > 0 {
+      guide.working.repeats * squares_in(guide.row.repeat) / guide.period
+    } else {
+      0
+    },
+  }
+}
 
 // The columns that the pattern's repeats take up, `size` for each, from column `start`.
 pub data Repeats { start: Size, size: Size, count: Size }
 
 pub fn Chart.repeats(self) -> Repeats {
-  Repeats { ..@spacing, start: @indent(@rows[@lead]) + @spacing.start }
+  Repeats {
+    start: @indent(@rows[@guide_row]) + @spacing.edge,
+    size: @spacing.size,
+    count: @spacing.count,
+  }
 }
 
 // Whether some squares stand for no stitch.
@@ -15,15 +44,15 @@ pub fn Chart.has_gaps(self) -> Bool {
 
 // A row with fewer stitches in each repeat has a gap at the start of each, which keeps the repeats
 // above one another. This is how many of those it has.
-fn ChartRow.gaps(self, spacing: Repeats) -> Size {
+fn ChartRow.gaps(self, spacing: Spacing) -> Size {
   if @period == 0 {
     0
   } else {
-    min(spacing.count, max(@squares - spacing.start, 0) / @period)
+    min(spacing.count, max(@squares - spacing.edge, 0) / @period)
   }
 }
 
-fn ChartRow.span(self, spacing: Repeats) -> Size {
+fn ChartRow.span(self, spacing: Spacing) -> Size {
   @squares + @gaps(spacing) * (spacing.size - @period)
 }
 
@@ -34,20 +63,21 @@ fn Chart.indent(self, row: ChartRow) -> Size {
 }
 
 // How many of its gaps would be to the right of a square, if a gap could go through a stitch.
-fn ChartRow.gaps_before(self, spacing: Repeats, square: Int) -> Size {
-  if square < spacing.start or @period == 0 { return 0 }
-  min((square - spacing.start) / @period + 1, @gaps(spacing))
+fn ChartRow.gaps_before(self, spacing: Spacing, square: Int) -> Size {
+  if square < spacing.edge or @period == 0 { return 0 }
+  min((square - spacing.edge) / @period + 1, @gaps(spacing))
 }
 
-// The square that would then be this far along the row, or else just after the gap that's there.
-fn ChartRow.square_near(self, spacing: Repeats, along: Size) -> Size {
-  if along < spacing.start { return along }
+// A first guess at which square is this far along the row, or else is next after the gap there. It
+// puts each gap exactly at the start of its repeat, even inside a stitch, which `square_in` mends.
+fn ChartRow.square_near(self, spacing: Spacing, along: Size) -> Size {
+  if along < spacing.edge { return along }
 
   gap = spacing.size - @period
   gaps = @gaps(spacing)
-  past_edge = along - spacing.start
+  past_edge = along - spacing.edge
   if past_edge >= gaps * spacing.size { return along - gaps * gap }
-  spacing.start + past_edge / spacing.size * @period + max(past_edge % spacing.size - gap, 0)
+  spacing.edge + past_edge / spacing.size * @period + max(past_edge % spacing.size - gap, 0)
 }
 
 // Which of the row's squares is in this column, counting from the right. A stitch's squares stay

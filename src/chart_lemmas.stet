@@ -15,12 +15,12 @@ spec fn middle_of(row: ChartRow, square: Int) -> Int {
 }
 
 // How far the gaps move a stitch that has this middle square.
-spec fn shift_of(row: ChartRow, spacing: Repeats, middle: Int) -> Int {
+spec fn shift_of(row: ChartRow, spacing: Spacing, middle: Int) -> Int {
   claim if row.period <= spacing.size {
     0 <= result <= row.gaps(spacing) * (spacing.size - row.period)
   }
 
-  past_edge = middle - spacing.start
+  past_edge = middle - spacing.edge
   if past_edge < 0 or row.period == 0 { return 0 }
   min(past_edge / row.period + 1, row.gaps(spacing)) * (spacing.size - row.period)
 }
@@ -103,7 +103,7 @@ proof fn columns_are_in_order(chart: Chart, row: ChartRow, right: Int, left: Int
   gaps_are_in_order(row, chart.spacing, middle_of(row, right), middle_of(row, left))
 }
 
-proof fn gaps_are_in_order(row: ChartRow, spacing: Repeats, right: Int, left: Int) {
+proof fn gaps_are_in_order(row: ChartRow, spacing: Spacing, right: Int, left: Int) {
   require right <= left, row.period <= spacing.size
   claim shift_of(row, spacing, right) <= shift_of(row, spacing, left)
 }
@@ -120,7 +120,7 @@ proof fn found_in_its_column(chart: Chart, spelled: SpelledRow, column: Size) {
 }
 
 // `square_near` reaches a square just where that would be, if a gap could go through a stitch.
-proof fn near_is_exact(row: ChartRow, spacing: Repeats, square: Int, along: Size) {
+proof fn near_is_exact(row: ChartRow, spacing: Spacing, square: Int, along: Size) {
   require row.period <= spacing.size, square >= 0
   claim if row.square_near(spacing, along) returns near {
     uncut = square + shift_of(row, spacing, square)
