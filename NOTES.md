@@ -27,7 +27,7 @@ These are about a pattern as it's read. README.md lists, under "Limits", the sli
 - A repeat that says "to last 3 sts", "to end" or "across" has to be followed by just that many stitches, or its row is flagged. "End with" and "ending with" work like the "end" in `across, end k2`.
 - A marker isn't a stitch that comes before a repeat, so `pm, kfb across` needs no brackets. Nor does an abbreviation that starts with a bracket of its own.
 - A marker isn't in the list of stitches under the written rows, and any symbol that the table gives it is ignored. A row or a repeat that has only markers is flagged.
-- A last bracket that's part of an abbreviation, or follows "end with", is stitches even if that leaves its row flagged.
+- A last bracket is a remark only where the row's stitches could end. One that's part of an abbreviation, or follows "end with", is stitches even if that leaves its row flagged.
 - A last bracket that's an instruction is flagged in any of the ways that a row could word it, such as `(to the end)` or `(k2tog twice)`, even with no commas between its stitches, and after `As row 1` too. One that has only markers is a remark.
 - A remark that begins with a side is flagged in any case, with a hyphen, or without the last full stop of `W.S.`. The side has to end a word, so `(right sides together)` is a remark.
 - A remark may have a full stop on both sides.

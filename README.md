@@ -62,7 +62,7 @@ A file can hold any number of patterns, each written like this:
     Repeat rows 1-4.
 
 - A row has a label, a colon, and then its stitches with commas between them.
-- A row has at most one repeat: `*k1, p1; rep from *`, `*k1, p1*`, `(k1, p1) to end`, `k to last 2 sts`, or just `Knit` or `Purl`. After any repeat, `across, end k2` works two more stitches. A row with no repeat makes the pattern a panel, which fits exactly one width.
+- A row has at most one repeat: `*k1, p1; rep from *`, `*k1, p1*`, `(k1, p1) to end`, `k to last 2 sts`, or just `Knit` or `Purl`. It's worked at least once, so edges alone are never a fit. After any repeat, `across, end k2` works two more stitches. A row with no repeat makes the pattern a panel, which fits exactly one width.
 - Brackets are worked a set number of times, as in `(yo, k1) 6 times`, `[k1, p1] twice` or `(k1, p1) x3`.
 - Rows can share a line, as in `Rows 1, 3 and 5-7:`, or refer back, as in `Row 6: As row 2`.
 - All of the rows are repeated, unless a line says `Repeat rows 3-10` or `Do not repeat`.
@@ -84,7 +84,7 @@ You only need this part if a pattern is flagged and its message doesn't make the
 - A row is flagged if its repeat is out of step with the rows below, as a lace of 9 is on a rib of 2, since that's usually a slip. To say that it's meant, state the pattern's multiple.
 
 ### In a label
-A label with a slip flags the pattern at that row, even if another line gives that row too. Slips include these:
+A label with a slip flags the pattern at that row, even if another line gives that row too. An indented one can be missed, as [Limits](#limits) says. Slips include these:
 - One character of `Row` or `Rows` is wrong, missing, extra or swapped with the next. So `Rwo 2:`, `R0w 2:` and even `Now 2:` are taken for row 2.
 - A stray `.` or `#` comes before the number, or more comes after it, as in `Row 4 (dec):`.
 - The side has full stops. `Row 1 (W.S.):` is flagged, with a message that asks for "RS" or "WS".

@@ -66,7 +66,7 @@ pub fn carries_on(line: Str, above: Str, is_in_note: Bool, table: Abbreviations)
 }
 
 // Whatever a note takes in is never checked, so a row that's lost in one lets its pattern fit too
-// many widths. But notes often talk about rows, so a weak likeness to one isn't enough to end them.
+// many widths. But notes often talk about rows, so only a strong likeness to a row ends a note.
 fn carries_on_note(line: Str, table: Abbreviations) -> Bool {
   text = normalize(line)
   strong_likeness(text, table) is none and (label.read_ending(text) catch _ { none }) is none
@@ -95,7 +95,7 @@ fn is_unfinished(row: Str) -> Bool {
 type RowLikeness =
   // These are strong.
   | clear_label(Count)                           // "Row 2:", "Rwo 2:" or "Row 2 (dec):"
-  | doubtful_label(Count)                        // "Roe 2:", which is as near as "Now 2:"
+  | doubtful_label(Count)                        // "Roe 2:", "Now 2:" or "RS 2:"
   | no_colon(label: Label, rest: Text)           // "Row 2 purl"
   | side_and_no_colon(label: Label, rest: Text)  // "Row 2 (WS) purl"
   // These are weak.
@@ -148,6 +148,7 @@ fn label_likeness(text: Str) -> RowLikeness? {
     try mentioned
   }
 
+  // "RS" is made of the letters of "rows", but is likelier to be a side.
   is_clear = mentioned is not none and text[..text.skip(0, row_letters)] != "rs"
   if is_clear { :clear_label(number) } else { :doubtful_label(number) }
 }
